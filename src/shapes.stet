@@ -1,0 +1,129 @@
+// What "the same shape" means. A shape lists the characters that may stand at each position of a
+// value. No stand-in fits two shapes, so using up one shape's values takes none from another.
+import unicode
+
+// Names and identifiers have the same shapes, but a name's stand-in is made to be pronounceable.
+// With `hex`, the letters A to F stay among A to F.
+pub type Style = name | identifier | hex
+
+// A run of consecutive characters, by their code points.
+pub data Alphabet { first: CodePoint, last: CodePoint } where first <= last
+
+pub type CodePoint = Int where 0 <= it <= 0x10_ffff
+
+fn between(first: Char, last: Char) -> Alphabet { Alphabet { first: Int(first), last: Int(last) } }
+
+fn Alphabet.size(self) -> Int { @last - @first + 1 }
+
+fn Alphabet.nth(self, index: Int) -> Char {
+  require 0 <= index < @size()
+
+  Char.of(u32(@first + index)) else panic("an alphabet holds only valid characters")
+}
+
+table ascii_alphabet(character: Char, style: Style) -> Alphabet {
+  '0'..='9' | _    => between('0', '9')
+  'a'..='f' | :hex => between('a', 'f')
+  'g'..='z' | :hex => between('g', 'z')
+  'A'..='F' | :hex => between('A', 'F')
+  'G'..='Z' | :hex => between('G', 'Z')
+  'a'..='z' | _    => between('a', 'z')
+  'A'..='Z' | _    => between('A', 'Z')
+  _         | _    => between(character, character)
+}
+
+// Letters outside ASCII stay outside it, so that the test data still exercises encodings.
+table script_alphabet(script: unicode.Script, is_upper: Bool) -> Alphabet {
+  :cyrillic   | true  => between('\u{410}', '\u{42f}')
+  :cyrillic   | false => between('\u{430}', '\u{44f}')
+  :greek      | true  => between('\u{391}', '\u{3a1}')
+  :greek      | false => between('\u{3b1}', '\u{3c9}')
+  :hebrew     | _     => between('\u{5d0}', '\u{5ea}')
+  :arabic     | _     => between('\u{621}', '\u{63f}')
+  :devanagari | _     => between('\u{905}', '\u{939}')
+  :thai       | _     => between('\u{e01}', '\u{e2e}')
+  :hiragana   | _     => between('\u{3041}', '\u{3096}')
+  :katakana   | _     => between('\u{30a1}', '\u{30fa}')
+  :han        | _     => between('\u{4e00}', '\u{9fa5}')
+  :hangul     | _     => between('\u{ac00}', '\u{d7a3}')
+  :inherited  | _     => between('\u{300}', '\u{30c}')    // combining accents
+  :common     | _     => between('\u{25a0}', '\u{25ff}')  // symbols and emoji
+  _           | true  => between('À', 'Ö')
+  _           | false => between('à', 'ö')
+}
+
+// Anything that isn't plainly a space or punctuation is replaced, since it may identify someone.
+fn alphabet_of(character: Char, style: Style) -> Alphabet {
+  if Int(character) < 0x80 { return ascii_alphabet(character, style) }
+  if unicode.digit_value(character) is some(digit) {
+    zero = Int(character) - digit
+    return Alphabet { first: zero, last: zero + 9 }
+  }
+
+  category = unicode.category(character).label
+  if category.starts_with("P") or category.starts_with("Z") { return between(character, character) }
+  script_alphabet(unicode.script(character), unicode.is_upper(character))
+}
+
+pub data Shape { alphabets: List<Alphabet> }
+
+pub fn Shape.of(value: Str, style: Style) -> Shape {
+  var alphabets = List<Alphabet>()
+  for character in value.chars { alphabets.push(alphabet_of(character, style)) }
+
+  // A number mustn't gain a leading zero, or 042 and 42 would be one key in an integer column.
+  if value.bytes is [first, second, ..] and first.is_digit() and second.is_digit() {
+    alphabets[0] = if first == '0' { between('0', '0') } else { between('1', '9') }
+  }
+
+  Shape { alphabets }
+}
+
+// Only this many of a shape's values are numbered, which is more than any memory could hold.
+const max_numbered = 1 << 40
+
+// Returns how many values `nth` can make.
+pub fn Shape.count(self) -> Int {
+  claim 1 <= result <= max_numbered
+
+  var count = 1
+  for alphabet in @alphabets {
+    invariant 1 <= count <= max_numbered
+
+    count = min(count * alphabet.size(), max_numbered)
+  }
+
+  count
+}
+
+// Each index below `count()` gives a different value.
+pub fn Shape.nth(self, index: Size) -> Text {
+  var value = "", rest: Int = index
+  for alphabet in @alphabets {
+    value.push_char(alphabet.nth(rest % alphabet.size()))
+    rest /= alphabet.size()
+  }
+
+  value
+}
+
+pub fn Shape.random_value(self) -> Text {
+  var value = ""
+  for alphabet in @alphabets { value.push_char(alphabet.nth(Random.below(alphabet.size()))) }
+  value
+}
+
+// Like `random_value`, but its ASCII letters alternate between consonants and vowels.
+pub fn Shape.random_name(self) -> Text {
+  var name = "", is_vowel = Random.below(4) == 0
+  for alphabet in @alphabets {
+    letters = if is_vowel { "aeiou" } else { "bcdfghjklmnprstvwz" }
+    letter = letters[Random.below(letters.size)]
+    is_plain_letter = alphabet == between('a', 'z') or alphabet == between('A', 'Z')
+    index = if is_plain_letter { Int(letter - 'a') } else { Random.below(alphabet.size()) }
+    name.push_char(alphabet.nth(index))
+    is_vowel = not is_vowel
+  }
+
+  name
+}

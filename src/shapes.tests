@@ -1,0 +1,44 @@
+fn lowest(value: Str, style: Style = :identifier) -> Text { Shape.of(value, style).nth(0) }
+
+test "letters and digits vary, and case, spaces and punctuation stay" {
+  expect lowest("O'Neil-Smith, Jo") == "A'Aaaa-Aaaaa, Aa"
+  expect lowest("jo7@example.com") == "aa0@aaaaaaa.aaa"
+  expect lowest("Zoë d’Été") == "Aaà a’Àaà"
+  expect lowest("Иван 王伟 ٤ 🦄") == "Аааа 一一 ٠ ■"
+  expect lowest("f3Ex", :hex) == "a0Ag"
+}
+
+test "a number neither gains nor loses a leading zero" {
+  expect lowest("742") == "100" and Shape.of("742", :identifier).count() == 900
+  expect lowest("042") == "000" and Shape.of("042", :identifier).count() == 100
+  expect Shape.of("0", :identifier).count() == 10
+}
+
+test "a value with nothing to replace is alone in its shape" {
+  expect Shape.of(each("", "-", " ?"), each(Style.all)).count() == 1
+}
+
+test "numbering a shape gives each of its values once" {
+  shape = Shape.of("b-7", :identifier)
+  expect shape.count() == 260
+  expect Set.of(List.filled_by(260, index => shape.nth(index))).size == 260
+}
+
+test "every character of an alphabet belongs to that alphabet alone" {
+  style = each(Style.identifier, Style.hex)
+  var alphabets = Set<Alphabet>()
+  for code in 0..=0x10_ffff {
+    if Char.of(u32(code)) is some(character) { alphabets.add(alphabet_of(character, style)) }
+  }
+
+  for alphabet in alphabets {
+    for index in 0..alphabet.size() { expect alphabet_of(alphabet.nth(index), style) == alphabet }
+  }
+}
+
+test "whatever is made from a shape has that shape" (value: Text, style: Style, index: u32) {
+  shape = Shape.of(value, style)
+  for made in [shape.random_value(), shape.random_name(), shape.nth(Int(index) % shape.count())] {
+    expect Shape.of(made, style) == shape
+  }
+}
