@@ -1,0 +1,67 @@
+// Chooses stand-ins. They're drawn from the system's random numbers and not derived from the real
+// value, so they tell nothing about it except its shape.
+import ./shapes { Shape, Style }
+import ./substitutions { Substitutions }
+
+const name_draws = 16
+const plain_draws = 2
+
+// Returns a free stand-in, or none if every other value of the shape is taken. A value with
+// nothing to replace, such as "" or "-", stands for itself.
+pub fn invent(original: Str, style: Style, known: Substitutions) -> Text? {
+  claim if result is some(stand_in) { not known.originals.has(stand_in) }
+
+  shape = Shape.of(original, style)
+  if shape.count() > 1 { return invent_other(original, shape, style, known) }
+  if known.originals.has(original) { none } else { original }
+}
+
+fn invent_other(original: Str, shape: Shape, style: Style, known: Substitutions) -> Text? {
+  claim if result is some(stand_in) { stand_in != original and not known.originals.has(stand_in) }
+
+  names = if style is :name { name_draws } else { 0 }
+  for draw in 0..names + plain_draws {
+    candidate = if draw < names { shape.random_name() } else { shape.random_value() }
+    if is_free(candidate, original, known) and not is_real(candidate, known) { return candidate }
+  }
+
+  search_crowded(original, shape, known)
+}
+
+// Visits the shape's values in a random order, since ids such as 1 to 9999 need every one of them.
+//
+// Of the first two that are free, it prefers one that isn't yet known as a real value. So when only
+// two are left, the one that remains is never the value that will need it.
+fn search_crowded(original: Str, shape: Shape, known: Substitutions) -> Text? {
+  claim if result is some(stand_in) { stand_in != original and not known.originals.has(stand_in) }
+
+  count = shape.count()
+  stride = random_stride(count)
+  var index = Random.below(count), second_best: Text? = none
+  for _ in 0..count {
+    invariant if second_best is some(found) { is_free(found, original, known) }
+
+    index = (index + stride) % count
+    candidate = shape.nth(index)
+    if not is_free(candidate, original, known) { continue }
+    if not is_real(candidate, known) { return candidate }
+    if second_best is not none { break }
+    second_best = candidate
+  }
+
+  second_best
+}
+
+// Returns a step that reaches every index below `count` before it repeats one.
+fn random_stride(count: Int) -> Int {
+  loop {
+    stride = 1 + Random.below(count)
+    if stride.gcd(count) == 1 { return stride }
+  }
+}
+
+fn is_free(candidate: Str, original: Str, known: Substitutions) -> Bool {
+  candidate != original and not known.originals.has(candidate)
+}
+
+fn is_real(candidate: Str, known: Substitutions) -> Bool { known.stand_ins.has(candidate) }

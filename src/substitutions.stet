@@ -1,0 +1,33 @@
+// One group's pairs of real values and stand-ins.
+import bytes { Bytes }
+
+// `originals` is saved along with `stand_ins`, so the claim is tested whenever a table is loaded.
+pub type Substitutions {
+  pub readonly stand_ins: Map<Text, Text>,
+  pub readonly originals: Map<Text, Text>,
+}
+  claim every original, stand_in in @stand_ins { @originals.get(stand_in) == original }
+
+pub Substitutions is Bytes
+
+pub fn Substitutions.new() -> Substitutions { Substitutions { stand_ins: Map(), originals: Map() } }
+
+// Every pair of `earlier` is still here.
+pub spec fn Substitutions.extends(self, earlier: Substitutions) -> Bool {
+  every original, stand_in in earlier.stand_ins { @stand_ins.get(original) == stand_in }
+}
+
+pub fn Substitutions.add(edit self, original: Str, stand_in: Str) {
+  require not @stand_ins.has(original), not @originals.has(stand_in)
+  claim @stand_ins.get(original) == stand_in
+  claim @extends(old self)
+
+  @stand_ins[original] = stand_in
+  @originals[stand_in] = original
+}
+
+pub proof fn different_values_never_share_a_stand_in(pairs: Substitutions, one: Text, other: Text) {
+  require one != other, pairs.stand_ins.has(one)
+
+  claim pairs.stand_ins.get(one) != pairs.stand_ins.get(other)
+}
