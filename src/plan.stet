@@ -1,0 +1,129 @@
+// The plan is a CSV file with a row for each column of the export, which declares its treatment.
+import csv
+import glob
+import ./dates { DateFormat }
+import ./refusal { Refusal }
+import ./shapes { Style }
+
+pub type Treatment =
+  | keep
+  | blank
+  | replace(group: Text, style: Style, owner: Owner?)
+  | shift(format: DateFormat, placeholders: List<Text>, owner: Owner)
+
+// The column of the same row that says whose value or date this is, and that column's group.
+pub data Owner { column: Text, group: Text }
+
+pub fn Treatment.owner(self) -> Owner? {
+  match self {
+    :keep | :blank => none
+    :replace(_, _, owner) => owner
+    :shift(_, _, owner) => owner
+  }
+}
+
+// `file` is a pattern, such as orders-*.csv.
+pub data Rule { file: Text, column: Text, treatment: Treatment }
+
+pub fn Rule.covers(self, file: Str, column: Str) -> Bool {
+  @column == column and glob.matches_wildcard(@file, file)
+}
+
+pub data Plan { rules: List<Rule> }
+
+// A row as it's written in the plan.
+data Row {
+  file: Text,
+  column: Text,
+  treatment: Text,
+  group: Text?,
+  owner: Text?,
+  format: Text?,
+  placeholders: Text?,
+}
+
+Row is csv.Csv
+
+const optional_headings: [Str] = ["group", "owner", "format", "placeholders"]
+
+pub fn Plan.parse(text: Str) -> Plan {
+  options = csv.RecordOptions { allow_missing: optional_headings, trim_cells: true }
+  rows = csv.decode<Row>(text, csv.guess_separator(text), options) catch e { fail Refusal("{e}") }
+  var rules = List<Rule>()
+  for row in rows {
+    treatment = row.parse_treatment(rows) catch e { fail e.at("{row.file}, column {row.column}") }
+    rules.push(Rule { file: row.file, column: row.column, treatment })
+  }
+
+  Plan { rules }
+}
+
+fn Row.parse_treatment(self, rows: [Row]) -> Treatment {
+  if @treatment != "date" and (@format is not none or @placeholders is not none) {
+    fail Refusal("only a date has a format or placeholders")
+  }
+
+  owner = @find_owner(rows)
+  if Style.from_name(@treatment) is some(style) {
+    return :replace(@group else fail Refusal("it needs a group"), style, owner)
+  }
+
+  if @treatment is not ("date" | "keep" | "blank") {
+    fail Refusal("the treatment has to be name, identifier, hex, date, keep or blank")
+  }
+
+  if @group is not none {
+    fail Refusal("only a name, an identifier or hex has a group")
+  }
+
+  if @treatment == "date" {
+    return @parse_date(owner else fail Refusal("a date needs an owner"))
+  }
+
+  if owner is not none { fail Refusal("a column that's kept or blanked has no owner") }
+  if @treatment == "keep" { :keep } else { :blank }
+}
+
+fn Row.parse_date(self, take owner: Owner) -> Treatment {
+  format = DateFormat.named(@format else "YYYY-MM-DD")
+    else fail Refusal("the format has to be like YYYY-MM-DD, DD.MM.YYYY, M/D/YYYY or YYYYMMDD")
+  var placeholders = List<Text>()
+  if @placeholders is some(listed) {
+    for placeholder in listed.split('|') { placeholders.push(placeholder.trim()) }
+  }
+
+  :shift(format, placeholders, owner)
+}
+
+fn Row.find_owner(self, rows: [Row]) -> Owner? {
+  column = try @owner
+  group = rows.first_where(row => row.file == @file and row.column == column)?.group
+    else fail Refusal("its owner {column} has to be a column of {@file} that has a group")
+  Owner { column, group }
+}
+
+// Returns the treatment of each column in a file's header.
+pub fn Plan.treatments(self, file: Str, columns: [Text]) -> List<Treatment> {
+  claim if succeeds {
+    result.size == columns.size and every at, column in columns {
+      any rule in @rules { rule.covers(file, column) and rule.treatment == result[at] }
+    }
+  }
+
+  var treatments = List<Treatment>()
+  for column in columns { treatments.push(@treatment(file, column)) }
+  treatments
+}
+
+fn Plan.treatment(self, file: Str, column: Str) -> Treatment {
+  claim succeeds == (@rules.count(rule => rule.covers(file, column)) == 1)
+  claim if succeeds {
+    any rule in @rules { rule.covers(file, column) and rule.treatment == result }
+  }
+
+  match @rules.filter(rule => rule.covers(file, column)) {
+    [rule] => rule.treatment
+    [] => fail Refusal("the plan has no treatment for the column \"{column}\"")
+    else => fail Refusal("the plan has more than one treatment for the column \"{column}\"")
+  }
+}

@@ -1,0 +1,55 @@
+fn plan_of(rows: Str) -> Plan {
+  Plan.parse("file,column,treatment,group,owner,format,placeholders\n{rows}")
+}
+
+fn mistake_in(row: Str) -> Text {
+  _ = plan_of("a.csv,id,identifier,customer,,,\na.csv,city,keep,,,,\n{row}") catch e {
+    return e.message.trim_prefix("a.csv, column x: ")
+  }
+
+  "accepted"
+}
+
+test "treatments follow the header's order, in any file that the pattern matches" {
+  plan = plan_of("""
+    orders-*.csv,customer,identifier,customer,,,
+    orders-*.csv,id,hex,order,customer,,
+    orders-*.csv,sent,date,,id,M/D/YYYY,NULL | 1/1/1900
+    *,notes,blank,,,,
+    """)
+  format = DateFormat.named("M/D/YYYY") else panic("that's a format")
+  expect plan.treatments("orders-02.csv", ["notes", "sent", "id"]) == [
+    :blank,
+    :shift(format, ["NULL", "1/1/1900"], Owner { column: "id", group: "order" }),
+    :replace("order", :hex, Owner { column: "customer", group: "customer" }),
+  ]
+}
+
+test "a plan may come from a spreadsheet, and leave out the headings that it doesn't need" {
+  plan = Plan.parse("\u{feff}file;column;treatment\r\na.csv; city ;keep\r\n")
+  expect plan.treatments("a.csv", ["city"]) == [:keep]
+}
+
+test "a column needs exactly one treatment" {
+  plan = plan_of("a.csv,city,keep,,,,\na.csv,name,keep,,,,\n*.csv,name,name,person,,,")
+  expect plan.treatments("a.csv", ["city", "City"]) fails Refusal {
+    message: "the plan has no treatment for the column \"City\"",
+  }
+
+  expect plan.treatments("b.csv", ["city"]) fails Refusal { .. }
+  expect plan.treatments("a.csv", ["name"]) fails Refusal {
+    message: "the plan has more than one treatment for the column \"name\"",
+  }
+}
+
+test "a row that's incomplete or contradicts itself is refused" {
+  expect mistake_in("a.csv,x,{each("", "Keep", "mask")},,,,").starts_with("the treatment has to be")
+  expect mistake_in("a.csv,x,name,,,,") == "it needs a group"
+  expect mistake_in("a.csv,x,keep,person,,,") == "only a name, an identifier or hex has a group"
+  expect mistake_in("a.csv,x,keep,,id,,") == "a column that's kept or blanked has no owner"
+  expect mistake_in("a.csv,x,name,person,,,NULL") == "only a date has a format or placeholders"
+  expect mistake_in("a.csv,x,date,,,,") == "a date needs an owner"
+  expect mistake_in("a.csv,x,date,,id,DD/MM/YY,").starts_with("the format has to be")
+  expect mistake_in("a.csv,x,date,,city,,").starts_with("its owner city has to be a column")
+  expect mistake_in("a.csv,x,date,,who,,").starts_with("its owner who has to be a column")
+}
