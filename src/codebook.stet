@@ -1,0 +1,112 @@
+// The substitution table: every stand-in and every customer's shift. It only grows.
+import bytes { Bytes }
+import clock
+import ./dates { Shift }
+import ./invention
+import ./owners { Owners, RunId }
+import ./refusal { Refusal }
+import ./shapes { Style }
+import ./substitutions { Substitutions }
+
+pub type Codebook {
+  pub readonly groups: Map<Text, Substitutions>,
+  shifts: Map<Text, Map<Text, Shift>>,  // by group, and then by customer
+  unowned_shift: Shift,                 // for a date whose owner's cell is empty
+  owners: Owners,
+  pub readonly run: RunId,  // the run that added to it last
+}
+
+pub Codebook is Bytes { is_saved = true }
+
+pub fn Codebook.new() -> Codebook {
+  Codebook {
+    groups: Map(),
+    shifts: Map(),
+    unowned_shift: dates.random_shift(),
+    owners: Owners.new(),
+    run: new_run_id(),
+  }
+}
+
+fn new_run_id() -> RunId { RunId(clock.random_id(Int.max_value())) }
+
+// Every stand-in and shift of `earlier` is still here, unchanged.
+pub spec fn Codebook.extends(self, earlier: Codebook) -> Bool {
+  keeps_stand_ins = every group, pairs in earlier.groups {
+    @groups.get(group) is some(now) and now.extends(pairs)
+  }
+
+  keeps_shifts = every group, customers in earlier.shifts {
+    @shifts.get(group) is some(now) and every id, shift in customers { now.get(id) == shift }
+  }
+
+  keeps_stand_ins and keeps_shifts and @unowned_shift == earlier.unowned_shift
+}
+
+pub fn Codebook.begin_run(edit self) {
+  claim @extends(old self)
+
+  @run = new_run_id()
+}
+
+pub fn Codebook.stand_in(self, group: Str, value: Str) -> Text? {
+  (try @groups.get(group)).stand_ins.get(value)
+}
+
+// Gives a value its stand-in, unless it has one.
+pub fn Codebook.learn_value(edit self, group: Str, value: Str, style: Style) {
+  claim @extends(old self)
+  claim if succeeds { @stand_in(group, value) is not none }
+
+  edit pairs = @groups.get_or_insert_by(group, Substitutions.new)
+  if pairs.stand_ins.has(value) { return }
+  stand_in = invention.invent(value, style, pairs)
+    else fail Refusal("the group {group} has no stand-in of this shape left")
+  pairs.add(value, stand_in)
+}
+
+// Rows that joined in the real files join in the converted ones, and no others do, however much
+// the table has grown in between.
+pub proof fn joins_are_kept(
+  earlier: Codebook,
+  later: Codebook,
+  group: Text,
+  one: Text,
+  other: Text,
+) {
+  require later.extends(earlier), earlier.stand_in(group, one) is not none
+
+  claim (earlier.stand_in(group, one) == later.stand_in(group, other)) == (one == other)
+}
+
+// Returns the shift for the dates of this customer, or of the customer who owns this value.
+pub fn Codebook.shift(self, group: Str, value: Str) -> Shift? {
+  customer = try @owners.customer_of(group, value)
+  if customer.id.is_empty() { return @unowned_shift }
+  (try @shifts.get(customer.group)).get(customer.id)
+}
+
+// Gives a customer a shift, unless they have one. A value that has an owner needs none of its own.
+pub fn Codebook.learn_customer(edit self, group: Str, id: Str) {
+  claim @extends(old self)
+
+  if id.is_empty() or @owners.is_owned(group) { return }
+  edit customers = @shifts.get_or_insert(group, Map())
+  if not customers.has(id) { customers[id] = dates.random_shift() }
+}
+
+pub fn Codebook.declare_owner(edit self, group: Str, owner_group: Str) {
+  claim @extends(old self)
+
+  if @shifts.has(group) {
+    fail Refusal("earlier sets shifted dates by the group {group}, so it can't have an owner now")
+  }
+
+  @owners.declare(group, owner_group)
+}
+
+pub fn Codebook.learn_owner(edit self, group: Str, value: Str, owner: Str) {
+  claim @extends(old self)
+
+  @owners.link(group, value, owner, @run)
+}

@@ -1,0 +1,49 @@
+test "a value keeps its stand-in, and shares it with no other" (values: List<(Text, Style)>) {
+  var book = Codebook.new(), first_given = Map<Text, Text?>()
+  for (value, style) in values + values {
+    book.learn_value("people", value, style)
+    given = book.stand_in("people", value)
+    expect first_given.get_or_insert(value, given) == given
+    book = bytes.try_decode<Codebook>(bytes.encode(book)) else panic("a table reads back")
+  }
+
+  expect Set.of(first_given.values().filter_map(given => given)).size == first_given.size
+}
+
+test "groups have nothing to do with each other" {
+  var book = Codebook.new()
+  book.learn_value("customer", "1234567890", :identifier)
+  expect book.stand_in("order", "1234567890") is none
+  book.learn_value("order", "1234567890", :identifier)
+  expect book.stand_in("order", "1234567890") != book.stand_in("customer", "1234567890")
+}
+
+test "customers get shifts of their own, and keep them" {
+  var book = Codebook.new(), seen = Set<Shift>()
+  for id in 0..100 {
+    book.learn_customer("customer", "{id}")
+    shift = book.shift("customer", "{id}") else panic("the customer was learned")
+    book.learn_customer("customer", "{id}")
+    expect book.shift("customer", "{id}") == shift
+    seen.add(shift)
+  }
+
+  expect seen.size > 70
+}
+
+test "an order has its customer's shift" {
+  var book = Codebook.new()
+  book.declare_owner("order", "customer")
+  book.learn_customer("order", "o1")
+  expect book.shift("order", "o1") is none
+
+  book.learn_owner("order", "o1", "ann")
+  book.learn_customer("customer", "ann")
+  expect book.shift("order", "o1") is some(shift) and book.shift("customer", "ann") == shift
+}
+
+test "a group that has shifted dates can't be given an owner" {
+  var book = Codebook.new()
+  book.learn_customer("order", "o1")
+  expect book.declare_owner("order", "customer") fails Refusal { .. }
+}
