@@ -61,7 +61,7 @@ fn DateFormat.arrange(self, year: Str, month: Str, day: Str) -> Text {
   parts.join(@separator)
 }
 
-pub fn DateFormat.write(self, date: Date) -> Text {
+fn DateFormat.write(self, date: Date) -> Text {
   width = if @is_padded { 2 } else { 1 }
   @arrange(date.year.zero_pad(4), date.month.zero_pad(width), date.day.zero_pad(width))
 }
@@ -83,6 +83,10 @@ pub fn DateFormat.read(self, cell: Str) -> DatedCell? {
   date = try Date.of(numbers[@order.year_at], numbers[@order.month_at], numbers[@order.day_at])
   if not rest.is_empty() and not is_time_of_day(rest) { return none }
   DatedCell { date: try MovableDate.of(date), time_of_day: rest }
+}
+
+pub fn DateFormat.write_moved(self, cell: DatedCell, shift: Shift) -> Text {
+  @write(moved(cell.date, shift)) + cell.time_of_day
 }
 
 const digits = ascii_set("0123456789")

@@ -2,8 +2,7 @@ fn format_named(name: Str) -> DateFormat { DateFormat.named(name) else panic("th
 
 fn shifted(format_name: Str, cell: Str, shift: Shift) -> Text? {
   format = format_named(format_name)
-  dated = try format.read(cell)
-  format.write(moved(dated.date, shift)) + dated.time_of_day
+  format.write_moved(try format.read(cell), shift)
 }
 
 test "a date keeps its format across months, years and leap days" {

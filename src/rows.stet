@@ -1,0 +1,123 @@
+// Applies the plan to a row. Learning from a row adds to the table, and converting one only reads
+// it, so the table can be saved in between.
+import ./codebook { Codebook }
+import ./dates { DateFormat, DatedCell }
+import ./plan { Plan, Treatment }
+import ./refusal { Refusal }
+
+// `owner_at` is the position of the column that the treatment names as its owner.
+pub data Column { name: Text, treatment: Treatment, owner_at: Size? }
+
+// One file's columns, in order.
+pub type Layout { pub readonly columns: List<Column> }
+
+pub fn Layout.of(file: Str, names: [Text], declared: Plan) -> Layout {
+  claim if succeeds {
+    result.columns.size == names.size and every at, name in names {
+      any rule in declared.rules {
+        rule.covers(file, name) and rule.treatment == result.columns[at].treatment
+      }
+    }
+  }
+
+  treatments = declared.treatments(file, names)
+  var columns = List<Column>()
+  for at, treatment in treatments {
+    columns.push(Column { name: names[at], treatment, owner_at: find_owner(treatment, names) })
+  }
+
+  Layout { columns }
+}
+
+fn find_owner(treatment: Treatment, names: [Text]) -> Size? {
+  owner = try treatment.owner()
+  names.find(owner.column) else fail Refusal("the owner column \"{owner.column}\" is missing")
+}
+
+fn Column.owner_cell(self, row: [Text]) -> Str {
+  row[@owner_at else panic("a treatment with an owner has the owner's position")]
+}
+
+// Adds whatever the table needs to convert this row.
+pub fn Layout.learn(self, row: [Text], edit book: Codebook) {
+  require row.size == @columns.size
+  claim book.extends(old book)
+
+  for at, column in @columns {
+    invariant book.extends(old book)
+
+    column.learn(row[at], row, edit book) catch e { fail e.at("column {column.name}") }
+  }
+}
+
+fn Column.learn(self, cell: Str, row: [Text], edit book: Codebook) {
+  claim book.extends(old book)
+
+  match @treatment {
+    :keep | :blank => {}
+    :replace(group, style, owner) => {
+      book.learn_value(group, cell, style)
+      if owner is not none { book.learn_owner(group, cell, @owner_cell(row)) }
+    }
+    :shift(format, placeholders, _) => _ = read_date(cell, format, placeholders)
+  }
+
+  if @treatment.owner() is some(owner) { book.learn_customer(owner.group, @owner_cell(row)) }
+}
+
+// Returns none for a cell that stands for "no date".
+fn read_date(cell: Str, format: DateFormat, placeholders: [Text]) -> DatedCell? {
+  if cell.is_empty() or placeholders.has(cell) { return none }
+  format.read(cell) else fail Refusal(
+    "expected a date as {format.name()} in the years 2 to 9998, or a declared placeholder"
+  )
+}
+
+pub fn Layout.convert(self, row: [Text], book: Codebook) -> List<Text> {
+  require row.size == @columns.size
+  claim if succeeds {
+    result.size == row.size
+      and every at, column in @columns { column.is_converted(row[at], result[at], row, book) }
+  }
+
+  var converted = List<Text>()
+  for at, column in @columns {
+    converted.push(column.convert(row[at], row, book) catch e { fail e.at("column {column.name}") })
+  }
+
+  converted
+}
+
+spec fn Column.is_converted(self, cell: Str, output: Str, row: [Text], book: Codebook) -> Bool {
+  match @treatment {
+    :keep => output == cell
+    :blank => output == ""
+    :replace(group, _, _) => book.stand_in(group, cell) == output
+    :shift(format, placeholders, owner) => if cell.is_empty() or placeholders.has(cell) {
+      output == cell
+    } else {
+      format.read(cell) is some(dated)
+        and @owner_at is some(at)
+        and row.get(at) is some(id)
+        and book.shift(owner.group, id) is some(shift)
+        and output == format.write_moved(dated, shift)
+    }
+  }
+}
+
+fn Column.convert(self, cell: Str, row: [Text], book: Codebook) -> Text {
+  claim if succeeds { @is_converted(cell, result, row, book) }
+
+  match @treatment {
+    :keep => cell
+    :blank => ""
+    :replace(group, _, _) =>
+      book.stand_in(group, cell) else fail Refusal("the file changed during the run")
+    :shift(format, placeholders, owner) => {
+      dated = read_date(cell, format, placeholders) else return cell
+      shift = book.shift(owner.group, @owner_cell(row))
+        else fail Refusal("no export so far says whose {owner.group} this is")
+      format.write_moved(dated, shift)
+    }
+  }
+}

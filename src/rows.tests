@@ -1,0 +1,68 @@
+import time
+
+const orders_plan = """
+  file,column,treatment,group,owner,placeholders
+  *,id,identifier,order,customer,
+  *,order,identifier,order,,
+  *,customer,identifier,customer,,
+  *,placed,date,,customer,
+  *,sent,date,,order,NULL|9999-12-31
+  *,total,keep,,,
+  *,note,blank,,,
+  """
+
+fn layout_of(names: [Text]) -> Layout { Layout.of("orders.csv", names, Plan.parse(orders_plan)) }
+
+fn learn_and_convert(names: [Text], row: [Text], edit book: Codebook) -> List<Text> {
+  book.declare_owner("order", "customer")
+  layout = layout_of(names)
+  layout.learn(row, edit book)
+  layout.convert(row, book)
+}
+
+fn day(text: Str) -> Int {
+  (time.Date.parse(text) else panic("that's a date")).day_number()
+}
+
+test "each column gets its treatment, and dates in two files keep their interval" {
+  var book = Codebook.new()
+  order = learn_and_convert(
+    ["id", "customer", "placed", "total", "note"],
+    ["A-1", "77", "2026-02-27", "9.50", "ring Ann"],
+    edit book,
+  )
+  shipment = learn_and_convert(["sent", "order"], ["2026-03-02", "A-1"], edit book)
+
+  expect order[0] != "A-1" and order[0] == shipment[1] and order[1] != "77"
+  expect order[2] != "2026-02-27" and day(shipment[0]) - day(order[2]) == 3
+  expect order[3..] == ["9.50", ""]
+}
+
+test "an empty date and a declared placeholder stay as they are" {
+  var book = Codebook.new()
+  cell = each("", "NULL", "9999-12-31")
+  expect learn_and_convert(["sent", "order"], [cell, ""], edit book) == [cell, ""]
+}
+
+test "a date with no customer still moves" {
+  var book = Codebook.new()
+  converted = learn_and_convert(["placed", "customer"], ["2026-02-27", ""], edit book)
+  expect day(converted[0]) != day("2026-02-27")
+}
+
+test "a cell that isn't a date is refused before anything is saved" {
+  var book = Codebook.new()
+  message =
+    "column placed: expected a date as YYYY-MM-DD in the years 2 to 9998, or a declared placeholder"
+  expect layout_of(["placed", "customer"])
+    .learn([each("soon", "9999-12-31"), "77"], edit book) fails Refusal { message }
+}
+
+test "a date isn't shifted by a guess" {
+  var book = Codebook.new()
+  expect learn_and_convert(["sent", "order"], ["2026-03-02", "A-1"], edit book) fails Refusal {
+    message: "column sent: no export so far says whose order this is",
+  }
+
+  expect layout_of(["placed"]) fails Refusal { message: "the owner column \"customer\" is missing" }
+}
