@@ -121,3 +121,8 @@ fn Column.convert(self, cell: Str, row: [Text], book: Codebook) -> Text {
     }
   }
 }
+
+// A blanked cell is always null, or its quotes would show that it had a value.
+pub fn Layout.nulls_after(self, nulls: [Bool]) -> List<Bool> {
+  List.filled_by(nulls.size, at => nulls[at] or @columns[at].treatment is :blank)
+}

@@ -1,0 +1,72 @@
+import system { FakeDisk }
+import ./manifest { Manifest }
+
+with Fs, Disk, FileInfo, FileControl = FakeDisk.new()
+
+const plan_text = "file,column,treatment,group,owner\n*,a,keep,,\n*,b,keep,,\n*,note,blank,,\n"
+  + "*,id,identifier,customer,\n*,born,date,,id"
+
+fn sheet_of(contents: [u8]) -> Sheet {
+  Fs.files["export/f.csv"] = contents
+  folder = io.Folder.open_to_read("export")
+  Sheet.open(folder, Manifest.of(folder).entries[0], Plan.parse(plan_text))
+}
+
+fn converted(contents: [u8]) -> Text {
+  var book = Codebook.new(), output = List<u8>()
+  sheet_of(contents).learn(edit book)
+  sheet_of(contents).convert(book, piece => output.extend(piece))
+  output.utf8_lossy()
+}
+
+test "a file keeps its separator, line endings, byte-order mark and nulls" {
+  contents = each(
+    "a,b\n",
+    "a,b\n1,\"two\r\n\nlines, \"\"quoted\"\"\"\n",
+    "\u{feff}a;b\r\n1,5;x\r\n",
+    "a\tb\n\t\"\"\n",
+    "a| b\n1| 2\n",
+    "a\n1\n\n\"\"\n",
+  )
+  expect converted(contents) == contents
+}
+
+test "a blanked column doesn't show which cells had a value" {
+  expect converted("a,note\n1,secret\n\n2,\n3,\"\"") == "a,note\n1,\n2,\n3,\n"
+}
+
+test "a damaged file is refused, with the place" {
+  (contents, start) = each(
+    ("", "f.csv has no header"),
+    ("\n\n", "f.csv has no header"),
+    ("a,c\n", "f.csv: the plan has no treatment for the column \"c\""),
+    ("a,a\n1,2\n", "f.csv, line 1: "),
+    ("a,b\n1,2\n1,2,secret\n", "f.csv, line 3: "),
+    ("a,b\nsecret\n", "f.csv, line 2: "),
+    ("a,b\n1,\"secret\n3,4\n", "f.csv, line 2: "),
+    ("id,born\n1,\n2,secret\n", "f.csv, line 3: column born: expected a date"),
+  )
+  message = converted(contents) catch Refusal(e) { e.message }
+  expect message.starts_with(start) and not message.contains("secret")
+}
+
+test "a file that isn't UTF-8 is refused" {
+  expect converted(concat(["a,b\n1,", [0xe9], "\n"])) fails Refusal { .. }
+}
+
+test "a file that changes after its checksum was taken is refused" {
+  opened = sheet_of("a,b\n1,2\n")
+  io.open_to_write("export/f.csv").add("3,4\n")
+  expect opened.convert(Codebook.new(), _ => {}) fails Refusal {
+    message: "f.csv changed during the run",
+  }
+}
+
+test "no damage to a row lets a real value through" (position: u16, new_byte: u8?) {
+  header = "id,born,note\n"
+  var body = copy "\"secret,1\",2026-01-31 10:00,\"a\nsecret\"\r\nsecret2,,secret\n".bytes
+  at = Int(position) % body.size
+  if new_byte is some(byte) { body[at] = byte } else { body.truncate(at) }
+  output = converted(concat([header, body])) catch Refusal(e) { e.message }
+  expect not output.contains("secret") and not output.contains("2026-01-31")
+}
