@@ -1,0 +1,95 @@
+// The private folder that holds one client's substitution table.
+import bytes
+import file_changes
+import file_details
+import file_trees
+import io
+import sha256
+import unix { Process }
+import ./codebook { Codebook }
+import ./refusal { Refusal }
+
+const table_file = "table"
+
+// Other runs are kept out until this is dropped, or the process ends in any way.
+pub type Vault { folder: io.Folder, _lock: io.Lock }
+
+// Only this makes a new table, so that a mistyped path can't quietly give everyone new stand-ins.
+pub fn create(path: Path) {
+  io.make_private_folders(path)
+  vault = lock_private_folder(path)
+  if not vault.folder.list_names().all(file_trees.is_unfinished) {
+    fail Refusal("{path.display()} isn't empty")
+  }
+
+  _ = vault.save(Codebook.new())
+}
+
+pub fn open(path: Path) -> Vault {
+  if not io.exists("{path}/{table_file}") {
+    fail Refusal("{path.display()} isn't a vault. For a new client, make one with `standin init`")
+  }
+
+  vault = lock_private_folder(path)
+  _ = file_changes.remove_temps(path)
+  vault
+}
+
+fn lock_private_folder(path: Path) -> Vault {
+  folder = io.Folder.open_to_edit(path)
+  details = file_details.metadata_of(folder)
+  if details.user != Process.user() or (details.mode & 0o077) != 0 {
+    fail Refusal("{folder.name} has to belong to you, and be closed to others (chmod 700)")
+  }
+
+  lock = folder.lock(wait: 0s) catch io.Error { reason: :busy, .. } {
+    fail Refusal("another run is using {folder.name}")
+  }
+
+  Vault { folder, _lock: lock }
+}
+
+// A table that's safely on the disk. Only `load` and `save` make one, and nothing can add to it.
+pub type SavedCodebook { pub readonly book: Codebook }
+
+pub fn SavedCodebook.into_unsaved(take self) -> Codebook { take @book }
+
+pub fn Vault.load(self) -> SavedCodebook {
+  claim if succeeds { io.Folder.sync returned _ }
+
+  @folder.sync()  // The last run may have been killed between its rename and its sync.
+  book = bytes.try_decode<Codebook>(@read_checked(table_file)) else fail @damaged(table_file)
+  SavedCodebook { book }
+}
+
+pub fn Vault.save(self, take book: Codebook) -> SavedCodebook {
+  claim if succeeds { identical(result.book, old book) }
+  claim if succeeds {
+    any io.Folder.save(_, name, contents, _, is_durable) returned _ {
+      name == table_file and is_durable and contents.starts_with(bytes.encode(result.book))
+    }
+  }
+
+  @save_checked(table_file, bytes.encode(book))
+  SavedCodebook { book }
+}
+
+// A file ends with its checksum, since a flipped bit would otherwise just be another stand-in.
+const checksum_size = 32
+
+fn Vault.save_checked(self, name: Str, take contents: List<u8>) {
+  contents.extend(sha256.sha256(contents))
+  @folder.save(name, contents, mode: 0o600)
+}
+
+fn Vault.read_checked(self, name: Str) -> List<u8> {
+  var contents = @folder.read(name)
+  if contents.size < checksum_size { fail @damaged(name) }
+  checksum = contents.split_off(contents.size - checksum_size)
+  if checksum != sha256.sha256(contents) { fail @damaged(name) }
+  contents
+}
+
+fn Vault.damaged(self, name: Str) -> Refusal {
+  Refusal("{@folder.name_of(name)} is damaged. Restore it from your latest backup")
+}

@@ -1,0 +1,51 @@
+import system { FakeDisk }
+import unix { FakeProcess }
+
+with Fs, Disk, FileInfo, FileControl = FakeDisk.new(), Process = FakeProcess.new()
+
+test "a saved table survives a power cut" {
+  create("vault")
+  var book = open("vault").load().into_unsaved()
+  book.learn_value("person", "Ann", :name)
+  _ = open("vault").save(book)
+  Disk.restart(each(0..10))
+  expect open("vault").load().book == book
+}
+
+test "a vault is private, and is refused once it isn't" {
+  create("vault")
+  expect file_details.metadata("vault", true)?.mode == 0o700
+  expect file_details.metadata("vault/table", true)?.mode == 0o600
+
+  if each(false, true) {
+    file_details.chmod("vault", each(0o750, 0o701))
+  } else {
+    file_details.chown("vault", 1234, none)
+  }
+
+  expect open("vault") fails Refusal { .. }
+}
+
+test "a table is never replaced by a new one" {
+  expect open("vault") fails Refusal { .. }
+  create("vault")
+  expect create("vault") fails Refusal { message: "vault isn't empty" }
+}
+
+test "one run has the vault at a time" {
+  create("vault")
+  first = open("vault")
+  expect open("vault") fails Refusal { message: "another run is using vault" }
+  _ = take first
+  _ = open("vault")
+}
+
+test "any damage to the table is noticed" (position: u16, is_cut: Bool) {
+  create("vault")
+  edit contents = Fs.files["vault/table"]
+  at = Int(position) % contents.size
+  if is_cut { contents.truncate(at) } else { contents[at] ^= 1 }
+  expect open("vault").load() fails Refusal {
+    message: "vault/table is damaged. Restore it from your latest backup",
+  }
+}
