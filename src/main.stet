@@ -1,23 +1,56 @@
 import cli
 import io
 import system
+import ./conversion
+import ./delivery { SetName }
+import ./places { Places }
+import ./plan { Plan }
 import ./refusal { Refusal }
 import ./vault
 
 // Turns a client's CSV exports into test data whose files still join.
 type Command =
-  | init(VaultOption)  // make a private vault for a new client
+  | init(VaultOption)                          // make a private vault for a new client
+  | convert(export: cli.File, ConvertOptions)  // convert a folder of CSV files, and deliver it
 
 data VaultOption {
   vault: cli.File,  // the private folder for this client's substitutions
 }
 
+data ConvertOptions {
+  plan: cli.File,      // the CSV file that gives each column's treatment
+  vault: cli.File,     // the private folder for this client's substitutions
+  delivery: cli.File,  // the folder that the developers can see
+  set: SetName,        // what to call the finished set there
+  staging: cli.File?,  // where to put it together, if the vault is on another disk
+}
+
 Command is cli.Cli
 VaultOption is cli.Cli { vault as "--vault DIR" }
+
+ConvertOptions is cli.Cli {
+  plan as "--plan FILE",
+  vault as "--vault DIR",
+  delivery as "--delivery DIR",
+  set as "--set NAME",
+  staging as "--staging DIR"
+}
+
+fn convert(export: Path, options: ConvertOptions) {
+  declared = Plan.parse(io.read_text(options.plan.path())) catch Refusal(e) {
+    fail e.at(options.plan.text())
+  }
+
+  vault_path = options.vault.path()
+  staging: Path = if options.staging is some(named) { named.path() } else { "{vault_path}/staging" }
+  folders = Places { export, vault: vault_path, staging, delivery: options.delivery.path() }
+  conversion.convert(folders, declared, options.set)
+}
 
 fn run(command: Command) {
   match command {
     :init(options) => vault.create(options.vault.path())
+    :convert(export, options) => convert(export.path(), options)
   }
 }
 

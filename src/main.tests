@@ -1,11 +1,166 @@
 // These tests run the real main on a simulated machine.
-import server/scenarios { CommandResult, run_command }
+import file_details
+import server/scenarios { CommandResult, main_host, read_file_bytes, run_command, write_file }
+import ./example { expect_faithful }
 
-test "init makes a vault, once" with scenarios {
-  scenarios.run(main, autostart: false, () => {
+// The machine starts with the example's files, a new vault and an empty delivery folder.
+fn with_example(scene: fn()) {
+  scenarios.run(main, autostart: false, files: example.files, () => {
+    make_folder("delivery")
     expect run_command("init --vault vault") == CommandResult {}
-    expect run_command("init --vault vault")
-      == CommandResult { exit_code: 1, stderr: "standin: vault isn't empty\n" }
-    expect run_command("init").exit_code == 2
+    scene()
+  })
+}
+
+fn make_folder(path: Path) {
+  expect main_host()
+    .run_function(
+      () => {
+        io.make_folders(path)
+        true
+      } catch _ {
+        false
+      }
+    )
+}
+
+fn make_link(target: Path, at: Path) {
+  expect main_host()
+    .run_function(
+      () => {
+        file_details.make_symlink(target, at)
+        true
+      } catch _ {
+        false
+      }
+    )
+}
+
+fn converting(export: Str, set: Str) -> Text {
+  "convert {export} --plan plan.csv --vault vault --delivery delivery --set {set}"
+}
+
+fn files_in(folder: Str) -> List<Text> {
+  main_host()
+    .edit_disk(disk => disk.files.keys().filter(path => path.starts_with("{folder}/")).sorted())
+}
+
+fn refused(message: Str) -> CommandResult {
+  CommandResult { exit_code: 1, stderr: "standin: {message}\n" }
+}
+
+const january_files: List<Text> = [
+  "delivery/jan/customers.csv",
+  "delivery/jan/orders-01.csv",
+  "delivery/jan/shipments-01.csv",
+]
+
+test "init doesn't replace a vault" with scenarios {
+  with_example(() => {
+    expect run_command("init --vault vault") == refused("vault isn't empty")
+  })
+}
+
+test "two months join each other, and only their files are delivered" with scenarios {
+  with_example(() => {
+    expect run_command(converting("january", "jan")) == CommandResult {
+      stdout: "converted customers.csv\nconverted orders-01.csv\nconverted shipments-01.csv\n"
+        + "delivered jan\n",
+    }
+
+    expect files_in("delivery") == january_files
+    expect run_command(converting("february", "feb")).exit_code == 0
+    expect_faithful([("january", "jan"), ("february", "feb")])
+  })
+}
+
+test "a mistake in the last file stops the run before anything is saved" with scenarios {
+  (contents, message) = each(
+    ("order,phone\n50017,555\n", ": the plan has no treatment for the column \"phone\""),
+    ("order\n\"50017\n", ", line 2: a quote isn't closed"),
+  )
+  with_example(() => {
+    table_before = read_file_bytes("vault/table")
+    write_file("january/shipments-late.csv", contents)
+    expect run_command(converting("january", "jan")) == refused("shipments-late.csv{message}")
+    expect files_in("delivery") == [] and files_in("vault") == ["vault/table"]
+    expect read_file_bytes("vault/table") == table_before
+  })
+}
+
+test "a shipment waits for the export that has its order" with scenarios {
+  with_example(() => {
+    expect run_command(converting("february", "feb")).stderr
+      == "standin: shipments-02.csv, line 2: column arrived: no export so far says whose order this is\n"
+    expect files_in("delivery") == []
+    expect run_command(converting("january", "jan")).exit_code == 0
+    expect run_command(converting("february", "feb")).exit_code == 0
+    expect_faithful([("january", "jan"), ("february", "feb")])
+    expect files_in("vault/staging") == []
+  })
+}
+
+test "a vault inside the delivery folder is refused, however it's named" with scenarios {
+  with_example(() => {
+    make_link("/here", "/tmp/shared")
+    folder = each(".", "vault", "delivery/..", "/tmp/shared", "vault/out")
+    expect run_command("convert january --plan plan.csv --vault vault --delivery {folder} --set a")
+      == refused("the vault and delivery folders can't be inside one another")
+  })
+}
+
+// The limits in package.stet refuse this first, since anyone who can write there could move the
+// link.
+test "a delivery folder can't be named by a link inside itself" with scenarios {
+  with_example(() => {
+    make_link(".", "shared")
+    expect run_command("convert january --plan plan.csv --vault vault --delivery shared --set a")
+      == CommandResult { exit_code: 3, stderr: "standin: \"shared\": access is denied\n" }
+  })
+}
+
+test "real or unfinished files can't be in the delivery folder" with scenarios {
+  with_example(() => {
+    expect run_command(converting("delivery/raw", "jan"))
+      == refused("the export and delivery folders can't be inside one another")
+    expect run_command("{converting("january", "jan")} --staging delivery/tmp")
+      == refused("the staging and delivery folders can't be inside one another")
+  })
+}
+
+test "an export can't bring the table in by a link" with scenarios {
+  with_example(() => {
+    make_link("../vault/table", "january/orders-02.csv")
+    expect run_command(converting("january", "jan"))
+      == refused("orders-02.csv isn't a regular file")
+  })
+}
+
+test "a delivery folder on another disk needs a staging folder beside it" with scenarios {
+  with_example(() => {
+    make_folder("/tmp/delivery")
+    command = "convert january --plan plan.csv --vault vault --delivery /tmp/delivery --set jan"
+    expect run_command(command).stderr.ends_with("Name a folder beside it with --staging\n")
+    expect run_command("{command} --staging /tmp/staging").exit_code == 0
+    expect files_in("/tmp") == january_files.map(path => "/tmp/{path}")
+  })
+}
+
+test "a delivered set is never replaced" with scenarios {
+  with_example(() => {
+    expect run_command(converting("january", "jan")).exit_code == 0
+    expect run_command(converting("february", "jan"))
+      == refused("delivery/jan already holds something else. Remove it, or use another --set")
+    expect files_in("delivery") == january_files
+  })
+}
+
+test "each kind of failure has its exit code" with scenarios {
+  with_example(() => {
+    make_folder("empty")
+    expect run_command(converting("empty", "jan")) == refused("empty has no files")
+    expect run_command(converting("january", each("../jan", ".jan"))).exit_code == 2
+    expect run_command(converting("march", "mar"))
+      == CommandResult { exit_code: 3, stderr: "standin: \"march\": no such file or folder\n" }
   })
 }

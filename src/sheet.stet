@@ -128,7 +128,7 @@ pub fn Sheet.learn(take self, edit book: Codebook) {
 const piece_bytes = 64 * 1024
 
 // Passes the converted file to `add`, in pieces.
-pub fn Sheet.convert(take self, book: Codebook, add: fn([u8]) fails io.Error) {
+pub fn Sheet.convert(edit self, book: Codebook, add: fn([u8]) fails io.Error) {
   if @dialect.has_byte_order_mark { add(byte_order_mark) }
   var writer = csv.Writer.for_programs(@dialect.separator, @dialect.line_ending)
   writer.write_row(@parser.names)

@@ -15,7 +15,8 @@ fn sheet_of(contents: [u8]) -> Sheet {
 fn converted(contents: [u8]) -> Text {
   var book = Codebook.new(), output = List<u8>()
   sheet_of(contents).learn(edit book)
-  sheet_of(contents).convert(book, piece => output.extend(piece))
+  var source = sheet_of(contents)
+  source.convert(book, piece => output.extend(piece))
   output.utf8_lossy()
 }
 
@@ -55,7 +56,7 @@ test "a file that isn't UTF-8 is refused" {
 }
 
 test "a file that changes after its checksum was taken is refused" {
-  opened = sheet_of("a,b\n1,2\n")
+  var opened = sheet_of("a,b\n1,2\n")
   io.open_to_write("export/f.csv").add("3,4\n")
   expect opened.convert(Codebook.new(), _ => {}) fails Refusal {
     message: "f.csv changed during the run",

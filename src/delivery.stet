@@ -1,0 +1,57 @@
+// Puts a set together in the staging folder, and moves it to the delivery folder in one step.
+import io
+import ./owners { RunId }
+import ./places { Places }
+import ./refusal { Refusal }
+import ./sheet { Sheet }
+import ./vault { SavedCodebook }
+
+// The name of a set's folder in the delivery folder.
+pub type SetName = Text
+  where not it.is_empty() and not it.has('/') and not it.starts_with("."),
+    "has to be a name with no slash, and no dot at its start"
+
+pub type Dock { staging: io.Folder, delivery: io.Folder }
+
+pub fn Dock.open(places: Places) -> Dock {
+  delivery = io.Folder.open_to_edit(places.delivery)
+  io.make_private_folders(places.staging)
+  staging = io.Folder.open_to_edit(places.staging)
+  if staging.stat()?.device != delivery.stat()?.device { fail different_disks() }
+  Dock { staging, delivery }
+}
+
+// A copy to another disk would show the developers a set that's half there.
+fn different_disks() -> Refusal {
+  Refusal("the delivery folder is on another disk or mount. Name a folder beside it with --staging")
+}
+
+// Each run has a folder of its own, so it can't pick up a file that was made from another table.
+fn folder_of(run: RunId) -> Text { "standin-{Int(run)}" }
+
+pub fn Dock.prepare(self, run: RunId) { @staging.make_folders(folder_of(run)) }
+
+pub fn Dock.discard(self, run: RunId) { @staging.remove_tree(folder_of(run)) }
+
+// The file gets its name only once all of it is on the disk.
+pub fn Dock.stage(self, name: Str, take source: Sheet, saved: SavedCodebook) {
+  @staging.save_with("{folder_of(saved.book.run)}/{name}", add => source.convert(saved.book, add))
+}
+
+pub fn Dock.check_name_is_free(self, set: SetName) {
+  if @delivery.exists(set) { fail @name_is_taken(set) }
+}
+
+fn Dock.name_is_taken(self, set: SetName) -> Refusal {
+  Refusal("{@delivery.name_of(set)} already holds something else. Remove it, or use another --set")
+}
+
+pub fn Dock.deliver(self, run: RunId, set: SetName) {
+  @staging.rename_new(folder_of(run), set, into: @delivery) catch e {
+    match e.reason {
+      :exists => fail @name_is_taken(set)
+      :cross_device => fail different_disks()
+      else => fail e
+    }
+  }
+}
