@@ -1,7 +1,9 @@
-// One run: read the whole export, save the table, write the files, and deliver them.
+// One run: read the whole export, save the table, write the files, and deliver them. If it's
+// stopped at any point, running it again finishes the work.
 import io
 import printf
 import ./delivery { Dock, SetName }
+import ./ledger { Progress, Source }
 import ./manifest { Entry, Manifest }
 import ./places { Places }
 import ./plan { Plan }
@@ -23,20 +25,44 @@ fn Export.open(path: Path, take declared: Plan) -> Export {
 fn Export.sheet(self, entry: Entry) -> Sheet { Sheet.open(@folder, entry, @plan) }
 
 pub fn convert(folders: Places, take declared: Plan, set: SetName) {
-  claim before Dock.deliver { Places.check_apart returned _ and stage_all returned _ }
+  claim before Dock.deliver {
+    Places.check_apart returned _ and stage_all returned _ and Dock.seal returned _
+  }
 
   folders.check_apart()
   safe = vault.open(folders.vault)
   export = Export.open(folders.export, declared)
   dock = Dock.open(folders)
-  dock.check_name_is_free(set)
+  source = Source { plan: export.plan.digest, files: export.files }
+  earlier = safe.ledger().progress(set, source)
+  if dock.has_name(set) { return confirm_delivery(set, earlier, dock, safe) }
 
-  loaded = safe.load()
-  dock.discard(loaded.book.run)
-  saved = learn_and_save(export, loaded, safe)
+  var saved = safe.load()
+  if earlier?.run != saved.book.run {
+    dock.discard(saved.book.run)
+    saved = learn_and_save(export, saved, safe)
+  }
+
+  run = saved.book.run
+  safe.record(set, Progress { source, run, stage: :writing })
   stage_all(export, saved, dock)
-  dock.deliver(saved.book.run, set)
-  Console.print("delivered {set}")
+  output = dock.seal(run, export.files)
+  safe.record(set, Progress { source, run, stage: :ready(output) })
+  dock.deliver(run, set)
+  safe.record(set, Progress { source, run, stage: :delivered(output) })
+  report("delivered", set)
+}
+
+fn confirm_delivery(set: SetName, earlier: Progress?, dock: Dock, safe: Vault) {
+  progress = earlier else fail dock.name_is_taken(set)
+  output = match progress.stage {
+    :writing => fail dock.name_is_taken(set)
+    :ready(files) | :delivered(files) => files
+  }
+
+  dock.confirm(set, output)
+  safe.record(set, Progress { ..progress, stage: :delivered(output) })
+  report("already delivered", set)
 }
 
 fn learn_and_save(export: Export, take loaded: SavedCodebook, safe: Vault) -> SavedCodebook {
@@ -53,9 +79,17 @@ fn learn_and_save(export: Export, take loaded: SavedCodebook, safe: Vault) -> Sa
 }
 
 fn stage_all(export: Export, saved: SavedCodebook, dock: Dock) {
+  claim if succeeds { Dock.stage never failed }
+
   dock.prepare(saved.book.run)
   for entry in export.files.entries {
-    dock.stage(entry.name, export.sheet(entry), saved)
-    Console.print("converted {printf.replace_control_chars(entry.name)}")
+    if dock.is_staged(saved.book.run, entry.name) {
+      report("already converted", entry.name)
+    } else {
+      dock.stage(entry.name, export.sheet(entry), saved)
+      report("converted", entry.name)
+    }
   }
 }
+
+fn report(step: Str, name: Str) { Console.print("{step} {printf.replace_control_chars(name)}") }

@@ -1,5 +1,7 @@
 // Puts a set together in the staging folder, and moves it to the delivery folder in one step.
+import file_trees
 import io
+import ./manifest { Manifest }
 import ./owners { RunId }
 import ./places { Places }
 import ./refusal { Refusal }
@@ -38,11 +40,40 @@ pub fn Dock.stage(self, name: Str, take source: Sheet, saved: SavedCodebook) {
   @staging.save_with("{folder_of(saved.book.run)}/{name}", add => source.convert(saved.book, add))
 }
 
-pub fn Dock.check_name_is_free(self, set: SetName) {
-  if @delivery.exists(set) { fail @name_is_taken(set) }
+pub fn Dock.is_staged(self, run: RunId, name: Str) -> Bool {
+  @staging.exists("{folder_of(run)}/{name}")
 }
 
-fn Dock.name_is_taken(self, set: SetName) -> Refusal {
+// Checks that the staged files are those of the export and no others, and returns their manifest.
+pub fn Dock.seal(self, run: RunId, export: Manifest) -> Manifest {
+  claim if succeeds { result.names() == export.names() }
+
+  folder = @staging.subfolder(folder_of(run))
+  for name in folder.list_names() {
+    if file_trees.is_unfinished(name) { folder.remove(name) }
+  }
+
+  folder.sync()  // A killed run may have named a file without syncing the name.
+  staged = Manifest.of(folder)
+  if staged.names() != export.names() {
+    fail Refusal("something else has changed {folder.name}. Remove it, and run this again")
+  }
+
+  staged
+}
+
+pub fn Dock.has_name(self, set: SetName) -> Bool { @delivery.exists(set) }
+
+// Fails unless the delivered set is the one with this manifest. Whoever delivered it may have been
+// killed before its sync, so this makes it durable too.
+pub fn Dock.confirm(self, set: SetName, expected: Manifest) {
+  is_folder = @delivery.stat(set)?.kind == :folder
+  if not is_folder or Manifest.of(@delivery.subfolder(set)) != expected { fail @name_is_taken(set) }
+  @delivery.sync()
+  @staging.sync()
+}
+
+pub fn Dock.name_is_taken(self, set: SetName) -> Refusal {
   Refusal("{@delivery.name_of(set)} already holds something else. Remove it, or use another --set")
 }
 

@@ -1,5 +1,6 @@
 import cli
 import io
+import printf
 import system
 import ./conversion
 import ./delivery { SetName }
@@ -12,6 +13,7 @@ import ./vault
 type Command =
   | init(VaultOption)                          // make a private vault for a new client
   | convert(export: cli.File, ConvertOptions)  // convert a folder of CSV files, and deliver it
+  | status(VaultOption)                        // list the sets, and whether each was delivered
 
 data VaultOption {
   vault: cli.File,  // the private folder for this client's substitutions
@@ -47,10 +49,17 @@ fn convert(export: Path, options: ConvertOptions) {
   conversion.convert(folders, declared, options.set)
 }
 
+fn print_status(path: Path) {
+  for set, progress in vault.open(path).ledger().sets {
+    Console.print("{printf.replace_control_chars(set)}: {progress.summary()}")
+  }
+}
+
 fn run(command: Command) {
   match command {
     :init(options) => vault.create(options.vault.path())
     :convert(export, options) => convert(export.path(), options)
+    :status(options) => print_status(options.vault.path())
   }
 }
 

@@ -1,6 +1,8 @@
 // These tests run the real main on a simulated machine.
 import file_details
-import server/scenarios { CommandResult, main_host, read_file_bytes, run_command, write_file }
+import server/scenarios {
+  CommandResult, main_host, read_file, read_file_bytes, run_command, write_file,
+}
 import ./example { expect_faithful }
 
 // The machine starts with the example's files, a new vault and an empty delivery folder.
@@ -162,5 +164,67 @@ test "each kind of failure has its exit code" with scenarios {
     expect run_command(converting("january", each("../jan", ".jan"))).exit_code == 2
     expect run_command(converting("march", "mar"))
       == CommandResult { exit_code: 3, stderr: "standin: \"march\": no such file or folder\n" }
+  })
+}
+
+// Runs January's conversion on a disk that has no room for its last file.
+fn interrupt_january() {
+  write_file("january/shipments-02.csv", "order\n" + "50017\n".repeat(2000))
+  main_host().edit_disk(disk => { disk.max_file_size = 10_000 })
+  expect run_command(converting("january", "jan")).exit_code == 3
+  main_host().edit_disk(disk => { disk.max_file_size = 1 << 30 })
+  expect files_in("delivery") == []
+}
+
+test "a run carries on after the files that were finished" with scenarios {
+  with_example(() => {
+    interrupt_january()
+    expect run_command("status --vault vault").stdout == "jan: unfinished, 4 files\n"
+    expect run_command(converting("january", "jan")).stdout.lines() == [
+      "already converted customers.csv",
+      "already converted orders-01.csv",
+      "already converted shipments-01.csv",
+      "converted shipments-02.csv",
+      "delivered jan",
+    ]
+    expect run_command("status --vault vault").stdout == "jan: delivered, 4 files\n"
+    expect_faithful([("january", "jan")])
+  })
+}
+
+test "nothing is carried over once the plan or a file has been corrected" with scenarios {
+  (path, right, wrong) =
+    each(("plan.csv", "notes,blank", "notes,keep"), ("january/orders-01.csv", "19.90", "91.90"))
+  with_example(() => {
+    corrected = read_file(path) else panic("the example has this file")
+    write_file(path, corrected.replace(right, wrong))
+    interrupt_january()
+    write_file(path, corrected)
+    expect not run_command(converting("january", "jan")).stdout.contains("already")
+    expect_faithful([("january", "jan")])
+  })
+}
+
+test "a stray file among the staged ones stops the delivery" with scenarios {
+  with_example(() => {
+    interrupt_january()
+    write_file("{files_in("vault/staging")[0]}.table", "secret")
+    expect run_command(converting("january", "jan")).stderr.contains("something else has changed")
+    expect files_in("delivery") == []
+  })
+}
+
+test "a finished run can be repeated, and gives the same files" with scenarios {
+  with_example(() => {
+    command = converting("january", "jan")
+    expect run_command(command).exit_code == 0
+    expect run_command(command) == CommandResult { stdout: "already delivered jan\n" }
+    expect run_command(converting("january", "again")).exit_code == 0
+    for path in january_files {
+      expect read_file(path.replace("jan", "again")) == read_file(path)
+    }
+
+    write_file(january_files[0], "a developer's edit")
+    expect run_command(command).stderr.contains("already holds something else")
   })
 }

@@ -22,3 +22,5 @@ pub fn Manifest.of(folder: io.Folder) -> Manifest {
 
   Manifest { entries }
 }
+
+pub fn Manifest.names(self) -> List<Text> { @entries.map(entry => entry.name) }

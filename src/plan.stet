@@ -1,7 +1,9 @@
 // The plan is a CSV file with a row for each column of the export, which declares its treatment.
 import csv
 import glob
+import sha256
 import ./dates { DateFormat }
+import ./manifest { Digest }
 import ./refusal { Refusal }
 import ./shapes { Style }
 
@@ -29,7 +31,7 @@ pub fn Rule.covers(self, file: Str, column: Str) -> Bool {
   @column == column and glob.matches_wildcard(@file, file)
 }
 
-pub data Plan { rules: List<Rule> }
+pub data Plan { rules: List<Rule>, digest: Digest }
 
 // A row as it's written in the plan.
 data Row {
@@ -55,7 +57,7 @@ pub fn Plan.parse(text: Str) -> Plan {
     rules.push(Rule { file: row.file, column: row.column, treatment })
   }
 
-  Plan { rules }
+  Plan { rules, digest: sha256.sha256(text) }
 }
 
 fn Row.parse_treatment(self, rows: [Row]) -> Treatment {

@@ -1,4 +1,4 @@
-// The private folder that holds one client's substitution table.
+// The private folder that holds one client's substitution table, and the ledger of their sets.
 import bytes
 import file_changes
 import file_details
@@ -7,9 +7,11 @@ import io
 import sha256
 import unix { Process }
 import ./codebook { Codebook }
+import ./ledger { Ledger, Progress }
 import ./refusal { Refusal }
 
 const table_file = "table"
+const ledger_file = "sets"
 
 // Other runs are kept out until this is dropped, or the process ends in any way.
 pub type Vault { folder: io.Folder, _lock: io.Lock }
@@ -72,6 +74,17 @@ pub fn Vault.save(self, take book: Codebook) -> SavedCodebook {
 
   @save_checked(table_file, bytes.encode(book))
   SavedCodebook { book }
+}
+
+pub fn Vault.ledger(self) -> Ledger {
+  contents = @read_checked(ledger_file) catch io.Error { reason: :missing, .. } { return Ledger {} }
+  bytes.try_decode<Ledger>(contents) else fail @damaged(ledger_file)
+}
+
+pub fn Vault.record(self, set: Str, take progress: Progress) {
+  var updated = @ledger()
+  updated.sets[set] = progress
+  @save_checked(ledger_file, bytes.encode(updated))
 }
 
 // A file ends with its checksum, since a flipped bit would otherwise just be another stand-in.
