@@ -1,7 +1,9 @@
 // These tests run the real main on a simulated machine.
 import file_details
+import file_trees
 import server/scenarios {
-  CommandResult, main_host, read_file, read_file_bytes, run_command, write_file,
+  CommandResult, check_all_or_nothing, check_concurrent, power_loss, main_host, read_file,
+  read_file_bytes, run_command, write_file,
 }
 import ./example { expect_faithful }
 
@@ -227,4 +229,68 @@ test "a finished run can be repeated, and gives the same files" with scenarios {
     write_file(january_files[0], "a developer's edit")
     expect run_command(command).stderr.contains("already holds something else")
   })
+}
+
+// The converted files that are on the disk, staged or delivered, by name.
+fn finished_files() -> Map<Text, Text?> {
+  var found = Map<Text, Text?>()
+  for path in files_in("vault/staging") + files_in("delivery") {
+    name = path.cut_last('/').1 else panic("it's in a folder")
+    if not file_trees.is_unfinished(name) { found[name] = read_file(path) }
+  }
+
+  found
+}
+
+test "whatever fails, a set is whole or absent, and its substitutions were saved" with scenarios {
+  with_example(() => {
+    result = simulate(() => run_command(converting("january", "jan")))
+    expect files_in("delivery") == january_files
+      or (files_in("delivery") == [] and result.exit_code != 0)
+
+    // A set with another name takes nothing from the stopped run except the table.
+    written = finished_files()
+    power_loss()
+    if result.exit_code == 0 { expect files_in("delivery") == january_files }
+    expect run_command(converting("january", "again")).exit_code == 0
+    for name, contents in written { expect read_file("delivery/again/{name}") == contents }
+  })
+}
+
+test "whatever fails, running it again delivers a set that joins the next" with scenarios {
+  with_example(() => {
+    _ = simulate(() => run_command(converting("january", "jan")))
+    expect run_command(converting("january", "jan")).exit_code == 0
+    power_loss()
+    expect files_in("delivery") == january_files
+    expect run_command(converting("february", "feb")).exit_code == 0
+    expect_faithful([("january", "jan"), ("february", "feb")])
+    expect files_in("vault") == ["vault/sets", "vault/table"]
+  })
+}
+
+test "whatever fails in a later month, it still joins the earlier one" with scenarios {
+  with_example(() => {
+    expect run_command(converting("january", "jan")).exit_code == 0
+    _ = simulate(() => run_command(converting("february", "feb")))
+    expect run_command(converting("february", "feb")).exit_code == 0
+    expect_faithful([("january", "jan"), ("february", "feb")])
+  })
+}
+
+test "whatever fails, init makes a whole vault or can be run again" with scenarios {
+  with_example(() => check_all_or_nothing("init --vault new", reads: ["status --vault new"]))
+}
+
+test "two runs at once act as if one came after the other" with scenarios {
+  second =
+    each(converting("january", "jan"), converting("january", "other"), "status --vault vault")
+  with_example(
+    () => check_concurrent(
+      converting("january", "jan"),
+      second,
+      reads: ["status --vault vault"],
+      busy: ["another run is using"],
+    )
+  )
 }
