@@ -14,6 +14,7 @@ pub type Codebook {
   unowned_shift: Shift,                 // for a date whose owner's cell is empty
   owners: Owners,
   pub readonly run: RunId,  // the run that added to it last
+  earlier_runs: Set<RunId>,
 }
 
 pub Codebook is Bytes { is_saved = true }
@@ -25,6 +26,7 @@ pub fn Codebook.new() -> Codebook {
     unowned_shift: dates.random_shift(),
     owners: Owners.new(),
     run: new_run_id(),
+    earlier_runs: Set(),
   }
 }
 
@@ -46,8 +48,11 @@ pub spec fn Codebook.extends(self, earlier: Codebook) -> Bool {
 pub fn Codebook.begin_run(edit self) {
   claim @extends(old self)
 
+  @earlier_runs.add(@run)
   @run = new_run_id()
 }
+
+pub fn Codebook.has_seen(self, run: RunId) -> Bool { run == @run or @earlier_runs.has(run) }
 
 pub fn Codebook.stand_in(self, group: Str, value: Str) -> Text? {
   (try @groups.get(group)).stand_ins.get(value)

@@ -294,3 +294,13 @@ test "two runs at once act as if one came after the other" with scenarios {
     )
   )
 }
+
+test "a table that has lost a delivered set's substitutions is refused" with scenarios {
+  with_example(() => {
+    backup = read_file_bytes("vault/table") else panic("init saved a table")
+    expect run_command(converting("january", "jan")).exit_code == 0
+    write_file("vault/table", backup)
+    expect run_command(converting("february", "feb"))
+      == refused("vault/table is older than the set jan, or isn't this vault's")
+  })
+}

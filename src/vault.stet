@@ -61,6 +61,14 @@ pub fn Vault.load(self) -> SavedCodebook {
 
   @folder.sync()  // The last run may have been killed between its rename and its sync.
   book = bytes.try_decode<Codebook>(@read_checked(table_file)) else fail @damaged(table_file)
+  for set, progress in @ledger().sets {
+    if not book.has_seen(progress.run) {
+      fail Refusal(
+        "{@folder.name_of(table_file)} is older than the set {set}, or isn't this vault's"
+      )
+    }
+  }
+
   SavedCodebook { book }
 }
 
