@@ -37,6 +37,8 @@ pub fn Dock.discard(self, run: RunId) { @staging.remove_tree(folder_of(run)) }
 
 // The file gets its name only once all of it is on the disk.
 pub fn Dock.stage(self, name: Str, take source: Sheet, saved: SavedCodebook) {
+  claim before Sheet.convert(_, book, _) { identical(book, saved.book) }
+
   @staging.save_with("{folder_of(saved.book.run)}/{name}", add => source.convert(saved.book, add))
 }
 

@@ -7,7 +7,17 @@ import ./delivery { SetName }
 import ./places { Places }
 import ./plan { Plan }
 import ./refusal { Refusal }
+import ./rows
 import ./vault
+
+// Rows are converted only by `Dock.stage`, which has to be given a saved table.
+claim never uses rows.Layout.convert except [delivery.Dock.stage]
+
+// The vault and the staging folder each have one function that writes files, and the delivery
+// folder gets them only by `Dock.deliver`.
+claim never uses io.Folder.save except [vault.Vault.save_checked]
+claim never uses io.Folder.save_with except [delivery.Dock.stage, vault.Vault.save_checked]
+claim never uses io.Folder.rename_new except [delivery.Dock.deliver]
 
 // Turns a client's CSV exports into test data whose files still join.
 type Command =

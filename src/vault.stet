@@ -5,7 +5,7 @@ import file_details
 import file_trees
 import io
 import sha256
-import unix { Process }
+import unix { Process, ProcessControl }
 import ./codebook { Codebook }
 import ./ledger { Ledger, Progress }
 import ./refusal { Refusal }
@@ -32,9 +32,17 @@ pub fn open(path: Path) -> Vault {
     fail Refusal("{path.display()} isn't a vault. For a new client, make one with `standin init`")
   }
 
+  forbid_core_dumps()
   vault = lock_private_folder(path)
   _ = file_changes.remove_temps(path)
   vault
+}
+
+// A core dump would write the table to the working folder, which may be the delivery folder.
+fn forbid_core_dumps() {
+  if ProcessControl.set_resource_limit(:core, 0, 0) is :failed(reason) {
+    fail Refusal("core dumps can't be turned off: {reason}")
+  }
 }
 
 fn lock_private_folder(path: Path) -> Vault {

@@ -1,7 +1,7 @@
 import system { FakeDisk }
 import unix { FakeProcess }
 
-with Fs, Disk, FileInfo, FileControl = FakeDisk.new(), Process = FakeProcess.new()
+with Fs, Disk, FileInfo, FileControl = FakeDisk.new(), Process, ProcessControl = FakeProcess.new()
 
 test "a saved table survives a power cut" {
   create("vault")
