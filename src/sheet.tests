@@ -71,3 +71,11 @@ test "no damage to a row lets a real value through" (position: u16, new_byte: u8
   output = converted(concat([header, body])) catch Refusal(e) { e.message }
   expect not output.contains("secret") and not output.contains("2026-01-31")
 }
+
+test "a file that's still being uploaded is refused" {
+  io.make_folders("export")
+  _upload = io.open_to_write("export/f.csv")
+  expect Manifest.of(io.Folder.open_to_read("export")) fails Refusal {
+    message: "f.csv is still being written",
+  }
+}

@@ -25,3 +25,24 @@ expect_text out usage
 expect_exit 0 "$PROGRAM" init --vault vault
 [ "$(stat -c %a vault)" = 700 ]
 [ "$(stat -c %a vault/table)" = 600 ]
+
+mkdir export delivery
+printf 'file,column,treatment,group\n*.csv,name,name,person\n' > plan.csv
+printf 'name\nMargaret\n' > export/people.csv
+set -- "$PROGRAM" convert export --plan plan.csv --vault vault --delivery delivery --set one
+
+expect_exit 1 flock vault "$@"
+expect_text err 'another run is using vault'
+
+mkfifo export/pipe.csv
+expect_exit 1 "$@"
+expect_text err "pipe.csv isn't a regular file"
+rm export/pipe.csv
+
+# The table stays private under any umask, and the delivered files follow it.
+umask 002
+expect_exit 0 "$@"
+[ "$(stat -c %a vault/table vault/sets vault/staging | tr '\n' ' ')" = '600 600 700 ' ]
+[ "$(stat -c %a delivery/one delivery/one/people.csv | tr '\n' ' ')" = '775 664 ' ]
+grep -qxE '[A-Z][a-z]{7}' delivery/one/people.csv
+expect_exit 1 grep Margaret delivery/one/people.csv
