@@ -1,5 +1,12 @@
 # Notes
 
+## Open questions
+- **What format are the exports in?** The spec doesn't say. This takes one folder of UTF-8 CSV files with headers, separated by commas, semicolons, tabs or bars.
+- **Does "the same shape" include check digits?** It's taken not to, so a stand-in for a card number or an IBAN won't validate.
+- **May a stand-in be someone else's real value?** It may, since ids such as 1 to 9999 leave no choice. One that isn't yet known to be real is preferred.
+- **What if an order passes to another customer?** Its dates follow the owner in the export that was converted last. Two owners in one export stop the run.
+- **Must every file in the plan be in every export?** No, since next month may bring only orders. So a file that was never uploaded isn't noticed.
+
 ## Rules that must always hold
 1. **The files still join.** Within a group, equal values get the same stand-in: in every file, in every month, and after any crash.
 2. **Two people never become one.** Within a group, different values never share a stand-in.
@@ -8,3 +15,22 @@
 5. **No output uses a substitution that a crash could lose.**
 6. **The developers get a whole set or none of it.**
 7. **The substitution table stays private,** and never enters the delivery folder.
+
+## Other rules
+- Values are compared exactly, so `Ann`, `ANN` and `Ann ` are three values, and `NULL` in a replaced column is a value like any other.
+- A value with nothing to replace, such as an empty cell or `-`, stays as it is.
+- A value that starts with two digits neither gains nor loses a leading zero.
+- Letters outside ASCII stay in their script if it's a common one, and otherwise become accented Latin letters. Emoji and other symbols outside ASCII are replaced too.
+- A group that mixes `hex` with another treatment can run out of very short stand-ins, which stops the run.
+- A date cell has to be empty, a declared placeholder, or a date in the years 2 to 9998. So an undeclared 9999-12-31 stops the run.
+- Dates whose owner's cell is empty all share one shift. A date whose order has no owner in any export so far stops the run.
+- The vault remembers which group owns which, and a later plan can't change that, or give an owner to a group that already has shifts.
+- Anything in the export folder that isn't a regular file, is open for writing, or has no header stops the run. So does a column with two treatments.
+- A converted file keeps its separator, its first line's ending, its byte-order mark, and the difference between an empty cell and `""`. Needless quotes are dropped, and so are blank lines unless the file has one column.
+- Messages name the file, the line and the column, and quote no cell except a header's.
+- A stopped set starts over, with the same stand-ins, if its plan or any of its files has changed, or another set was converted meanwhile.
+- The delivery folder has to exist, and nothing in it is ever replaced. Repeating a finished run succeeds if the set is as it was delivered, and delivers it again if it's gone.
+- Delivered files follow the umask, and don't inherit the delivery folder's group or ACL.
+- The export, vault and delivery folders can't be inside one another. Links are resolved for that check, but a folder that's mounted in two places counts as two.
+- A vault serves one command at a time, and refuses a second at once.
+- A table that's older than a set in the vault's ledger is refused. Removing the vault's `sets` file accepts it, though new sets then won't fully join those that it missed.
