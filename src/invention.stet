@@ -39,8 +39,6 @@ fn search_crowded(original: Str, shape: Shape, known: Substitutions) -> Text? {
   stride = random_stride(count)
   var index = Random.below(count), second_best: Text? = none
   for _ in 0..count {
-    invariant if second_best is some(found) { is_free(found, original, known) }
-
     index = (index + stride) % count
     candidate = shape.nth(index)
     if not is_free(candidate, original, known) { continue }

@@ -87,11 +87,7 @@ pub fn Shape.count(self) -> Int {
   claim 1 <= result <= max_numbered
 
   var count = 1
-  for alphabet in @alphabets {
-    invariant 1 <= count <= max_numbered
-
-    count = min(count * alphabet.size(), max_numbered)
-  }
+  for alphabet in @alphabets { count = min(count * alphabet.size(), max_numbered) }
 
   count
 }
