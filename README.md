@@ -56,12 +56,12 @@ This doesn't make the data anonymous. File names, headers, row order, shapes, in
 Proved, for every input:
 - Reading an export never changes or drops a stand-in or a shift that's in the table.
 - In a table, and in any that grows from it, two values of a group have the same stand-in exactly if they're equal.
-- A header is accepted only if the plan has exactly one treatment for each column. Each cell of a converted row is what that treatment and the table say.
+- A header is accepted only if the plan has a treatment for each column. Each cell of a converted row is what that treatment and the table say.
 - Two dates moved by the same shift stay the same distance apart, and no date stays where it was.
-- Rows are converted only with a table that the vault has just loaded or has saved with a sync.
-- A set is moved to the delivery folder only after the checks below have passed.
+- Rows are converted only with a table that the vault has loaded, or has saved with a sync.
+- A set is moved to the delivery folder only after the vault was found to be outside it, and the staged files to have the export's names and no others.
 
-Checked on every run: that the vault is private, undamaged and outside the delivery folder, that no file changed while it was read, and that the staged files have the export's names and no others.
+Those two checks are made on every run. So are the checks that the vault is private and undamaged, and that no file changed while it was read.
 
 Only tested:
 - That a stand-in has its value's shape and differs from it, and that one is found even when ids fill their shape.
