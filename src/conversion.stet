@@ -25,6 +25,17 @@ fn Export.open(path: Path, take declared: Plan) -> Export {
 fn Export.sheet(self, entry: Entry) -> Sheet { Sheet.open(@folder, entry, @plan) }
 
 pub fn convert(folders: Places, take declared: Plan, set: SetName) {
+  // The folders that it opens are the ones that it has found to be apart.
+  claim before vault.open(path) {
+    path == folders.vault and Places.check_apart(folders) returned _
+  }
+
+  claim before Export.open(path, _) {
+    path == folders.export and Places.check_apart(folders) returned _
+  }
+
+  claim before Dock.open(opened) { opened == folders and Places.check_apart(folders) returned _ }
+
   claim before Dock.deliver {
     Places.check_apart returned _ and stage_all returned _ and Dock.seal returned _
   }

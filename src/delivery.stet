@@ -16,6 +16,18 @@ pub type SetName = Text
 pub type Dock { staging: io.Folder, delivery: io.Folder }
 
 pub fn Dock.open(places: Places) -> Dock {
+  claim if succeeds {
+    any io.Folder.open_to_edit(path) returned folder {
+      path == places.staging and identical(folder, result.staging)
+    }
+  }
+
+  claim if succeeds {
+    any io.Folder.open_to_edit(path) returned folder {
+      path == places.delivery and identical(folder, result.delivery)
+    }
+  }
+
   delivery = io.Folder.open_to_edit(places.delivery)
   io.make_private_folders(places.staging)
   staging = io.Folder.open_to_edit(places.staging)
