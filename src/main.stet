@@ -2,6 +2,7 @@ import cli
 import io
 import printf
 import system
+import ./codebook
 import ./conversion
 import ./delivery { SetName }
 import ./places { Places }
@@ -18,6 +19,10 @@ claim never uses rows.Layout.convert except [delivery.Dock.stage]
 claim never uses io.Folder.save except [vault.Vault.save_checked]
 claim never uses io.Folder.save_with except [delivery.Dock.stage, vault.Vault.save_checked]
 claim never uses io.Folder.rename_new except [delivery.Dock.deliver]
+
+// No table is made or read until core dumps are off.
+claim before codebook.Codebook.new { vault.are_core_dumps_off() }
+claim before vault.Vault.load { vault.are_core_dumps_off() }
 
 // Turns a client's CSV exports into test data whose files still join.
 type Command =

@@ -32,7 +32,6 @@ pub fn open(path: Path) -> Vault {
     fail Refusal("{path.display()} isn't a vault. For a new client, make one with `standin init`")
   }
 
-  forbid_core_dumps()
   vault = lock_private_folder(path)
   _ = file_changes.remove_temps(path)
   vault
@@ -45,7 +44,12 @@ fn forbid_core_dumps() {
   }
 }
 
+pub spec fn are_core_dumps_off() -> Bool {
+  ProcessControl.set_resource_limit(:core, 0, 0) returned :done
+}
+
 fn lock_private_folder(path: Path) -> Vault {
+  forbid_core_dumps()
   folder = io.Folder.open_to_edit(path)
   details = file_details.metadata_of(folder)
   if details.user != Process.user() or (details.mode & 0o077) != 0 {

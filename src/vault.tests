@@ -49,3 +49,18 @@ test "any damage to the table is noticed" (position: u16, is_cut: Bool) {
     message: "vault/table is damaged. Restore it from your latest backup",
   }
 }
+
+test "making or opening a vault turns core dumps off for good" {
+  create("vault")
+  expect Process.limits.get(:core) == (0, 0)
+
+  Process.limits.clear()
+  _ = open("vault")
+  expect Process.limits.get(:core) == (0, 0)
+}
+
+test "a vault stays shut if core dumps can't be turned off" {
+  create("vault")
+  ProcessControl.set_resource_limit.answer_next(:failed(:denied))
+  expect open("vault") fails Refusal { message: "core dumps can't be turned off: access is denied" }
+}
