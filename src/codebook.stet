@@ -84,6 +84,11 @@ pub proof fn joins_are_kept(
   claim (earlier.stand_in(group, one) == later.stand_in(group, other)) == (one == other)
 }
 
+// Only a value such as "" or "-" can come out as it went in.
+pub proof fn no_real_value_stays(book: Codebook, group: Text, value: Text) {
+  claim if book.stand_in(group, value) == value { shapes.has_nothing_to_replace(value) }
+}
+
 // Returns the shift for the dates of this customer, or of the customer who owns this value.
 pub fn Codebook.shift(self, group: Str, value: Str) -> Shift? {
   customer = try @owners.customer_of(group, value)

@@ -47,3 +47,26 @@ test "a group that has shifted dates can't be given an owner" {
   book.learn_customer("order", "o1")
   expect book.declare_owner("order", "customer") fails Refusal { .. }
 }
+
+test "a table can't be read if a value in it stands for itself, or shares its stand-in" {
+  var book = Codebook.new()
+  edit pairs = book.groups.get_or_insert_by("people", Substitutions.new)
+  pairs.add("Margaret", "Ubuzupel")
+  pairs.add("Jonathan", "Kivaroda")
+  saved = bytes.encode(book)
+
+  expect bytes.try_decode<Codebook>(saved.replace("Ubuzupel", "Tomilesa")) is not none
+  expect bytes.try_decode<Codebook>(saved.replace("Ubuzupel", each("Margaret", "Kivaroda"))) is none
+}
+
+test "a value is refused, and not left as it is, when its stand-ins are all taken" {
+  var book = Codebook.new()
+  edit pairs = book.groups.get_or_insert_by("codes", Substitutions.new)
+  for letter in ["b", "c", "d", "e", "f"] { pairs.add("not {letter}", letter) }
+
+  expect book.learn_value("codes", "a", :hex) fails Refusal {
+    message: "the group codes has no stand-in of this shape left",
+  }
+
+  expect book.stand_in("codes", "a") is none
+}

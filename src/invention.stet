@@ -10,6 +10,7 @@ const plain_draws = 2
 // nothing to replace, such as "" or "-", stands for itself.
 pub fn invent(original: Str, style: Style, known: Substitutions) -> Text? {
   claim if result is some(stand_in) { not known.originals.has(stand_in) }
+  claim if result == original { shapes.has_nothing_to_replace(original) }
 
   shape = Shape.of(original, style)
   if shape.count() > 1 { return invent_other(original, shape, style, known) }

@@ -52,8 +52,24 @@ table script_alphabet(script: unicode.Script, is_upper: Bool) -> Alphabet {
   _           | false => between('à', 'ö')
 }
 
-// Anything that isn't plainly a space or punctuation is replaced, since it may identify someone.
+// Anything that isn't plainly a space or punctuation may identify someone.
+spec fn may_identify(character: Char) -> Bool {
+  if Int(character) < 0x80 {
+    character is '0'..='9' | 'a'..='z' | 'A'..='Z'
+  } else {
+    unicode.category(character) is not (:connector_punctuation | :dash_punctuation
+      | :open_punctuation | :close_punctuation | :initial_punctuation | :final_punctuation
+      | :other_punctuation | :space_separator | :line_separator | :paragraph_separator)
+  }
+}
+
+pub spec fn has_nothing_to_replace(value: Str) -> Bool {
+  every character in value.chars { not may_identify(character) }
+}
+
 fn alphabet_of(character: Char, style: Style) -> Alphabet {
+  claim if may_identify(character) { result.first < result.last }
+
   if Int(character) < 0x80 { return ascii_alphabet(character, style) }
   if unicode.digit_value(character) is some(digit) {
     zero = Int(character) - digit
@@ -67,12 +83,27 @@ fn alphabet_of(character: Char, style: Style) -> Alphabet {
 
 pub data Shape { alphabets: List<Alphabet> }
 
+pub spec fn Shape.varies(self) -> Bool {
+  any alphabet in @alphabets { alphabet.first < alphabet.last }
+}
+
 pub fn Shape.of(value: Str, style: Style) -> Shape {
+  claim result.varies() or has_nothing_to_replace(value)
+
   var alphabets = List<Alphabet>()
-  for character in value.chars { alphabets.push(alphabet_of(character, style)) }
+  spec characters = value.chars.remaining()
+  for character in value.chars {
+    invariant alphabets.size <= characters.size
+      and _rest.chars.remaining() == characters[alphabets.size..]
+    invariant every at, alphabet in alphabets { alphabet == alphabet_of(characters[at], style) }
+
+    alphabets.push(alphabet_of(character, style))
+  }
 
   // A number mustn't gain a leading zero, or 042 and 42 would be one key in an integer column.
   if value.bytes is [first, second, ..] and first.is_digit() and second.is_digit() {
+    prove characters.size >= 2 and Int(characters[1]) == second
+    prove alphabets[1].first < alphabets[1].last
     alphabets[0] = if first == '0' { between('0', '0') } else { between('1', '9') }
   }
 
@@ -85,6 +116,7 @@ const max_numbered = 1 << 40
 // Returns how many values `nth` can make.
 pub fn Shape.count(self) -> Int {
   claim 1 <= result <= max_numbered
+  claim (result > 1) == @varies()
 
   var count = 1
   for alphabet in @alphabets { count = min(count * alphabet.size(), max_numbered) }

@@ -1,12 +1,17 @@
 // One group's pairs of real values and stand-ins.
 import bytes { Bytes }
+import ./shapes { has_nothing_to_replace }
 
-// `originals` is saved along with `stand_ins`, so the claim is tested whenever a table is loaded.
+// `originals` is saved along with `stand_ins`, so the claims are tested whenever a table is loaded.
 pub type Substitutions {
   pub readonly stand_ins: Map<Text, Text>,
   pub readonly originals: Map<Text, Text>,
 }
   claim every original, stand_in in @stand_ins { @originals.get(stand_in) == original }
+  // No real value stands for itself.
+  claim every original, stand_in in @stand_ins {
+    stand_in != original or has_nothing_to_replace(original)
+  }
 
 pub Substitutions is Bytes
 
@@ -19,6 +24,7 @@ pub spec fn Substitutions.extends(self, earlier: Substitutions) -> Bool {
 
 pub fn Substitutions.add(edit self, original: Str, stand_in: Str) {
   require not @stand_ins.has(original), not @originals.has(stand_in)
+  proved require stand_in != original or has_nothing_to_replace(original)
   claim @stand_ins.get(original) == stand_in
   claim @extends(old self)
 
