@@ -62,6 +62,9 @@ pub fn Codebook.stand_in(self, group: Str, value: Str) -> Text? {
 pub fn Codebook.learn_value(edit self, group: Str, value: Str, style: Style) {
   claim @extends(old self)
   claim if succeeds { @stand_in(group, value) is not none }
+  claim if (old self).stand_in(group, value) is none and @stand_in(group, value) is some(given) {
+    shapes.looks_like(given, value, style)
+  }
 
   edit pairs = @groups.get_or_insert_by(group, Substitutions.new)
   if pairs.stand_ins.has(value) { return }

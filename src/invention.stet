@@ -10,6 +10,7 @@ const plain_draws = 2
 // nothing to replace, such as "" or "-", stands for itself.
 pub fn invent(original: Str, style: Style, known: Substitutions) -> Text? {
   claim if result is some(stand_in) { not known.originals.has(stand_in) }
+  claim if result is some(stand_in) { shapes.looks_like(stand_in, original, style) }
   claim if result == original { shapes.has_nothing_to_replace(original) }
 
   shape = Shape.of(original, style)
@@ -19,6 +20,7 @@ pub fn invent(original: Str, style: Style, known: Substitutions) -> Text? {
 
 fn invent_other(original: Str, shape: Shape, style: Style, known: Substitutions) -> Text? {
   claim if result is some(stand_in) { stand_in != original and not known.originals.has(stand_in) }
+  claim if result is some(stand_in) { shape.fits(stand_in) }
 
   names = if style is :name { name_draws } else { 0 }
   for draw in 0..names + plain_draws {
@@ -35,6 +37,7 @@ fn invent_other(original: Str, shape: Shape, style: Style, known: Substitutions)
 // two are left, the one that remains is never the value that will need it.
 fn search_crowded(original: Str, shape: Shape, known: Substitutions) -> Text? {
   claim if result is some(stand_in) { stand_in != original and not known.originals.has(stand_in) }
+  claim if result is some(stand_in) { shape.fits(stand_in) }
 
   count = shape.count()
   stride = random_stride(count)

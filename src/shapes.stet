@@ -15,8 +15,15 @@ fn between(first: Char, last: Char) -> Alphabet { Alphabet { first: Int(first), 
 
 fn Alphabet.size(self) -> Int { @last - @first + 1 }
 
+spec fn Alphabet.has(self, code: Int) -> Bool { @first <= code <= @last }
+
+spec fn Alphabet.can_replace(self, real: Int, style: Style) -> Bool {
+  every code in @first..=@last { is_same_kind(code, real, style) }
+}
+
 fn Alphabet.nth(self, index: Int) -> Char {
   require 0 <= index < @size()
+  claim @has(Int(result))
 
   Char.of(u32(@first + index)) else panic("an alphabet holds only valid characters")
 }
@@ -67,7 +74,25 @@ pub spec fn has_nothing_to_replace(value: Str) -> Bool {
   every character in value.chars { not may_identify(character) }
 }
 
+// What may take a character's place. Outside ASCII, that's left to the tests.
+spec fn is_same_kind(fake: Int, real: Int, style: Style) -> Bool {
+  if real >= 0x80 { return true }
+  if style is :hex and is_hex_letter(fake) != is_hex_letter(real) { return false }
+  if '0' <= real <= '9' { return '0' <= fake <= '9' }
+  if 'a' <= real <= 'z' { return 'a' <= fake <= 'z' }
+  if 'A' <= real <= 'Z' { return 'A' <= fake <= 'Z' }
+  fake == real
+}
+
+spec fn is_hex_letter(code: Int) -> Bool { 'a' <= code <= 'f' or 'A' <= code <= 'F' }
+
+pub spec fn looks_like(stand_in: Str, original: Str, style: Style) -> Bool {
+  (fake, real) = (utf8_chars(stand_in), utf8_chars(original))
+  fake.size == real.size and every at in 0..real.size { is_same_kind(fake[at], real[at], style) }
+}
+
 fn alphabet_of(character: Char, style: Style) -> Alphabet {
+  claim result.can_replace(Int(character), style)
   claim if may_identify(character) { result.first < result.last }
 
   if Int(character) < 0x80 { return ascii_alphabet(character, style) }
@@ -87,7 +112,19 @@ pub spec fn Shape.varies(self) -> Bool {
   any alphabet in @alphabets { alphabet.first < alphabet.last }
 }
 
+// The text has one character from each of these alphabets, in order.
+spec fn is_spelled_from(text: Str, alphabets: [Alphabet]) -> Bool {
+  codes = utf8_chars(text)
+  codes.size == alphabets.size and every at, alphabet in alphabets { alphabet.has(codes[at]) }
+}
+
+pub spec fn Shape.fits(self, value: Str) -> Bool { is_spelled_from(value, @alphabets) }
+
 pub fn Shape.of(value: Str, style: Style) -> Shape {
+  claim every made: Text {
+    if result.fits(made) { looks_like(made, value, style) }
+  }
+
   claim result.varies() or has_nothing_to_replace(value)
 
   var alphabets = List<Alphabet>()
@@ -107,6 +144,8 @@ pub fn Shape.of(value: Str, style: Style) -> Shape {
     alphabets[0] = if first == '0' { between('0', '0') } else { between('1', '9') }
   }
 
+  prove alphabets.size == utf8_chars(value).size
+  prove every at, alphabet in alphabets { alphabet.can_replace(utf8_chars(value)[at], style) }
   Shape { alphabets }
 }
 
@@ -126,8 +165,12 @@ pub fn Shape.count(self) -> Int {
 
 // Each index below `count()` gives a different value.
 pub fn Shape.nth(self, index: Size) -> Text {
+  claim @fits(result)
+
   var value = "", rest: Int = index
-  for alphabet in @alphabets {
+  for at, alphabet in @alphabets {
+    invariant is_spelled_from(value, @alphabets[..at])
+
     value.push_char(alphabet.nth(rest % alphabet.size()))
     rest /= alphabet.size()
   }
@@ -136,15 +179,26 @@ pub fn Shape.nth(self, index: Size) -> Text {
 }
 
 pub fn Shape.random_value(self) -> Text {
+  claim @fits(result)
+
   var value = ""
-  for alphabet in @alphabets { value.push_char(alphabet.nth(Random.below(alphabet.size()))) }
+  for at, alphabet in @alphabets {
+    invariant is_spelled_from(value, @alphabets[..at])
+
+    value.push_char(alphabet.nth(Random.below(alphabet.size())))
+  }
+
   value
 }
 
 // Like `random_value`, but its ASCII letters alternate between consonants and vowels.
 pub fn Shape.random_name(self) -> Text {
+  claim @fits(result)
+
   var name = "", is_vowel = Random.below(4) == 0
-  for alphabet in @alphabets {
+  for at, alphabet in @alphabets {
+    invariant is_spelled_from(name, @alphabets[..at])
+
     letters = if is_vowel { "aeiou" } else { "bcdfghjklmnprstvwz" }
     letter = letters[Random.below(letters.size)]
     is_plain_letter = alphabet == between('a', 'z') or alphabet == between('A', 'Z')
