@@ -17,8 +17,16 @@ pub fn Owners.new() -> Owners { Owners { by_group: Map() } }
 
 pub fn Owners.is_owned(self, group: Str) -> Bool { @by_group.has(group) }
 
+pub spec fn Owners.group_above(self, group: Str) -> Text? { (try @by_group.get(group)).owner_group }
+
+pub spec fn Owners.owner_of(self, group: Str, value: Str) -> Text? {
+  (try (try @by_group.get(group)).links.get(value)).owner
+}
+
 // Records that each value of `group` belongs to a value of `owner_group`.
 pub fn Owners.declare(edit self, group: Str, owner_group: Str) {
+  claim if succeeds { @group_above(group) == owner_group }
+
   if @by_group.get(group) is some(known) {
     if known.owner_group == owner_group { return }
     fail Refusal("the group {group} is already owned by the group {known.owner_group}")
@@ -33,6 +41,14 @@ pub fn Owners.declare(edit self, group: Str, owner_group: Str) {
 // A later export may give a value another owner, as when two accounts are merged. Two owners in one
 // export would leave its dates with no right shift.
 pub fn Owners.link(edit self, group: Str, value: Str, owner: Str, run: RunId) {
+  claim if succeeds and not value.is_empty() { @owner_of(group, value) == owner }
+  claim every other_group: Text {
+    every other: Text {
+      (other_group == group and other == value)
+        or @owner_of(other_group, other) == (old self).owner_of(other_group, other)
+    }
+  }
+
   if value.is_empty() { return }
   edit owned = @by_group.get(group) else panic("the plan's owners are declared before any row")
   if owned.links.get(value) is some(known) and known.run == run and known.owner != owner {
@@ -45,11 +61,88 @@ pub fn Owners.link(edit self, group: Str, value: Str, owner: Str, run: RunId) {
 // A value of a group that nothing owns. `id` is empty if a cell on the way to it was.
 pub data Customer { group: Str, id: Str }
 
+spec data Steps { count: Int }
+
+// A chain of owners leads from this value to the customer, who belongs to themselves.
+pub spec fn Owners.belongs_to(self, group: Str, value: Str, customer: Customer) -> Bool {
+  any steps: Steps { @reaches(group, value, customer, steps.count) }
+}
+
+spec fn Owners.reaches(self, group: Str, value: Str, customer: Customer, steps: Int) -> Bool {
+  decreases max(steps, 0)
+
+  if value.is_empty() or @group_above(group) is none {
+    return group == customer.group and value == customer.id
+  }
+
+  steps > 0
+    and @group_above(group) is some(above)
+    and @owner_of(group, value) is some(owner)
+    and @reaches(above, owner, customer, steps - 1)
+}
+
+// An order belongs to the same customer as its owner does.
+pub proof fn belongs_as_its_owner(
+  owners: Owners,
+  group: Str,
+  value: Str,
+  above: Str,
+  owner: Str,
+  customer: Customer,
+) {
+  require not value.is_empty()
+  require owners.group_above(group) == above, owners.owner_of(group, value) == owner
+
+  claim owners.belongs_to(group, value, customer) == owners.belongs_to(above, owner, customer)
+
+  prove every steps: Steps {
+    if owners.reaches(group, value, customer, steps.count) {
+      owners.belongs_to(above, owner, customer)
+    }
+  } by {
+    belongs_if_reached(owners, above, owner, customer, Steps { count: steps.count - 1 })
+  }
+
+  prove every steps: Steps {
+    if owners.reaches(above, owner, customer, steps.count) {
+      owners.belongs_to(group, value, customer)
+    }
+  } by {
+    belongs_if_reached(owners, group, value, customer, Steps { count: max(steps.count, 0) + 1 })
+  }
+}
+
+proof fn belongs_if_reached(
+  owners: Owners,
+  group: Str,
+  value: Str,
+  customer: Customer,
+  steps: Steps,
+) {
+  claim if owners.reaches(group, value, customer, steps.count) {
+    owners.belongs_to(group, value, customer)
+  }
+}
+
 // Follows a value's owners to the top. Returns none if no export has said who one of them is.
 pub fn Owners.customer_of(self, group: Str, value: Str) -> Customer? {
+  claim every customer: Customer { (result == customer) == @belongs_to(group, value, customer) }
+
   var found = Customer { group, id: value }
   while not found.id.is_empty() and @by_group.get(found.group) is some(owned) {
-    found = Customer { group: owned.owner_group, id: (try owned.links.get(found.id)).owner }
+    invariant every customer: Customer {
+      @belongs_to(found.group, found.id, customer) == @belongs_to(group, value, customer)
+    }
+
+    link = try owned.links.get(found.id)
+    prove every customer: Customer {
+      @belongs_to(found.group, found.id, customer)
+        == @belongs_to(owned.owner_group, link.owner, customer)
+    } by {
+      belongs_as_its_owner(self, found.group, found.id, owned.owner_group, link.owner, customer)
+    }
+
+    found = Customer { group: owned.owner_group, id: link.owner }
   }
 
   found
