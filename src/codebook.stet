@@ -3,7 +3,7 @@ import bytes { Bytes }
 import clock
 import ./dates { Shift }
 import ./invention
-import ./owners { Owners, RunId }
+import ./owners { Customer, Owners, RunId }
 import ./refusal { Refusal }
 import ./shapes { Style }
 import ./substitutions { Substitutions }
@@ -12,10 +12,11 @@ pub type Codebook {
   pub readonly groups: Map<Text, Substitutions>,
   shifts: Map<Text, Map<Text, Shift>>,  // by group, and then by customer
   unowned_shift: Shift,                 // for a date whose owner's cell is empty
-  owners: Owners,
+  pub readonly owners: Owners,
   pub readonly run: RunId,  // the run that added to it last
   earlier_runs: Set<RunId>,
 }
+  claim every method { @extends(old self) }
 
 pub Codebook is Bytes { is_saved = true }
 
@@ -32,7 +33,7 @@ pub fn Codebook.new() -> Codebook {
 
 fn new_run_id() -> RunId { RunId(clock.random_id(Int.max_value())) }
 
-// Every stand-in and shift of `earlier` is still here, unchanged.
+// Every stand-in and shift of `earlier` is still here, unchanged, and nothing has lost its owner.
 pub spec fn Codebook.extends(self, earlier: Codebook) -> Bool {
   keeps_stand_ins = every group, pairs in earlier.groups {
     @groups.get(group) is some(now) and now.extends(pairs)
@@ -42,12 +43,19 @@ pub spec fn Codebook.extends(self, earlier: Codebook) -> Bool {
     @shifts.get(group) is some(now) and every id, shift in customers { now.get(id) == shift }
   }
 
-  keeps_stand_ins and keeps_shifts and @unowned_shift == earlier.unowned_shift
+  // An owner would put its own shift in place of the customer's.
+  keeps_customers = every group, _ in earlier.shifts {
+    @owners.is_owned(group) == earlier.owners.is_owned(group)
+  }
+
+  keeps_stand_ins
+    and keeps_shifts
+    and keeps_customers
+    and @owners.extends(earlier.owners)
+    and @unowned_shift == earlier.unowned_shift
 }
 
 pub fn Codebook.begin_run(edit self) {
-  claim @extends(old self)
-
   @earlier_runs.add(@run)
   @run = new_run_id()
 }
@@ -60,7 +68,6 @@ pub fn Codebook.stand_in(self, group: Str, value: Str) -> Text? {
 
 // Gives a value its stand-in, unless it has one.
 pub fn Codebook.learn_value(edit self, group: Str, value: Str, style: Style) {
-  claim @extends(old self)
   claim if succeeds { @stand_in(group, value) is not none }
   claim if (old self).stand_in(group, value) is none and @stand_in(group, value) is some(given) {
     shapes.looks_like(given, value, style)
@@ -94,14 +101,55 @@ pub proof fn no_real_value_stays(book: Codebook, group: Text, value: Text) {
 
 // Returns the shift for the dates of this customer, or of the customer who owns this value.
 pub fn Codebook.shift(self, group: Str, value: Str) -> Shift? {
+  claim result is none or any customer: Customer { @owners.belongs_to(group, value, customer) }
+
   customer = try @owners.customer_of(group, value)
   if customer.id.is_empty() { return @unowned_shift }
   (try @shifts.get(customer.group)).get(customer.id)
 }
 
+// Two dates of one customer get the same shift, whether their rows name the customer, an order or a
+// parcel, and however much the table has grown in between.
+pub proof fn a_customer_has_one_shift(
+  earlier: Codebook,
+  earlier_group: Text,
+  earlier_value: Text,
+  later: Codebook,
+  later_group: Text,
+  later_value: Text,
+  customer: Customer,
+) {
+  require later.extends(earlier)
+  require earlier.owners.belongs_to(earlier_group, earlier_value, customer)
+  require later.owners.belongs_to(later_group, later_value, customer)
+
+  claim if earlier.shift(earlier_group, earlier_value) is some(shift) {
+    later.shift(later_group, later_value) == shift
+  }
+}
+
+// No later plan or export can change the shift of a date whose row names its customer.
+pub proof fn customers_keep_their_shifts(
+  earlier: Codebook,
+  later: Codebook,
+  group: Text,
+  id: Text,
+) {
+  require later.extends(earlier), not earlier.owners.is_owned(group)
+
+  claim if earlier.shift(group, id) is some(shift) { later.shift(group, id) == shift }
+}
+
+// So the rules about two tables hold over any number of months.
+pub proof fn growth_adds_up(first: Codebook, second: Codebook, third: Codebook) {
+  require second.extends(first), third.extends(second)
+
+  claim third.extends(first)
+}
+
 // Gives a customer a shift, unless they have one. A value that has an owner needs none of its own.
 pub fn Codebook.learn_customer(edit self, group: Str, id: Str) {
-  claim @extends(old self)
+  claim @owners.is_owned(group) or @shift(group, id) is not none
 
   if id.is_empty() or @owners.is_owned(group) { return }
   edit customers = @shifts.get_or_insert(group, Map())
@@ -109,8 +157,6 @@ pub fn Codebook.learn_customer(edit self, group: Str, id: Str) {
 }
 
 pub fn Codebook.declare_owner(edit self, group: Str, owner_group: Str) {
-  claim @extends(old self)
-
   if @shifts.has(group) {
     fail Refusal("earlier sets shifted dates by the group {group}, so it can't have an owner now")
   }
@@ -119,7 +165,5 @@ pub fn Codebook.declare_owner(edit self, group: Str, owner_group: Str) {
 }
 
 pub fn Codebook.learn_owner(edit self, group: Str, value: Str, owner: Str) {
-  claim @extends(old self)
-
   @owners.link(group, value, owner, @run)
 }

@@ -70,3 +70,16 @@ test "a value is refused, and not left as it is, when its stand-ins are all take
 
   expect book.stand_in("codes", "a") is none
 }
+
+test "an order that passes to another customer takes their shift, and neither customer's changes" {
+  var book = Codebook.new()
+  book.declare_owner("order", "customer")
+  book.shifts["customer"] = Map.of_pairs([("ann", 5), ("bob", -9)])
+  book.learn_owner("order", "o1", "ann")
+  book.learn_owner("order", "o2", "ann")
+
+  book.begin_run()
+  book.learn_owner("order", "o1", "bob")
+  expect book.shift("order", "o1") == -9 and book.shift("customer", "bob") == -9
+  expect book.shift("order", "o2") == 5 and book.shift("customer", "ann") == 5
+}

@@ -23,9 +23,24 @@ pub spec fn Owners.owner_of(self, group: Str, value: Str) -> Text? {
   (try (try @by_group.get(group)).links.get(value)).owner
 }
 
+// Each group has the owner that it had in `earlier`. Each value still has one, but a later export
+// may have given it another.
+pub spec fn Owners.extends(self, earlier: Owners) -> Bool {
+  every group, owned in earlier.by_group {
+    @by_group.get(group) is some(now)
+      and now.owner_group == owned.owner_group
+      and every value, _ in owned.links { now.links.has(value) }
+  }
+}
+
 // Records that each value of `group` belongs to a value of `owner_group`.
 pub fn Owners.declare(edit self, group: Str, owner_group: Str) {
   claim if succeeds { @group_above(group) == owner_group }
+  claim every any_group: Text {
+    every value: Text {
+      @owner_of(any_group, value) == (old self).owner_of(any_group, value)
+    }
+  }
 
   if @by_group.get(group) is some(known) {
     if known.owner_group == owner_group { return }
@@ -126,6 +141,7 @@ proof fn belongs_if_reached(
 
 // Follows a value's owners to the top. Returns none if no export has said who one of them is.
 pub fn Owners.customer_of(self, group: Str, value: Str) -> Customer? {
+  claim if not @is_owned(group) { result == Customer { group, id: value } }
   claim every customer: Customer { (result == customer) == @belongs_to(group, value, customer) }
 
   var found = Customer { group, id: value }
