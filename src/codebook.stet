@@ -55,6 +55,11 @@ pub spec fn Codebook.extends(self, earlier: Codebook) -> Bool {
     and @unowned_shift == earlier.unowned_shift
 }
 
+// It's the same run, and each owner that the run had given still stands.
+pub spec fn Codebook.continues_run(self, earlier: Codebook) -> Bool {
+  @run == earlier.run and @owners.keeps_owners_from(@run, earlier.owners)
+}
+
 pub fn Codebook.begin_run(edit self) {
   @earlier_runs.add(@run)
   @run = new_run_id()

@@ -23,6 +23,23 @@ pub spec fn Owners.owner_of(self, group: Str, value: Str) -> Text? {
   (try (try @by_group.get(group)).links.get(value)).owner
 }
 
+// The owner that this run gave the value, if it gave one.
+pub spec fn Owners.owner_from(self, run: RunId, group: Str, value: Str) -> Text? {
+  link = try (try @by_group.get(group)).links.get(value)
+  if link.run == run { link.owner } else { none }
+}
+
+// Each owner that the run had given in `earlier` is still here, unchanged.
+pub spec fn Owners.keeps_owners_from(self, run: RunId, earlier: Owners) -> Bool {
+  every group: Text {
+    every value: Text {
+      if earlier.owner_from(run, group, value) is some(owner) {
+        @owner_from(run, group, value) == owner
+      }
+    }
+  }
+}
+
 // Each group has the owner that it had in `earlier`. Each value still has one, but a later export
 // may have given it another.
 pub spec fn Owners.extends(self, earlier: Owners) -> Bool {

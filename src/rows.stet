@@ -20,6 +20,10 @@ pub fn Layout.of(file: Str, names: [Text], declared: Plan) -> Layout {
     }
   }
 
+  claim if succeeds {
+    every column in result.columns { is_owner_at(column.owner_at, column.treatment, names) }
+  }
+
   treatments = declared.treatments(file, names)
   var columns = List<Column>()
   for at, treatment in treatments {
@@ -27,6 +31,11 @@ pub fn Layout.of(file: Str, names: [Text], declared: Plan) -> Layout {
   }
 
   Layout { columns }
+}
+
+spec fn is_owner_at(position: Size?, treatment: Treatment, names: [Text]) -> Bool {
+  owner = treatment.owner() else return true
+  position is some(at) and names.get(at) == owner.column
 }
 
 fn find_owner(treatment: Treatment, names: [Text]) -> Size? {
@@ -43,15 +52,66 @@ pub fn Layout.learn(self, row: [Text], edit book: Codebook) {
   require row.size == @columns.size
   claim book.extends(old book)
 
+  // Each value has a stand-in and the owner that the row gives it, and earlier rows keep theirs.
+  claim if succeeds {
+    every at, column in @columns { column.is_learned(row[at], row, book) }
+  }
+
+  claim book.continues_run(old book)
+
+  // A value gets an owner, or a different one, only from a row that says so.
+  claim @explains_new_owners(row, old book, book)
+
   for at, column in @columns {
     invariant book.extends(old book)
+    invariant book.continues_run(old book)
+    invariant every done in 0..at { @columns[done].is_learned(row[done], row, book) }
+    invariant @explains_new_owners(row, old book, book)
 
     column.learn(row[at], row, edit book) catch e { fail e.at("column {column.name}") }
   }
 }
 
+spec fn Layout.explains_new_owners(self, row: [Text], earlier: Codebook, later: Codebook) -> Bool {
+  every group: Text {
+    every value: Text {
+      owner = later.owners.owner_of(group, value)
+      owner == earlier.owners.owner_of(group, value) or any at, column in @columns {
+        row.get(at) == value and column.gives_owner(group, owner, row)
+      }
+    }
+  }
+}
+
+// This column's cell is a value of `group`, and the row says that it belongs to `owner`.
+spec fn Column.gives_owner(self, group: Str, owner: Text?, row: [Text]) -> Bool {
+  @treatment is :replace(own_group, _, some(_))
+    and own_group == group
+    and @owner_at is some(at)
+    and row.get(at) == owner
+}
+
+spec fn Column.is_learned(self, cell: Str, row: [Text], book: Codebook) -> Bool {
+  :replace(group, _, owner) = @treatment else return true
+  book.stand_in(group, cell) is not none
+    and (owner is none
+      or cell.is_empty()
+      or (book.owners.owner_from(book.run, group, cell) is some(given)
+        and @gives_owner(group, given, row)))
+}
+
 fn Column.learn(self, cell: Str, row: [Text], edit book: Codebook) {
   claim book.extends(old book)
+  claim book.continues_run(old book)
+  claim if succeeds { @is_learned(cell, row, book) }
+
+  claim every group: Text {
+    every value: Text {
+      owner = book.owners.owner_of(group, value)
+      owner == (old book).owners.owner_of(group, value)
+        or (value == cell and @gives_owner(group, owner, row))
+    }
+  }
 
   match @treatment {
     :keep | :blank => {}

@@ -117,9 +117,11 @@ fn Sheet.row(self) -> [Text] {
 // Adds whatever the table needs to convert this file.
 pub fn Sheet.learn(take self, edit book: Codebook) {
   claim book.extends(old book)
+  claim book.continues_run(old book)
 
   while @next_row() {
     invariant book.extends(old book)
+    invariant book.continues_run(old book)
 
     @layout.learn(@row(), edit book) catch e { fail @lines.refusal(@parser.line, e.message) }
   }
