@@ -26,6 +26,7 @@
 - Dates whose owner's cell is empty all share one shift. A date whose order has no owner in any export so far stops the run.
 - The vault remembers which group owns which, and a later plan can't change that, or give an owner to a group that already has shifts.
 - Anything in the export folder that isn't a regular file, is open for writing, or has no header stops the run. So does a column with two treatments.
+- Spaces around a column's name are ignored. Two columns that then both have an owner's name stop the run.
 - A converted file keeps its separator, its first line's ending, its byte-order mark, and the difference between an empty cell and `""`. Needless quotes are dropped, and so are blank lines unless the file has one column.
 - Messages name the file, the line and the column, and quote no cell except a header's.
 - A stopped set starts over, with the same stand-ins, if its plan or any of its files has changed, or another set was converted meanwhile.

@@ -35,11 +35,17 @@ pub fn Layout.of(file: Str, names: [Text], declared: Plan) -> Layout {
 
 spec fn is_owner_at(position: Size?, treatment: Treatment, names: [Text]) -> Bool {
   owner = treatment.owner() else return true
-  position is some(at) and names.get(at) == owner.column
+  position is some(at)
+    and names.get(at) == owner.column
+    and names.count(name => name == owner.column) <= 1
 }
 
 fn find_owner(treatment: Treatment, names: [Text]) -> Size? {
   owner = try treatment.owner()
+  if names.count(name => name == owner.column) > 1 {
+    fail Refusal("the owner column \"{owner.column}\" is there more than once")
+  }
+
   names.find(owner.column) else fail Refusal("the owner column \"{owner.column}\" is missing")
 }
 
