@@ -1,4 +1,5 @@
 // Puts a set together in the staging folder, and moves it to the delivery folder in one step.
+import csv
 import file_trees
 import io
 import ./manifest { Manifest }
@@ -51,8 +52,24 @@ pub fn Dock.discard(self, run: RunId) { @staging.remove_tree(folder_of(run)) }
 pub fn Dock.stage(self, name: Str, take source: Sheet, saved: SavedCodebook) {
   claim before Sheet.convert(_, book, _) { identical(book, saved.book) }
 
-  @staging.save_with("{folder_of(saved.book.run)}/{name}", add => source.convert(saved.book, add))
+  // The file gets all that the CSV writer made, and nothing else but a byte-order mark.
+  claim before write_piece(piece, _) {
+    piece == sheet.byte_order_mark.bytes
+      or (last csv.Writer.take_text returned text and piece == text.bytes)
+  }
+
+  claim if succeeds {
+    after csv.Writer.take_text returned text { write_piece(text.bytes) returned _ }
+  }
+
+  @staging.save_with(
+    "{folder_of(saved.book.run)}/{name}",
+    add => source.convert(saved.book, piece => write_piece(piece, add)),
+  )
 }
+
+// A claim can't name the calls of a closure, but it can name these.
+fn write_piece(piece: [u8], add: fn([u8]) fails io.Error) { add(piece) }
 
 pub fn Dock.is_staged(self, run: RunId, name: Str) -> Bool {
   @staging.exists("{folder_of(run)}/{name}")

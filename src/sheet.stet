@@ -1,5 +1,5 @@
 // One CSV file of an export, read a row at a time.
-import csv
+import csv { Writer }
 import io
 import sha256
 import streams
@@ -43,7 +43,7 @@ fn CheckedLines.next(edit self) -> Bool {
 // How a file is written, which its converted copy follows.
 data Dialect { separator: csv.Separator, line_ending: csv.LineEnding, has_byte_order_mark: Bool }
 
-const byte_order_mark = "\u{feff}"
+pub const byte_order_mark = "\u{feff}"
 
 fn Dialect.of(first_line: [u8]) -> Dialect {
   Dialect {
@@ -63,6 +63,14 @@ pub type Sheet {
 
 // Reads the header, and fails unless the plan declares all of it.
 pub fn Sheet.open(folder: io.Folder, entry: Entry, declared: Plan) -> Sheet {
+  claim if succeeds {
+    last Layout.of(file, names, used) returned layout
+      and layout == result.layout
+      and file == entry.name
+      and used == declared
+      and names == result.parser.names.map(name => name.trim())
+  }
+
   var lines = CheckedLines.open(folder, entry)
   no_header = Refusal("{entry.name} has no header")
   if not lines.next() { fail no_header }
@@ -131,8 +139,36 @@ const piece_bytes = 64 * 1024
 
 // Passes the converted file to `add`, in pieces.
 pub fn Sheet.convert(edit self, book: Codebook, add: fn([u8]) fails io.Error) {
+  // Each row that's read is converted by this file's layout and this table.
+  claim before Layout.convert(layout, row, used) {
+    last Sheet.next_row(sheet) returned true
+      and row == sheet.row()
+      and layout == (old self).layout
+      and identical(used, book)
+  }
+
+  // The CSV writer gets the header, and otherwise only what `Layout.convert` has just returned.
+  claim before Writer.write_row(_, cells) { cells == (old self).parser.names }
+  claim before Writer.write_row_with_nulls(_, cells, _, _) {
+    last Layout.convert returned converted and cells == converted
+  }
+
+  claim never uses Writer.write_cell except [Writer.write_row, Writer.write_row_with_nulls]
+  claim never uses Writer.write_record
+
+  // No row is left unread, skipped, or left in the writer.
+  claim if succeeds { last Sheet.next_row returned false }
+  claim if succeeds { Layout.convert.calls.size == Sheet.next_row.calls.size - 1 }
+  claim if succeeds {
+    Writer.write_row_with_nulls.calls.size == Layout.convert.calls.size
+  }
+
+  claim if succeeds {
+    after Writer.write_row_with_nulls returned _ { Writer.take_text called }
+  }
+
   if @dialect.has_byte_order_mark { add(byte_order_mark) }
-  var writer = csv.Writer.for_programs(@dialect.separator, @dialect.line_ending)
+  var writer = Writer.for_programs(@dialect.separator, @dialect.line_ending)
   writer.write_row(@parser.names)
 
   var nulls = List<Bool>()  // Databases tell a null, which has no quotes, from "".

@@ -80,3 +80,21 @@ test "a file that's still being uploaded is refused" {
     message: "f.csv is still being written",
   }
 }
+
+test "a file of many pieces has each of its rows converted, once and in order" {
+  var contents = "a,id\n"
+  for row in 0..1500 { contents.add("{row.zero_pad(100)},secret{row % 7}\n") }
+  expect contents.size > 2 * piece_bytes
+
+  lines = converted(contents).lines()
+  stand_ins: List<Text> = lines[1..8].map(line => line.last_bytes(7))
+  expect lines.size == 1501 and not lines.any(line => line.contains("secret"))
+  for row, line in lines[1..] { expect line == "{row.zero_pad(100)},{stand_ins[row % 7]}" }
+}
+
+test "a value that the table doesn't have is refused" {
+  var opened = sheet_of("id\nsecret\n")
+  expect opened.convert(Codebook.new(), _ => {}) fails Refusal {
+    message: "f.csv, line 2: column id: the file changed during the run",
+  }
+}
