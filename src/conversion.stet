@@ -36,8 +36,19 @@ pub fn convert(folders: Places, take declared: Plan, set: SetName) {
 
   claim before Dock.open(opened) { opened == folders and Places.check_apart(folders) returned _ }
 
-  claim before Dock.deliver {
-    Places.check_apart returned _ and stage_all returned _ and Dock.seal returned _
+  // The table that it saves has grown from the one that was in the vault.
+  claim before Vault.save(_, grown) {
+    last Vault.load returned loaded and grown.extends(loaded.book)
+  }
+
+  claim Vault.save.calls.size <= 1
+
+  // It delivers the folder that it has staged, and has sealed against the same export.
+  claim before Dock.deliver(_, delivered, _) {
+    Places.check_apart returned _
+      and last stage_all(staged, used, _) returned _
+      and delivered == used.book.run
+      and Dock.seal(_, delivered, staged.files) returned _
   }
 
   folders.check_apart()
@@ -91,6 +102,12 @@ fn learn_and_save(export: Export, take loaded: SavedCodebook, safe: Vault) -> Sa
 
 fn stage_all(export: Export, saved: SavedCodebook, dock: Dock) {
   claim if succeeds { Dock.stage never failed }
+  claim before Dock.stage(_, name, _, used) {
+    last Sheet.open(_, opened, declared) returned _
+      and opened.name == name
+      and declared == export.plan
+      and identical(used, saved)
+  }
 
   dock.prepare(saved.book.run)
   for entry in export.files.entries {

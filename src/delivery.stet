@@ -51,6 +51,9 @@ pub fn Dock.discard(self, run: RunId) { @staging.remove_tree(folder_of(run)) }
 // The file gets its name only once all of it is on the disk.
 pub fn Dock.stage(self, name: Str, take source: Sheet, saved: SavedCodebook) {
   claim before Sheet.convert(_, book, _) { identical(book, saved.book) }
+  claim before io.Folder.save_with(folder, _, _, is_durable, _) {
+    identical(folder, @staging) and is_durable
+  }
 
   // The file gets all that the CSV writer made, and nothing else but a byte-order mark.
   claim before write_piece(piece, _) {
@@ -109,6 +112,10 @@ pub fn Dock.name_is_taken(self, set: SetName) -> Refusal {
 }
 
 pub fn Dock.deliver(self, run: RunId, set: SetName) {
+  claim before io.Folder.rename_new(folder, from, to, is_durable, _) {
+    identical(folder, @staging) and from == folder_of(run) and to == set and is_durable
+  }
+
   @staging.rename_new(folder_of(run), set, into: @delivery) catch e {
     match e.reason {
       :exists => fail @name_is_taken(set)

@@ -1,4 +1,5 @@
 import cli
+import file_changes
 import io
 import printf
 import system
@@ -19,6 +20,26 @@ claim never uses rows.Layout.convert except [delivery.Dock.stage]
 claim never uses io.Folder.save except [vault.Vault.save_checked]
 claim never uses io.Folder.save_with except [delivery.Dock.stage, vault.Vault.save_checked]
 claim never uses io.Folder.rename_new except [delivery.Dock.deliver]
+
+// Nothing else can put a file anywhere, as a copy, a link or another kind of save would.
+claim never uses files except [
+  files.read,
+  io.Folder.save,
+  io.Folder.save_with,
+  io.Folder.rename_new,
+  io.Folder.open_to_edit,
+  io.Folder.lock,
+  io.Folder.sync,
+  io.make_private_folders,
+  io.Folder.make_folders,
+  io.Folder.remove,
+  io.Folder.remove_tree,
+  file_changes.remove_temps,
+]
+
+// A new command can't go around the claims on `conversion.convert`.
+claim never uses vault.Vault.save except [vault.create, conversion.convert]
+claim never uses delivery.Dock.open except [conversion.convert]
 
 // No table is made or read until core dumps are off.
 claim before codebook.Codebook.new { vault.are_core_dumps_off() }

@@ -216,6 +216,26 @@ test "a stray file among the staged ones stops the delivery" with scenarios {
   })
 }
 
+test "a half-written file that a killed run left isn't delivered" with scenarios {
+  with_example(() => {
+    interrupt_january()
+    (folder, _) = files_in("vault/staging")[0].cut_last('/')
+    write_file("{folder}/.partial-tree-of-orders", "id,cus")
+    expect run_command(converting("january", "jan")).exit_code == 0
+    expect files_in("delivery") == january_files + ["delivery/jan/shipments-02.csv"]
+  })
+}
+
+test "someone else's folder isn't taken for a stopped set" with scenarios {
+  with_example(() => {
+    interrupt_january()
+    make_folder("delivery/jan")
+    expect run_command(converting("january", "jan"))
+      == refused("delivery/jan already holds something else. Remove it, or use another --set")
+    expect run_command("status --vault vault").stdout == "jan: unfinished, 4 files\n"
+  })
+}
+
 test "a finished run can be repeated, and gives the same files" with scenarios {
   with_example(() => {
     command = converting("january", "jan")
