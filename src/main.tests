@@ -6,6 +6,7 @@ import server/scenarios {
   read_file_bytes, run_command, write_file,
 }
 import ./example { expect_faithful }
+import ./shop
 
 // The machine starts with the example's files, a new vault and an empty delivery folder.
 fn with_example(scene: fn()) {
@@ -76,6 +77,38 @@ test "two months join each other, and only their files are delivered" with scena
     expect run_command(converting("february", "feb")).exit_code == 0
     expect_faithful([("january", "jan"), ("february", "feb")])
   })
+}
+
+fn expect_as_modeled(months: [shop.Month]) {
+  with_example(() => {
+    write_file("plan.csv", shop.plan)
+    var model = shop.Model {}
+    for number, month in months {
+      set = "month-{number}"
+      month.write(set)
+      result = run_command(converting(set, set))
+      if model.learn(month) {
+        expect result.exit_code == 0
+        model.check_delivered(month, set)
+      } else {
+        expect result.exit_code == 1 and files_in("delivery/{set}") == []
+      }
+    }
+  })
+}
+
+test "any months are delivered or refused as a plain model says" (months: shop.Months)
+    with scenarios {
+  expect_as_modeled(months)
+}
+
+test "a parcel moves with the customer who has its order now" with scenarios {
+  parcels: List<shop.Row> = [shop.Row { id: 1, owner: 1, day: 30 }]
+  expect_as_modeled([
+    shop.Month { sales: [shop.Row { id: 1, owner: 1, day: 10 }], parcels },
+    shop.Month { sales: [shop.Row { id: 1, owner: each(0, 1, 2), day: 20 }], parcels: [] },
+    shop.Month { sales: [shop.Row { id: 2, owner: 1, day: 40 }], parcels },
+  ])
 }
 
 test "a mistake in the last file stops the run before anything is saved" with scenarios {
