@@ -82,6 +82,18 @@ pub fn Dock.is_staged(self, run: RunId, name: Str) -> Bool {
 pub fn Dock.seal(self, run: RunId, export: Manifest) -> Manifest {
   claim if succeeds { result.names() == export.names() }
 
+  // The manifest is of the run's folder, whose names a power cut can no longer lose.
+  claim if succeeds {
+    any io.Folder.subfolder(parent, name) returned opened {
+      identical(parent, @staging)
+        and name == folder_of(run)
+        and any io.Folder.sync(synced, below) returned _ {
+          identical(synced, opened) and below == ""
+        }
+        and any Manifest.of(listed) returned found { identical(listed, opened) and found == result }
+    }
+  }
+
   folder = @staging.subfolder(folder_of(run))
   for name in folder.list_names() {
     if file_trees.is_unfinished(name) { folder.remove(name) }
