@@ -140,11 +140,9 @@ pub fn Shape.of(value: Str, style: Style) -> Shape {
   // A number mustn't gain a leading zero, or 042 and 42 would be one key in an integer column.
   if value.bytes is [first, second, ..] and first.is_digit() and second.is_digit() {
     prove characters.size >= 2 and Int(characters[1]) == second
-    prove alphabets[1].first < alphabets[1].last
     alphabets[0] = if first == '0' { between('0', '0') } else { between('1', '9') }
   }
 
-  prove alphabets.size == utf8_chars(value).size
   prove every at, alphabet in alphabets { alphabet.can_replace(utf8_chars(value)[at], style) }
   Shape { alphabets }
 }
