@@ -4,7 +4,7 @@
 - **What format are the exports in?** The spec doesn't say. This takes one folder of UTF-8 CSV files with headers, separated by commas, semicolons, tabs or bars.
 - **Does "the same shape" include check digits?** It's taken not to, so a stand-in for a card number or an IBAN won't validate.
 - **May a stand-in be someone else's real value?** It may, since ids such as 1 to 9999 leave no choice. One that isn't yet known to be real is preferred.
-- **What if an order passes to another customer?** Its dates follow the owner in the export that was converted last. Two owners in one export stop the run.
+- **What if an order passes to another customer?** Its dates follow the owner in the latest export that was read into the table, even if that set was never delivered, or the owner's cell is now empty. So they lose their distance from its dates in earlier sets. Two owners in one export stop the run.
 - **Must every file in the plan be in every export?** No, since next month may bring only orders. So a file that was never uploaded isn't noticed.
 
 ## Rules that must always hold
@@ -33,5 +33,6 @@
 - The delivery folder has to exist, and nothing in it is ever replaced. Repeating a finished run succeeds if the set is as it was delivered, and delivers it again if it's gone.
 - Delivered files follow the umask, and don't inherit the delivery folder's group or ACL.
 - The export, vault and delivery folders can't be inside one another. Links are resolved for that check, but a folder that's mounted in two places counts as two.
+- Every command stops if it can't turn core dumps off.
 - A vault serves one command at a time, and refuses a second at once.
 - A table that's older than a set in the vault's ledger is refused. Removing the vault's `sets` file accepts it, though new sets then won't fully join those that it missed.

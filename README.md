@@ -53,17 +53,30 @@ This doesn't make the data anonymous. File names, headers, row order, shapes, in
 
 ## What's proved, and what isn't
 
-Proved, for every input:
-- Reading an export never changes or drops a stand-in or a shift that's in the table.
-- In a table, and in any that grows from it, two values of a group have the same stand-in exactly if they're equal.
-- A header is accepted only if the plan has a treatment for each column. Each cell of a converted row is what that treatment and the table say.
-- Two dates moved by the same shift stay the same distance apart, and no date stays where it was.
-- Rows are converted only with a table that the vault has loaded, or has saved with a sync.
-- A set is moved to the delivery folder only after the vault was found to be outside it, and the staged files to have the export's names and no others.
+The numbers are those of the rules in NOTES.md. A proof covers every input, but it says what a run may do, and not that it finishes. That a good export is delivered is only tested, on examples and against a plain model of generated months.
 
-Those two checks are made on every run. So are the checks that the vault is private and undamaged, and that no file changed while it was read.
+**1 and 2. The files join, and two people never become one.**
+- Proved: the table that a run saves has every stand-in and shift of the one that it loaded, unchanged. In a table, and in any that grows from it, two values of a group have the same stand-in exactly if they're equal.
+- Only tested: that a saved table reads back, that `init` never replaces one, and that two runs can't use a vault at once.
 
-Only tested:
-- That a stand-in has its value's shape and differs from it, and that one is found even when ids fill their shape.
-- Reading and writing CSV, plans, dates and the saved table, and finding a date's customer.
-- Resuming, and what a failure leaves on the disk. Simulations try a kill, a power cut, a failing disk and a second run at each file operation, and test/kills.py kills the real program.
+**3. Nothing real gets through.**
+- Proved: no value is its own stand-in, unless it has nothing but spaces, punctuation, and ASCII symbols or control characters. A new stand-in has as many characters as its value. ASCII digits, capitals, small letters and (for `hex`) A to F each stay of their kind, and the rest of ASCII stays as it is.
+- Proved: a header is accepted only if the plan has a treatment for each column. Each cell of a converted row is what that treatment and the table say.
+- Proved: every row that's read is converted, and the CSV writer gets those converted rows, the header and no other cells. A staged file gets all of the writer's text, and nothing else but a byte-order mark.
+- Only tested: shapes outside ASCII, leading zeros, and that a stand-in is found even when ids fill their shape. So are reading a plan and matching its patterns, splitting a file into rows, and writing quotes and nulls.
+
+**4. A customer's dates all move, and stay the same distance apart.**
+- Proved: a customer's dates get one shift, in any file and any month, whether the row names the customer or something that the table says they own. Two dates moved by one shift stay the same distance apart, and neither stays where it was.
+- Proved: learning from a row gives each of its values the owner that the row names, and changes no other value's. No later row of that export can change it. A later export can, and that order's dates then follow the new owner.
+- Only tested: a date's text (reading it, and writing the moved date back), and that the plan's `owner` column decides which group owns which, with no circle.
+
+**5 and 6. A crash loses no substitution that's in use, and a set is whole or absent.**
+- Proved: rows are converted only with a table that the vault has loaded, or has saved with a sync. A run delivers its staging folder only after it has synced it, and found the export's file names in it and no others.
+- Only tested: resuming, and what a failure leaves on the disk. Simulations try a kill, a power cut, a failing disk and a second run at each file operation, and test/kills.py kills the real program.
+
+**7. The table stays private.**
+- Proved: a conversion opens its folders only after finding that the vault, the export and the staging folder are each apart from the delivery folder, and the vault and the staging folder from the export. Apart means that neither is inside the other. Moving a folder or a link after that isn't noticed.
+- Proved: the program saves files only to the vault or as a staged file, and moves nothing but a finished set.
+- Proved: no table is made or read until the limit on core dumps is 0. test/core-dumps.py checks that on the real program. A machine that pipes its dumps to a crash reporter may ignore the limit, and memory may still be swapped to the disk.
+
+Checked on every run: that the folders are apart, that the staged files have the right names, that the vault is private and undamaged, that no stand-in in the loaded table is shared or is a real value standing for itself, and that no file changed while it was read.
