@@ -63,7 +63,7 @@ The numbers are those of the rules in NOTES.md. A proof covers every input, but 
 - Proved: no value is its own stand-in, unless it has nothing but spaces, punctuation, and ASCII symbols or control characters. A new stand-in has as many characters as its value. ASCII digits, capitals, small letters and (for `hex`) A to F each stay of their kind, and the rest of ASCII stays as it is.
 - Proved: a header is accepted only if the plan has a treatment for each column. Each cell of a converted row is what that treatment and the table say.
 - Proved: every row that's read is converted, and the CSV writer gets those converted rows, the header and no other cells. A staged file gets all of the writer's text, and nothing else but a byte-order mark.
-- Only tested: shapes outside ASCII, leading zeros, and that a stand-in is found even when ids fill their shape. So are reading a plan and matching its patterns, splitting a file into rows, and writing quotes and nulls.
+- Only tested: shapes outside ASCII, leading zeros, and that a stand-in is found even when ids fill their shape. So are reading a plan and matching its patterns, splitting a file into rows, writing quotes and nulls, and `write_piece`, the one line that hands text to the file.
 
 **4. A customer's dates all move, and stay the same distance apart.**
 - Proved: a customer's dates get one shift, in any file and any month, whether the row names the customer or something that the table says they own. Two dates moved by one shift stay the same distance apart, and neither stays where it was.

@@ -2,6 +2,7 @@
 // stopped at any point, running it again finishes the work.
 import io
 import printf
+import ./codebook { Codebook }
 import ./delivery { Dock, SetName }
 import ./ledger { Progress, Source }
 import ./manifest { Entry, Manifest }
@@ -89,6 +90,10 @@ fn confirm_delivery(set: SetName, earlier: Progress?, dock: Dock, safe: Vault) {
 
 fn learn_and_save(export: Export, take loaded: SavedCodebook, safe: Vault) -> SavedCodebook {
   claim before Vault.save(_, grown) { grown.extends(loaded.book) }
+  claim Vault.save.calls.size <= 1
+
+  // The whole export is one run, so two of its files can't disagree about an owner.
+  claim before Sheet.learn { Codebook.begin_run.calls.size == 1 }
 
   var book = loaded.into_unsaved()
   book.begin_run()

@@ -28,6 +28,12 @@ pub fn create(path: Path) {
 }
 
 pub fn open(path: Path) -> Vault {
+  claim if succeeds {
+    any io.Folder.open_to_edit(opened) returned folder {
+      opened == path and identical(folder, result.folder)
+    }
+  }
+
   if not io.exists("{path}/{table_file}") {
     fail Refusal("{path.display()} isn't a vault. For a new client, make one with `standin init`")
   }
@@ -111,6 +117,12 @@ pub fn Vault.record(self, set: Str, take progress: Progress) {
 const checksum_size = 32
 
 fn Vault.save_checked(self, name: Str, take contents: List<u8>) {
+  claim before io.Folder.save(folder, _, _, mode, _) {
+    identical(folder, @folder) and mode == 0o600
+  }
+
+  claim never uses files except [io.Folder.save]
+
   contents.extend(sha256.sha256(contents))
   @folder.save(name, contents, mode: 0o600)
 }
