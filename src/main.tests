@@ -137,6 +137,17 @@ test "a shipment waits for the export that has its order" with scenarios {
   })
 }
 
+test "a refused export doesn't give an order to another customer" with scenarios {
+  with_example(() => {
+    expect run_command(converting("january", "jan")).exit_code == 0
+    write_file("faulty/orders.csv", "id,customer\n50018,C-1001\n")
+    write_file("faulty/shipments.csv", "order,arrived\n99999,2026-02-02\n")
+    expect run_command(converting("faulty", "feb")).exit_code == 1
+    expect run_command(converting("february", "feb")).exit_code == 0
+    expect_faithful([("january", "jan"), ("february", "feb")])
+  })
+}
+
 test "a vault inside the delivery folder is refused, however it's named" with scenarios {
   with_example(() => {
     make_link("/here", "/tmp/shared")
