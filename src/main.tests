@@ -79,6 +79,10 @@ test "two months join each other, and only their files are delivered" with scena
   })
 }
 
+fn vault_contents() -> List<(Text, List<u8>?)> {
+  files_in("vault").map(path => (path, read_file_bytes(path)))
+}
+
 fn expect_as_modeled(months: [shop.Month]) {
   with_example(() => {
     write_file("plan.csv", shop.plan)
@@ -86,12 +90,14 @@ fn expect_as_modeled(months: [shop.Month]) {
     for number, month in months {
       set = "month-{number}"
       month.write(set)
+      vault_before = vault_contents()
       result = run_command(converting(set, set))
       if model.learn(month) {
         expect result.exit_code == 0
         model.check_delivered(month, set)
       } else {
         expect result.exit_code == 1 and files_in("delivery/{set}") == []
+        expect vault_contents() == vault_before
       }
     }
   })

@@ -50,11 +50,14 @@ pub data Model {
   shifts: Map<Int, Int> = Map(),
 }
 
-// Returns whether the month has to be delivered, or else refused.
+// Returns whether the month has to be delivered, or else refused and forgotten.
 pub fn Model.learn(edit self, month: Month) -> Bool {
   if has_two_owners(month.sales) or has_two_owners(month.parcels) { return false }
-  for sale in month.sales { @customer_of[sale.id] = sale.owner }
-  month.parcels.all(parcel => @customer_of.has(parcel.owner))
+  var customer_of = @customer_of
+  for sale in month.sales { customer_of[sale.id] = sale.owner }
+  if not month.parcels.all(parcel => customer_of.has(parcel.owner)) { return false }
+  @customer_of = customer_of
+  true
 }
 
 pub fn Model.check_delivered(edit self, month: Month, set: Str) {
