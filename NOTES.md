@@ -24,6 +24,7 @@
 - A group that mixes `hex` with another treatment can run out of very short stand-ins, which stops the run.
 - A date cell has to be empty, a declared placeholder, or a date in the years 2 to 9998. So an undeclared 9999-12-31 stops the run.
 - Dates whose owner's cell is empty all share one shift. A date whose order has no owner in any export so far stops the run.
+- An export that's refused for its plan or its cells adds nothing to the table. So if two exports each need an order from the other, convert them as one, or their orders first.
 - The vault remembers which group owns which, and a later plan can't change that, or give an owner to a group that already has shifts.
 - Anything in the export folder that isn't a regular file, is open for writing, or has no header stops the run. So does a column with two treatments.
 - Spaces around a column's name are ignored. Two columns that then both have an owner's name stop the run.

@@ -88,6 +88,7 @@ fn confirm_delivery(set: SetName, earlier: Progress?, dock: Dock, safe: Vault) {
   report("already delivered", set)
 }
 
+// An export is refused before the save, or its mistakes would stay in the table for later sets.
 fn learn_and_save(export: Export, take loaded: SavedCodebook, safe: Vault) -> SavedCodebook {
   claim before Vault.save(_, grown) { grown.extends(loaded.book) }
   claim Vault.save.calls.size <= 1
@@ -102,6 +103,7 @@ fn learn_and_save(export: Export, take loaded: SavedCodebook, safe: Vault) -> Sa
   }
 
   for entry in export.files.entries { export.sheet(entry).learn(edit book) }
+  for entry in export.files.entries { export.sheet(entry).check_dates(book) }
   safe.save(book)
 }
 

@@ -139,6 +139,24 @@ fn read_date(cell: Str, format: DateFormat, placeholders: [Text]) -> DatedCell? 
   )
 }
 
+// Only a value that has an owner can lead to a customer who isn't known.
+pub fn Layout.may_lack_shifts(self, book: Codebook) -> Bool {
+  @columns.any(
+    column => column.treatment is :shift(_, _, owner) and book.owners.is_owned(owner.group)
+  )
+}
+
+// Fails unless the table says whose each of the row's dates is.
+pub fn Layout.check_dates(self, row: [Text], book: Codebook) {
+  require row.size == @columns.size
+
+  for at, column in @columns {
+    if column.treatment is :shift(_, _, _) {
+      _ = column.convert(row[at], row, book) catch e { fail e.at("column {column.name}") }
+    }
+  }
+}
+
 pub fn Layout.convert(self, row: [Text], book: Codebook) -> List<Text> {
   require row.size == @columns.size
   claim if succeeds {

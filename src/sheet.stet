@@ -135,6 +135,14 @@ pub fn Sheet.learn(take self, edit book: Codebook) {
   }
 }
 
+// Fails unless the table says whose each date is. That may take any file of the export.
+pub fn Sheet.check_dates(take self, book: Codebook) {
+  if not @layout.may_lack_shifts(book) { return }
+  while @next_row() {
+    @layout.check_dates(@row(), book) catch e { fail @lines.refusal(@parser.line, e.message) }
+  }
+}
+
 const piece_bytes = 64 * 1024
 
 // Passes the converted file to `add`, in pieces.
