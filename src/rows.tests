@@ -6,6 +6,7 @@ const orders_plan = """
   *,order,identifier,order,,
   *,customer,identifier,customer,,
   *,placed,date,,customer,
+  *,due,date,,id,
   *,sent,date,,order,NULL|9999-12-31
   *,total,keep,,,
   *,note,blank,,,
@@ -65,4 +66,24 @@ test "a date isn't shifted by a guess" {
   }
 
   expect layout_of(["placed"]) fails Refusal { message: "the owner column \"customer\" is missing" }
+}
+
+test "an order's dates stay with its customer when a later export leaves the customer out" {
+  var book = Codebook.new()
+  names: List<Text> = ["id", "customer", "placed"]
+  placed = learn_and_convert(names, ["A-1", "77", "2026-02-27"], edit book)[2]
+
+  book.begin_run()
+  expect learn_and_convert(names, ["A-1", "", "2026-02-27"], edit book)[2] == placed
+  expect learn_and_convert(["sent", "order"], ["2026-02-27", "A-1"], edit book)[0] == placed
+}
+
+test "a date moves with the row's customer when its order has no number yet" {
+  var book = Codebook.new()
+  order = learn_and_convert(
+    ["id", "customer", "placed", "due"],
+    ["", "77", "2026-02-27", "2026-03-02"],
+    edit book,
+  )
+  expect day(order[3]) - day(order[2]) == 3
 }
