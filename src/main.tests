@@ -117,6 +117,18 @@ test "a parcel moves with the customer who has its order now" with scenarios {
   ])
 }
 
+test "dates stay with their customer, whichever cells a later month leaves empty" with scenarios {
+  full: List<shop.Row> = [shop.Row { id: 1, owner: 1, day: 10 }]
+  expect_as_modeled([
+    shop.Month { sales: full, parcels: full },
+    shop.Month {
+      sales: [shop.Row { id: each(0, 1), owner: each(0, 1), day: 20 }],
+      parcels: [shop.Row { id: each(0, 1), owner: each(0, 1), day: 30 }],
+    },
+    shop.Month { sales: [], parcels: full },
+  ])
+}
+
 test "a mistake in the last file stops the run before anything is saved" with scenarios {
   (contents, message) = each(
     ("order,phone\n50017,555\n", ": the plan has no treatment for the column \"phone\""),

@@ -42,13 +42,15 @@ pub spec fn Owners.keeps_owners_from(self, run: RunId, earlier: Owners) -> Bool 
   }
 }
 
-// Each group has the owner that it had in `earlier`. Each value still has one, but a later export
-// may have given it another.
+// Each group has the owner that it had in `earlier`. A later export may have given a value another
+// owner, but it hasn't left one with nobody.
 pub spec fn Owners.extends(self, earlier: Owners) -> Bool {
   every group, owned in earlier.by_group {
     @by_group.get(group) is some(now)
       and now.owner_group == owned.owner_group
-      and every value, _ in owned.links { now.links.has(value) }
+      and every value, link in owned.links {
+        now.links.get(value) is some(kept) and (link.owner.is_empty() or not kept.owner.is_empty())
+      }
   }
 }
 

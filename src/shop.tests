@@ -15,11 +15,10 @@ pub const plan = """
   sales.csv,date,date,,owner
   """
 
-// There are few, so that rows often meet. An owner of 0 is an empty cell.
-type Id = Int where 1 <= it <= 3
-type OwnerId = Int where 0 <= it <= 3
+// There are few, so that rows often meet. 0 is an empty cell.
+type Id = Int where 0 <= it <= 3
 
-pub data Row { id: Id, owner: OwnerId, day: u16 }
+pub data Row { id: Id, owner: Id, day: u16 }
 type Rows = List<Row> where it.size <= 3
 pub data Month { sales: Rows, parcels: Rows }
 pub type Months = List<Month> where it.size <= 5
@@ -31,7 +30,8 @@ fn cell_of(id: Int) -> Text {
 }
 
 fn file_of(rows: [Row]) -> Text {
-  "id,owner,date\n" + rows.map(row => "{row.id},{cell_of(row.owner)},{row.date()}\n").join("")
+  "id,owner,date\n"
+    + rows.map(row => "{cell_of(row.id)},{cell_of(row.owner)},{row.date()}\n").join("")
 }
 
 pub fn Month.write(self, folder: Str) {
@@ -40,12 +40,23 @@ pub fn Month.write(self, folder: Str) {
 }
 
 fn has_two_owners(rows: [Row]) -> Bool {
-  rows.any(one => rows.any(other => one.id == other.id and one.owner != other.owner))
+  named = rows.filter(row => row.id != 0 and row.owner != 0)
+  named.any(one => named.any(other => one.id == other.id and one.owner != other.owner))
 }
 
-// Who owns what, and all that the sets have shown so far.
+// The last owner that any of these rows names for the id, or else 0.
+fn owner_in(rows: [Row], id: Id) -> Id {
+  rows.last_where(row => id != 0 and row.id == id and row.owner != 0)?.owner else 0
+}
+
+fn Row.owner_among(self, rows: [Row]) -> Id {
+  if @owner != 0 { @owner } else { owner_in(rows, @id) }
+}
+
+// The rows of the months that were delivered, and all that their sets have shown.
 pub data Model {
-  customer_of: Map<Int, Int> = Map.of_pairs([(0, 0)]),
+  sales: List<Row> = [],
+  parcels: List<Row> = [],
   pairs: List<(Text, Int, Text)> = [],
   shifts: Map<Int, Int> = Map(),
 }
@@ -53,10 +64,15 @@ pub data Model {
 // Returns whether the month has to be delivered, or else refused and forgotten.
 pub fn Model.learn(edit self, month: Month) -> Bool {
   if has_two_owners(month.sales) or has_two_owners(month.parcels) { return false }
-  var customer_of = @customer_of
-  for sale in month.sales { customer_of[sale.id] = sale.owner }
-  if not month.parcels.all(parcel => customer_of.has(parcel.owner)) { return false }
-  @customer_of = customer_of
+  sales: List<Row> = @sales + month.sales
+  parcels: List<Row> = @parcels + month.parcels
+  for parcel in month.parcels {
+    order = parcel.owner_among(parcels)
+    if order != 0 and not sales.any(sale => sale.id == order) { return false }
+  }
+
+  @sales = sales
+  @parcels = parcels
   true
 }
 
@@ -65,14 +81,14 @@ pub fn Model.check_delivered(edit self, month: Month, set: Str) {
     sale = month.sales[at]
     @check_value("order", sale.id, fake[0])
     @check_value("customer", sale.owner, fake[1])
-    @check_date(sale.owner, sale.date(), fake[2])
+    @check_date(sale.owner_among(@sales), sale.date(), fake[2])
   }
 
   for at, fake in delivered_rows("{set}/parcels.csv", month.parcels.size) {
     parcel = month.parcels[at]
     @check_value("parcel", parcel.id, fake[0])
     @check_value("order", parcel.owner, fake[1])
-    @check_date(@customer_of[parcel.owner], parcel.date(), fake[2])
+    @check_date(owner_in(@sales, parcel.owner_among(@parcels)), parcel.date(), fake[2])
   }
 }
 
