@@ -4,7 +4,7 @@
 - **What format are the exports in?** The spec doesn't say. This takes one folder of UTF-8 CSV files with headers, separated by commas, semicolons, tabs or bars.
 - **Does "the same shape" include check digits?** It's taken not to, so a stand-in for a card number or an IBAN won't validate.
 - **May a stand-in be someone else's real value?** It may, since ids such as 1 to 9999 leave no choice. One that isn't yet known to be real is preferred.
-- **What if an order passes to another customer?** Its dates follow the owner in the latest export that was read into the table, even if that set was never delivered, or the owner's cell is now empty. So they lose their distance from its dates in earlier sets. Two owners in one export stop the run.
+- **What if an order passes to another customer?** Its dates follow the owner in the latest export that was read into the table, even if that run was stopped before it delivered. So they lose their distance from its dates in earlier sets. Two owners in one export stop the run.
 - **Must every file in the plan be in every export?** No, since next month may bring only orders. So a file that was never uploaded isn't noticed.
 
 ## Rules that must always hold
@@ -23,7 +23,8 @@
 - Letters outside ASCII stay in their script if it's a common one, and otherwise become accented Latin letters. Emoji and other symbols outside ASCII are replaced too.
 - A group that mixes `hex` with another treatment can run out of very short stand-ins, which stops the run.
 - A date cell has to be empty, a declared placeholder, or a date in the years 2 to 9998. So an undeclared 9999-12-31 stops the run.
-- Dates whose owner's cell is empty all share one shift. A date whose order has no owner in any export so far stops the run.
+- An empty cell never takes an order's owner away. A date whose owner's cell is empty follows the row's other cells that `owner` ties to that one, if they agree. Dates that are still nobody's all share one shift.
+- A date whose order has no owner in any export so far stops the run.
 - An export that's refused for its plan or its cells adds nothing to the table. So if two exports each need an order from the other, convert them as one, or their orders first.
 - The vault remembers which group owns which, and a later plan can't change that, or give an owner to a group that already has shifts.
 - Anything in the export folder that isn't a regular file, is open for writing, or has no header stops the run. So does a column with two treatments.

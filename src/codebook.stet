@@ -11,7 +11,7 @@ import ./substitutions { Substitutions }
 pub type Codebook {
   pub readonly groups: Map<Text, Substitutions>,
   shifts: Map<Text, Map<Text, Shift>>,  // by group, and then by customer
-  unowned_shift: Shift,                 // for a date whose owner's cell is empty
+  unowned_shift: Shift,                 // for a date that's nobody's
   pub readonly owners: Owners,
   pub readonly run: RunId,  // the run that added to it last
   earlier_runs: Set<RunId>,

@@ -28,7 +28,7 @@ pub spec fn Owners.owner_of(self, group: Str, value: Str) -> Text? {
 // The owner that this run gave the value, if it gave one.
 pub spec fn Owners.owner_from(self, run: RunId, group: Str, value: Str) -> Text? {
   link = try (try @by_group.get(group)).links.get(value)
-  if link.run == run { link.owner } else { none }
+  if link.run == run and not link.owner.is_empty() { link.owner } else { none }
 }
 
 // Each owner that the run had given in `earlier` is still here, unchanged.
@@ -75,9 +75,17 @@ pub fn Owners.declare(edit self, group: Str, owner_group: Str) {
 }
 
 // A later export may give a value another owner, as when two accounts are merged. Two owners in one
-// export would leave its dates with no right shift.
+// export would leave its dates with no right shift. An empty cell names no owner, so it neither
+// replaces one nor contradicts one.
 pub fn Owners.link(edit self, group: Str, value: Str, owner: Str, run: RunId) {
-  claim if succeeds and not value.is_empty() { @owner_of(group, value) == owner }
+  claim if succeeds and not value.is_empty() {
+    if owner.is_empty() and (old self).owner_of(group, value) is some(known) {
+      @owner_of(group, value) == known
+    } else {
+      @owner_of(group, value) == owner
+    }
+  }
+
   claim every other_group: Text {
     every other: Text {
       (other_group == group and other == value)
@@ -87,8 +95,11 @@ pub fn Owners.link(edit self, group: Str, value: Str, owner: Str, run: RunId) {
 
   if value.is_empty() { return }
   edit owned = @by_group.get(group) else panic("the plan's owners are declared before any row")
-  if owned.links.get(value) is some(known) and known.run == run and known.owner != owner {
-    fail Refusal("another row gives this value a different owner")
+  if owned.links.get(value) is some(known) and not known.owner.is_empty() {
+    if owner.is_empty() { return }
+    if known.run == run and known.owner != owner {
+      fail Refusal("another row gives this value a different owner")
+    }
   }
 
   owned.links[value] = Link { owner, run }

@@ -1,12 +1,16 @@
 // Applies the plan to a row. Learning from a row adds to the table, and converting one only reads
 // it, so the table can be saved in between.
 import ./codebook { Codebook }
-import ./dates { DateFormat, DatedCell }
+import ./dates { DateFormat, DatedCell, Shift }
 import ./plan { Plan, Treatment }
 import ./refusal { Refusal }
 
-// `owner_at` is the position of the column that the treatment names as its owner.
-pub data Column { name: Text, treatment: Treatment, owner_at: Size? }
+// `owner_at` is the position of the column that the treatment names as its owner. A date's `clues`
+// say whose it is when that cell is empty.
+pub data Column { name: Text, treatment: Treatment, owner_at: Size?, clues: List<Clue> }
+
+// A column whose owners lead to the same column of the row as a date's do.
+pub data Clue { at: Size, group: Text }
 
 // One file's columns, in order.
 pub type Layout { pub readonly columns: List<Column> }
@@ -25,9 +29,16 @@ pub fn Layout.of(file: Str, names: [Text], declared: Plan) -> Layout {
   }
 
   treatments = declared.treatments(file, names)
+  tops = List.filled_by(names.size, at => top_owner(at, treatments, names))
   var columns = List<Column>()
   for at, treatment in treatments {
-    columns.push(Column { name: names[at], treatment, owner_at: find_owner(treatment, names) })
+    owner_at = find_owner(treatment, names)
+    columns.push(Column {
+      name: names[at],
+      treatment,
+      owner_at,
+      clues: find_clues(at, treatments, tops),
+    })
   }
 
   Layout { columns }
@@ -47,6 +58,29 @@ fn find_owner(treatment: Treatment, names: [Text]) -> Size? {
   }
 
   names.find(owner.column) else fail Refusal("the owner column \"{owner.column}\" is missing")
+}
+
+// Follows a column's owners as far as the header goes. A circle is refused by `Owners.declare`.
+fn top_owner(start: Size, treatments: [Treatment], names: [Text]) -> Size {
+  var at = start
+  for _ in names {
+    owner = treatments[at].owner() else break
+    at = names.find(owner.column) else break
+  }
+
+  at
+}
+
+fn find_clues(date_at: Size, treatments: [Treatment], tops: [Size]) -> List<Clue> {
+  if treatments[date_at] is not :shift(_, _, _) { return [] }
+  var clues = List<Clue>()
+  for at, treatment in treatments {
+    if treatment is :replace(group, _, _) and tops[at] == tops[date_at] {
+      clues.push(Clue { at, group })
+    }
+  }
+
+  clues
 }
 
 fn Column.owner_cell(self, row: [Text]) -> Str {
@@ -102,6 +136,7 @@ spec fn Column.is_learned(self, cell: Str, row: [Text], book: Codebook) -> Bool 
   book.stand_in(group, cell) is not none
     and (owner is none
       or cell.is_empty()
+      or (@gives_owner(group, "", row) and book.owners.owner_of(group, cell) is not none)
       or (book.owners.owner_from(book.run, group, cell) is some(given)
         and @gives_owner(group, given, row)))
 }
@@ -141,9 +176,7 @@ fn read_date(cell: Str, format: DateFormat, placeholders: [Text]) -> DatedCell? 
 
 // Only a value that has an owner can lead to a customer who isn't known.
 pub fn Layout.may_lack_shifts(self, book: Codebook) -> Bool {
-  @columns.any(
-    column => column.treatment is :shift(_, _, owner) and book.owners.is_owned(owner.group)
-  )
+  @columns.any(column => column.clues.any(clue => book.owners.is_owned(clue.group)))
 }
 
 // Fails unless the table says whose each of the row's dates is.
@@ -183,7 +216,7 @@ spec fn Column.is_converted(self, cell: Str, output: Str, row: [Text], book: Cod
       format.read(cell) is some(dated)
         and @owner_at is some(at)
         and row.get(at) is some(id)
-        and book.shift(owner.group, id) is some(shift)
+        and @shift(owner.group, id, row, book) is some(shift)
         and output == format.write_moved(dated, shift)
     }
   }
@@ -199,12 +232,39 @@ fn Column.convert(self, cell: Str, row: [Text], book: Codebook) -> Text {
       book.stand_in(group, cell) else fail Refusal("the file changed during the run")
     :shift(format, placeholders, owner) => {
       dated = read_date(cell, format, placeholders) else return cell
-      shift = book.shift(owner.group, @owner_cell(row))
+      shift = @shift(owner.group, @owner_cell(row), row, book)
         else fail Refusal("no export so far says whose {owner.group} this is")
       format.write_moved(dated, shift)
     }
   }
 }
+
+// Returns the shift of this column's date, whose owner's cell is `id`.
+fn Column.shift(self, group: Str, id: Str, row: [Text], book: Codebook) -> Shift? {
+  require every clue in @clues { clue.at < row.size }
+  claim result == book.shift(group, id)
+    or (id.is_empty() and any clue in @clues { result == clue.shift(row, book) })
+
+  // A date isn't taken for nobody's when a cell says whose it is, and no other contradicts that.
+  claim every clue in @clues {
+    if id.is_empty() and not row[clue.at].is_empty() {
+      result == clue.shift(row, book) or any other in @clues {
+        not row[other.at].is_empty() and other.shift(row, book) != clue.shift(row, book)
+      }
+    }
+  }
+
+  if id.is_empty() and @clues.first_where(clue => not row[clue.at].is_empty()) is some(first) {
+    shift = first.shift(row, book)
+    if @clues.all(clue => row[clue.at].is_empty() or clue.shift(row, book) == shift) {
+      return shift
+    }
+  }
+
+  book.shift(group, id)
+}
+
+fn Clue.shift(self, row: [Text], book: Codebook) -> Shift? { book.shift(@group, row[@at]) }
 
 // A blanked cell is always null, or its quotes would show that it had a value.
 pub fn Layout.nulls_after(self, nulls: [Bool]) -> List<Bool> {

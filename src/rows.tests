@@ -5,6 +5,7 @@ const orders_plan = """
   *,id,identifier,order,customer,
   *,order,identifier,order,,
   *,customer,identifier,customer,,
+  *,address,name,address,customer,
   *,placed,date,,customer,
   *,due,date,,id,
   *,sent,date,,order,NULL|9999-12-31
@@ -86,4 +87,13 @@ test "a date moves with the row's customer when its order has no number yet" {
     edit book,
   )
   expect day(order[3]) - day(order[2]) == 3
+}
+
+test "a guest's order keeps one shift, even if it shares an address with a customer's" {
+  var book = Codebook.new()
+  book.declare_owner("address", "customer")
+  names: List<Text> = ["address", "id", "customer", "placed"]
+  _ = learn_and_convert(names, ["1 Mill Lane", "A-1", "77", "2026-02-27"], edit book)
+  placed = learn_and_convert(names, ["1 Mill Lane", "A-2", "", "2026-02-27"], edit book)[3]
+  expect learn_and_convert(["sent", "order"], ["2026-02-27", "A-2"], edit book)[0] == placed
 }
