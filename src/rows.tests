@@ -8,7 +8,7 @@ const orders_plan = """
   *,address,name,address,customer,
   *,placed,date,,customer,
   *,due,date,,id,
-  *,sent,date,,order,NULL|9999-12-31
+  *,sent,date,,order,NULL|9999-12-31|1900-01-01
   *,total,keep,,,
   *,note,blank,,,
   """
@@ -44,6 +44,17 @@ test "an empty date and a declared placeholder stay as they are" {
   var book = Codebook.new()
   cell = each("", "NULL", "9999-12-31")
   expect learn_and_convert(["sent", "order"], [cell, ""], edit book) == [cell, ""]
+}
+
+test "a placeholder isn't moved when the export writes it with a time" {
+  var book = Codebook.new()
+  expect learn_and_convert(
+    ["sent", "order"],
+    ["1900-01-01 00:00:00", ""],
+    edit book,
+  ) fails Refusal {
+    message: "column sent: this is a placeholder's day, written another way. Declare it as it's written",
+  }
 }
 
 test "a date with no customer still moves" {
