@@ -57,6 +57,23 @@ test "a placeholder isn't moved when the export writes it with a time" {
   }
 }
 
+test "a placeholder's day is never moved, however either is written" (number: u16) {
+  date = time.Date.from_day_number(Int(number))
+  short = "{date.month}/{date.day}/{date.year}"
+  padded = "{date.month.zero_pad(2)}/{date.day.zero_pad(2)}/{date.year}"
+  declared = each(short, padded, "{padded} 00:00", "{date}")
+  cell = each(short, padded) + each("", " 00:00", "T00:00:00.000Z", " 12:00 AM")
+  format = DateFormat.named("M/D/YYYY") else panic("that's a format")
+
+  if cell == declared {
+    expect read_date(cell, format, ["NULL", declared]) is none
+  } else {
+    expect read_date(cell, format, ["NULL", declared]) fails Refusal { .. }
+  }
+
+  expect read_date("12/31/1969", format, ["NULL", declared]) is not none
+}
+
 test "a date with no customer still moves" {
   var book = Codebook.new()
   converted = learn_and_convert(["placed", "customer"], ["2026-02-27", ""], edit book)
