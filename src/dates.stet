@@ -85,6 +85,11 @@ pub fn DateFormat.read(self, cell: Str) -> DatedCell? {
   DatedCell { date: try MovableDate.of(date), time_of_day: rest }
 }
 
+// A plan may give a day in this format, or as YYYY-MM-DD.
+pub fn DateFormat.day_meant_by(self, text: Str) -> Date? {
+  if @read(text) is some(dated) { dated.date } else { Date.parse(text) }
+}
+
 pub fn DateFormat.write_moved(self, cell: DatedCell, shift: Shift) -> Text {
   @write(moved(cell.date, shift)) + cell.time_of_day
 }

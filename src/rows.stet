@@ -169,9 +169,16 @@ fn Column.learn(self, cell: Str, row: [Text], edit book: Codebook) {
 // Returns none for a cell that stands for "no date".
 fn read_date(cell: Str, format: DateFormat, placeholders: [Text]) -> DatedCell? {
   if cell.is_empty() or placeholders.has(cell) { return none }
-  format.read(cell) else fail Refusal(
+  dated = format.read(cell) else fail Refusal(
     "expected a date as {format.name()} in the years 2 to 9998, or a declared placeholder"
   )
+
+  // Moving it might give the shift away, and leaving it might show a real date.
+  if placeholders.any(placeholder => format.day_meant_by(placeholder) == dated.date) {
+    fail Refusal("this is a placeholder's day, written another way. Declare it as it's written")
+  }
+
+  dated
 }
 
 // Only a value that has an owner can lead to a customer who isn't known.
