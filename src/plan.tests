@@ -53,3 +53,11 @@ test "a row that's incomplete or contradicts itself is refused" {
   expect mistake_in("a.csv,x,date,,city,,").starts_with("its owner city has to be a column")
   expect mistake_in("a.csv,x,date,,who,,").starts_with("its owner who has to be a column")
 }
+
+test "placeholders under a misspelled heading aren't dropped" {
+  text =
+    "file,column,treatment,group,owner,placeholder\n*,id,name,person,,\n*,born,date,,id,1900-01-01"
+  expect Plan.parse(text) fails Refusal {
+    message: "\"placeholder\" isn't a heading of a plan. Correct it, or add the missing headings: format, placeholders",
+  }
+}
