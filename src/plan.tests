@@ -61,3 +61,19 @@ test "placeholders under a misspelled heading aren't dropped" {
     message: "\"placeholder\" isn't a heading of a plan. Correct it, or add the missing headings: format, placeholders",
   }
 }
+
+test "no slip in a heading changes what a plan means" (letter: Ascii) {
+  rows = "*,c,name,person,,,\n*,o,hex,order,c,,\n*,d,date,,o,YYYYMMDD,NULL"
+  header = "file,column,treatment,group,owner,format,placeholders"
+  for at in 0..header.size {
+    slipped = "{header.first_bytes(at)}{Char(letter)}{header.last_bytes(header.size - at - 1)}"
+    parsed = Plan.parse("{slipped}\n{rows}") catch Refusal(_) { continue }
+    expect parsed.rules == plan_of(rows).rules
+  }
+}
+
+test "a plan that has every heading may have others, for remarks" {
+  plan =
+    Plan.parse("file,column,treatment,group,owner,format,placeholders,why\n*,a,keep,,,,,public")
+  expect plan.treatments("a.csv", ["a"]) == [:keep]
+}
