@@ -28,6 +28,7 @@
 - An export that's refused for its plan or its cells adds nothing to the table. So if two exports each need an order from the other, convert them as one, or their orders first.
 - The vault remembers which group owns which, and a later plan can't change that, or give an owner to a group that already has shifts.
 - Anything in the export folder that isn't a regular file, is open for writing, or has no header stops the run. So does a column with two treatments.
+- A plan may leave out headings that it doesn't need, or have others for remarks, but not both.
 - Spaces around a column's name are ignored. Two columns that then both have an owner's name stop the run.
 - A converted file keeps its separator, its first line's ending, its byte-order mark, and the difference between an empty cell and `""`. Needless quotes are dropped, and so are blank lines unless the file has one column.
 - Messages name the file, the line and the column, and quote no cell except a header's.

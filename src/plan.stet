@@ -46,11 +46,16 @@ data Row {
 
 Row is csv.Csv
 
+const required_headings: [Str] = ["file", "column", "treatment"]
 const optional_headings: [Str] = ["group", "owner", "format", "placeholders"]
 
 pub fn Plan.parse(text: Str) -> Plan {
   options = csv.RecordOptions { allow_missing: optional_headings, trim_cells: true }
-  rows = csv.decode<Row>(text, csv.guess_separator(text), options) catch e { fail Refusal("{e}") }
+  separator = csv.guess_separator(text)
+  rows = csv.decode<Row>(text, separator, options) catch e { fail Refusal("{e}") }
+  header = csv.named_reader(text, separator) catch _ { panic("the header has just been decoded") }
+  check_headings(header.names.map(name => name.trim()))
+
   var rules = List<Rule>()
   for row in rows {
     treatment = row.parse_treatment(rows) catch e { fail e.at("{row.file}, column {row.column}") }
@@ -58,6 +63,21 @@ pub fn Plan.parse(text: Str) -> Plan {
   }
 
   Plan { rules, digest: sha256.sha256(text) }
+}
+
+// An unknown heading may be a missing one that's misspelled, whose cells would then be ignored.
+fn check_headings(headings: [Str]) {
+  missing = optional_headings.filter(heading => not headings.has(heading)).join(", ")
+  if missing.is_empty() { return }
+  for heading in headings {
+    if heading.is_empty() or required_headings.has(heading) or optional_headings.has(heading) {
+      continue
+    }
+
+    fail Refusal(
+      "\"{heading}\" isn't a heading of a plan. Correct it, or add the missing headings: {missing}"
+    )
+  }
 }
 
 fn Row.parse_treatment(self, rows: [Row]) -> Treatment {
