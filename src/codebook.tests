@@ -83,3 +83,12 @@ test "an order that passes to another customer takes their shift, and neither cu
   expect book.shift("order", "o1") == -9 and book.shift("customer", "bob") == -9
   expect book.shift("order", "o2") == 5 and book.shift("customer", "ann") == 5
 }
+
+test "a hex column doesn't get a stand-in that was made for an identifier" {
+  var book = Codebook.new()
+  uuid = "facadeab-12ab-4cde-abcd-deadbeefcafe"
+  book.learn_value("order", uuid, :identifier)
+  expect book.learn_value("order", uuid, :hex) fails Refusal {
+    message: "the group order has given this value a stand-in that isn't hex. Give its columns one treatment",
+  }
+}
