@@ -92,3 +92,19 @@ test "a hex column doesn't get a stand-in that was made for an identifier" {
     message: "the group order has given this value a stand-in that isn't hex. Give its columns one treatment",
   }
 }
+
+test "a stand-in has the shape that each column asks for, or is refused there" (text: Text) {
+  (first, later) = (each(Style.all), each(Style.all))
+  value = "{text}a"
+  var book = Codebook.new()
+  book.learn_value("codes", value, first)
+  given = book.stand_in("codes", value) else panic("it was learned")
+
+  if shapes.Shape.of(given, later) == shapes.Shape.of(value, later) {
+    expect book.learn_value("codes", value, later) succeeds
+  } else {
+    expect book.learn_value("codes", value, later) fails Refusal { .. }
+  }
+
+  expect book.stand_in("codes", value) == given
+}
