@@ -21,7 +21,7 @@
 - A value with nothing to replace, such as an empty cell or `-`, stays as it is.
 - A value that starts with two digits neither gains nor loses a leading zero.
 - Letters outside ASCII stay in their script if it's a common one, and otherwise become accented Latin letters. Emoji and other symbols outside ASCII are replaced too.
-- A group that mixes `hex` with another treatment can run out of very short stand-ins, which stops the run.
+- A group that mixes `hex` with another treatment stops the run if a `hex` cell already has a stand-in that isn't hex, or if very short stand-ins run out.
 - A date cell has to be empty, a declared placeholder, or a date in the years 2 to 9998. So an undeclared 9999-12-31 stops the run. So does a placeholder's day that's written another way than the plan has it, as with a time.
 - An empty cell never takes an order's owner away. A date whose owner's cell is empty follows the row's other cells that `owner` ties to that one, if they agree. Dates that are still nobody's all share one shift.
 - A date whose order has no owner in any export so far stops the run.

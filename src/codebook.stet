@@ -5,7 +5,7 @@ import ./dates { Shift }
 import ./invention
 import ./owners { Customer, Owners, RunId }
 import ./refusal { Refusal }
-import ./shapes { Style }
+import ./shapes { Shape, Style }
 import ./substitutions { Substitutions }
 
 pub type Codebook {
@@ -79,7 +79,13 @@ pub fn Codebook.learn_value(edit self, group: Str, value: Str, style: Style) {
   }
 
   edit pairs = @groups.get_or_insert_by(group, Substitutions.new)
-  if pairs.stand_ins.has(value) { return }
+  if pairs.stand_ins.get(value) is some(given) {
+    if style is not :hex or Shape.of(given, style) == Shape.of(value, style) { return }
+    fail Refusal(
+      "the group {group} has given this value a stand-in that isn't hex. Give its columns one treatment"
+    )
+  }
+
   stand_in = invention.invent(value, style, pairs)
     else fail Refusal("the group {group} has no stand-in of this shape left")
   pairs.add(value, stand_in)

@@ -1,7 +1,11 @@
 test "a value keeps its stand-in, and shares it with no other" (values: List<(Text, Style)>) {
   var book = Codebook.new(), first_given = Map<Text, Text?>()
   for (value, style) in values + values {
-    book.learn_value("people", value, style)
+    book.learn_value("people", value, style) catch Refusal(_) {
+      expect first_given.get(value) is some(some(earlier))
+        and Shape.of(earlier, style) != Shape.of(value, style)
+    }
+
     given = book.stand_in("people", value)
     expect first_given.get_or_insert(value, given) == given
     book = bytes.try_decode<Codebook>(bytes.encode(book)) else panic("a table reads back")
@@ -100,7 +104,7 @@ test "a stand-in has the shape that each column asks for, or is refused there" (
   book.learn_value("codes", value, first)
   given = book.stand_in("codes", value) else panic("it was learned")
 
-  if shapes.Shape.of(given, later) == shapes.Shape.of(value, later) {
+  if Shape.of(given, later) == Shape.of(value, later) {
     expect book.learn_value("codes", value, later) succeeds
   } else {
     expect book.learn_value("codes", value, later) fails Refusal { .. }
