@@ -41,6 +41,7 @@ test "a damaged file is refused, with the place" {
     ("", "f.csv has no header"),
     ("\n\n", "f.csv has no header"),
     ("a,c\n", "f.csv: the plan has no treatment for the column \"c\""),
+    ("secret,1\n", "f.csv: the plan has none of this file's columns"),
     ("a,a\n1,2\n", "f.csv, line 1: "),
     ("id, id,born\n1,2,2026-01-31\n", "f.csv: the owner column \"id\" is there more than once"),
     ("a,b\n1,2\n1,2,secret\n", "f.csv, line 3: "),
