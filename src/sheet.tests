@@ -74,6 +74,14 @@ test "no damage to a row lets a real value through" (position: u16, new_byte: u8
   expect not output.contains("secret") and not output.contains("2026-01-31")
 }
 
+test "no message quotes a row that stands where the header should be" {
+  cells: List<Text> =
+    List.filled_by(each(1..=3), _ => each("secret", "", "\"secret,\n\"", "secret\""))
+  first_row = cells.join(each(",", ";"))
+  message = converted("{first_row}\n") catch Refusal(e) { e.message }
+  expect message.starts_with("f.csv") and not message.contains("secret")
+}
+
 test "a file that's still being uploaded is refused" {
   io.make_folders("export")
   _upload = io.open_to_write("export/f.csv")
