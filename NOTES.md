@@ -31,7 +31,7 @@
 - A plan may leave out headings that it doesn't need, or have others for remarks, but not both.
 - Spaces around a column's name are ignored. Two columns that then both have an owner's name stop the run.
 - A converted file keeps its separator, its first line's ending, its byte-order mark, and the difference between an empty cell and `""`. Needless quotes are dropped, and so are blank lines unless the file has one column.
-- Messages name the file, the line and the column, and quote no cell except a header's.
+- Messages name the file, the line and the column, and quote no cell except a header's. A first row counts as a header only if the plan has one of its columns.
 - A stopped set starts over, with the same stand-ins, if its plan or any of its files has changed, or another set was converted meanwhile.
 - The delivery folder has to exist, and nothing in it is ever replaced. Repeating a finished run succeeds if the set is as it was delivered, and delivers it again if it's gone.
 - Delivered files follow the umask, and don't inherit the delivery folder's group or ACL.

@@ -132,6 +132,13 @@ pub fn Plan.treatments(self, file: Str, columns: [Text]) -> List<Treatment> {
     }
   }
 
+  // This may be a row of real values, so the message quotes none of it.
+  if not columns.any(column => @rules.any(rule => rule.covers(file, column))) {
+    fail Refusal(
+      "the plan has none of this file's columns. Check its name, and that it has a header"
+    )
+  }
+
   var treatments = List<Treatment>()
   for column in columns { treatments.push(@treatment(file, column)) }
   treatments
