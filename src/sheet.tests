@@ -4,7 +4,7 @@ import ./manifest { Manifest }
 with Fs, Disk, FileInfo, FileControl = FakeDisk.new()
 
 const plan_text = "file,column,treatment,group,owner\n*,a,keep,,\n*,b,keep,,\n*,note,blank,,\n"
-  + "*,id,identifier,customer,\n*,born,date,,id"
+  + "*,id,identifier,customer,\n*,born,date,,id\n*,\"net, EUR, rounded\",keep,,"
 
 fn sheet_of(contents: [u8]) -> Sheet {
   Fs.files["export/f.csv"] = contents
@@ -106,4 +106,9 @@ test "a value that the table doesn't have is refused" {
   expect opened.convert(Codebook.new(), _ => {}) fails Refusal {
     message: "f.csv, line 2: column id: the file changed during the run",
   }
+}
+
+test "a semicolon is found after a blank line, and among names with commas" {
+  expect converted("\na;b\n1;2\n") == "a;b\n1;2\n"
+  expect converted("a;net, EUR, rounded\n1;2\n") == "a;net, EUR, rounded\n1;2\n"
 }
