@@ -6,16 +6,16 @@ with Fs, Disk, FileInfo, FileControl = FakeDisk.new()
 const plan_text = "file,column,treatment,group,owner\n*,a,keep,,\n*,b,keep,,\n*,note,blank,,\n"
   + "*,id,identifier,customer,\n*,born,date,,id\n*,\"net, EUR, rounded\",keep,,"
 
-fn sheet_of(contents: [u8]) -> Sheet {
+fn sheet_of(contents: [u8], declared: Str = plan_text) -> Sheet {
   Fs.files["export/f.csv"] = contents
   folder = io.Folder.open_to_read("export")
-  Sheet.open(folder, Manifest.of(folder).entries[0], Plan.parse(plan_text))
+  Sheet.open(folder, Manifest.of(folder).entries[0], Plan.parse(declared))
 }
 
-fn converted(contents: [u8]) -> Text {
+fn converted(contents: [u8], declared: Str = plan_text) -> Text {
   var book = Codebook.new(), output = List<u8>()
-  sheet_of(contents).learn(edit book)
-  var source = sheet_of(contents)
+  sheet_of(contents, declared).learn(edit book)
+  var source = sheet_of(contents, declared)
   source.convert(book, piece => output.extend(piece))
   output.utf8_lossy()
 }
@@ -111,4 +111,18 @@ test "a value that the table doesn't have is refused" {
 test "a semicolon is found after a blank line, and among names with commas" {
   expect converted("\na;b\n1;2\n") == "a;b\n1;2\n"
   expect converted("a;net, EUR, rounded\n1;2\n") == "a;net, EUR, rounded\n1;2\n"
+}
+
+test "a file is converted with any separator, whatever its columns are called" {
+  name = "x{each(",", ";", "\t", "|", "\n", "\"")}".repeat(each(1, 3)) + "y"
+  names: List<Text> = if each(true, false) { [name, "a"] } else { [name] }
+  var declared = Writer.for_programs(',')
+  var file = Writer.for_programs(each(',', ';', '\t', '|'), :lf)
+  declared.write_row(["file", "column", "treatment"])
+  for column in names { declared.write_row(["*", column, "blank"]) }
+  file.write_row(names)
+  file.write_row(names.map(_ => "secret"))
+
+  output = converted(each("", "\n") + file.take_text(), declared.take_text())
+  expect output.contains("y") and not output.contains("secret")
 }
