@@ -45,9 +45,9 @@ data Dialect { separator: csv.Separator, line_ending: csv.LineEnding, has_byte_o
 
 pub const byte_order_mark = "\u{feff}"
 
-fn Dialect.of(first_line: [u8]) -> Dialect {
+fn Dialect.of(first_line: [u8], separator: csv.Separator?) -> Dialect {
   Dialect {
-    separator: csv.guess_separator(first_line.utf8_lossy()),
+    separator: separator else csv.guess_separator(first_line.utf8_lossy()),
     line_ending: if first_line.ends_with("\r\n") { :crlf } else { :lf },
     has_byte_order_mark: first_line.starts_with(byte_order_mark),
   }
@@ -61,6 +61,8 @@ pub type Sheet {
   is_blank_row: Bool = false,  // The parser skips a blank line, but with one column it's a row.
 }
 
+const separators: [csv.Separator] = [',', ';', '\t', '|']
+
 // Reads the header, and fails unless the plan declares all of it.
 pub fn Sheet.open(folder: io.Folder, entry: Entry, declared: Plan) -> Sheet {
   claim if succeeds {
@@ -71,10 +73,27 @@ pub fn Sheet.open(folder: io.Folder, entry: Entry, declared: Plan) -> Sheet {
       and names == result.parser.names.map(name => name.trim())
   }
 
+  Sheet.read_header(folder, entry, declared, none) catch Refusal(refused) {
+    // One line is little to guess from, so any separator that gives the plan's columns will do.
+    for separator in separators {
+      return Sheet.read_header(folder, entry, declared, separator) catch Refusal(_) { continue }
+    }
+
+    fail refused
+  }
+}
+
+// Guesses the separator if it isn't given.
+fn Sheet.read_header(
+  folder: io.Folder,
+  entry: Entry,
+  declared: Plan,
+  separator: csv.Separator?,
+) -> Sheet {
   var lines = CheckedLines.open(folder, entry)
   no_header = Refusal("{entry.name} has no header")
   if not lines.next() { fail no_header }
-  dialect = Dialect.of(lines.reader.line_with_ending())
+  dialect = Dialect.of(lines.reader.line_with_ending(), separator)
 
   var parser = csv.named_line_reader(dialect.separator)
   parser.max_row_bytes = system.no_limit
