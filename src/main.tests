@@ -202,6 +202,15 @@ test "an export can't bring the table in by a link" with scenarios {
   })
 }
 
+test "a half-saved file in the export is refused by its name" with scenarios {
+  with_example(() => {
+    write_file("plan.csv", "file,column,treatment\n*,total,keep\n")
+    write_file("march/.partial-tree-of-orders", "total\n1\n")
+    expect run_command(converting("march", "mar"))
+      == refused(".partial-tree-of-orders is still being written")
+  })
+}
+
 test "a delivery folder on another disk needs a staging folder beside it" with scenarios {
   with_example(() => {
     make_folder("/tmp/delivery")
