@@ -1,5 +1,6 @@
 // What a folder holds, by name and checksum. Times and sizes can't tell a later run whether it has
 // the same files, since a copy changes the one and an edit may keep the other.
+import file_trees
 import io
 import sha256
 import ./refusal { Refusal }
@@ -14,7 +15,10 @@ pub fn Manifest.of(folder: io.Folder) -> Manifest {
   var entries = List<Entry>()
   for name in folder.list_names() {
     if folder.stat(name)?.kind != :file { fail Refusal("{name} isn't a regular file") }
-    if folder.is_open_for_writing(name) == true { fail Refusal("{name} is still being written") }
+    if file_trees.is_unfinished(name) or folder.is_open_for_writing(name) == true {
+      fail Refusal("{name} is still being written")
+    }
+
     var hash = sha256.Sha256.new()
     folder.open(name).read_with(chunk => hash.add(chunk))
     entries.push(Entry { name, digest: hash.digest() })
