@@ -46,7 +46,15 @@ fn folder_of(run: RunId) -> Text { "standin-{Int(run)}" }
 
 pub fn Dock.prepare(self, run: RunId) { @staging.make_folders(folder_of(run)) }
 
-pub fn Dock.discard(self, run: RunId) { @staging.remove_tree(folder_of(run)) }
+pub fn Dock.discard(self, run: RunId) {
+  claim before io.Folder.remove_tree(folder, name, _) {
+    identical(folder, @staging) and name == folder_of(run)
+  }
+
+  claim never uses files except [io.Folder.remove_tree]
+
+  @staging.remove_tree(folder_of(run))
+}
 
 // The file gets its name only once all of it is on the disk.
 pub fn Dock.stage(self, name: Str, take source: Sheet, saved: SavedCodebook) {
@@ -94,6 +102,12 @@ pub fn Dock.seal(self, run: RunId, export: Manifest) -> Manifest {
     }
   }
 
+  claim before io.Folder.remove(from, _, _) {
+    any io.Folder.subfolder(parent, name) returned opened {
+      identical(parent, @staging) and name == folder_of(run) and identical(from, opened)
+    }
+  }
+
   folder = @staging.subfolder(folder_of(run))
   for name in folder.list_names() {
     if file_trees.is_unfinished(name) { folder.remove(name) }
@@ -126,6 +140,10 @@ pub fn Dock.name_is_taken(self, set: SetName) -> Refusal {
 pub fn Dock.deliver(self, run: RunId, set: SetName) {
   claim before io.Folder.rename_new(folder, from, to, is_durable, _) {
     identical(folder, @staging) and from == folder_of(run) and to == set and is_durable
+  }
+
+  claim before io.Folder.rename_new(into: target) {
+    target is some(folder) and identical(folder, @delivery)
   }
 
   @staging.rename_new(folder_of(run), set, into: @delivery) catch e {

@@ -21,6 +21,10 @@ claim never uses io.Folder.save except [vault.Vault.save_checked]
 claim never uses io.Folder.save_with except [delivery.Dock.stage, vault.Vault.save_checked]
 claim never uses io.Folder.rename_new except [delivery.Dock.deliver]
 
+// These two keep to the staging folder, so neither the table nor a delivered set is ever removed.
+claim never uses io.Folder.remove except [delivery.Dock.seal, delivery.Dock.discard]
+claim never uses io.Folder.remove_tree except [delivery.Dock.discard]
+
 // Nothing else can put a file anywhere, as a copy, a link or another kind of save would.
 claim never uses files except [
   files.read,
@@ -39,6 +43,7 @@ claim never uses files except [
 
 // A new command can't go around the claims on `conversion.convert`.
 claim never uses vault.Vault.save except [vault.create, conversion.convert]
+claim never uses vault.Vault.save_checked except [vault.Vault.save, vault.Vault.record]
 claim never uses delivery.Dock.open except [conversion.convert]
 
 // No table is made or read until core dumps are off.

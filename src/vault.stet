@@ -76,6 +76,11 @@ pub fn SavedCodebook.into_unsaved(take self) -> Codebook { take @book }
 
 pub fn Vault.load(self) -> SavedCodebook {
   claim if succeeds { io.Folder.sync returned _ }
+  claim if succeeds {
+    any Vault.read_checked(_, name) returned contents {
+      name == table_file and bytes.try_decode<Codebook>(contents) == result.book
+    }
+  }
 
   @folder.sync()  // The last run may have been killed between its rename and its sync.
   book = bytes.try_decode<Codebook>(@read_checked(table_file)) else fail @damaged(table_file)
@@ -108,6 +113,8 @@ pub fn Vault.ledger(self) -> Ledger {
 }
 
 pub fn Vault.record(self, set: Str, take progress: Progress) {
+  claim before io.Folder.save(_, name, _, _, _) { name != table_file }
+
   var updated = @ledger()
   updated.sets[set] = progress
   @save_checked(ledger_file, bytes.encode(updated))
