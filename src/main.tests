@@ -287,6 +287,17 @@ test "a stray file among the staged ones stops the delivery" with scenarios {
   })
 }
 
+test "the table isn't delivered under a staged file's name" with scenarios {
+  with_example(() => {
+    interrupt_january()
+    secret = read_file_bytes("vault/table") else panic("the run saved it")
+    write_file(files_in("vault/staging")[0], secret)
+    expect run_command(converting("january", "jan")).exit_code == 0
+    expect read_file_bytes(january_files[0]) != secret
+    expect_faithful([("january", "jan")])
+  })
+}
+
 test "a half-written file that a killed run left isn't delivered" with scenarios {
   with_example(() => {
     interrupt_january()
