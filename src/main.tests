@@ -298,6 +298,21 @@ test "the table isn't delivered under a staged file's name" with scenarios {
   })
 }
 
+test "no damage to a staged file is delivered" (position: u16, is_cut: Bool) with scenarios {
+  with_example(() => {
+    interrupt_january()
+    written = finished_files()
+    path = files_in("vault/staging")[Int(position) % 3]
+    var contents = read_file_bytes(path) else panic("it was listed")
+    at = Int(position) / 3 % contents.size
+    if is_cut { contents.truncate(at) } else { contents[at] ^= 1 }
+    write_file(path, contents)
+
+    expect run_command(converting("january", "jan")).exit_code == 0
+    for name, whole in written { expect read_file("delivery/jan/{name}") == whole }
+  })
+}
+
 test "a half-written file that a killed run left isn't delivered" with scenarios {
   with_example(() => {
     interrupt_january()
