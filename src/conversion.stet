@@ -118,7 +118,7 @@ fn stage_all(export: Export, saved: SavedCodebook, dock: Dock) {
 
   dock.prepare(saved.book.run)
   for entry in export.files.entries {
-    if dock.is_staged(saved.book.run, entry.name) {
+    if dock.is_staged(entry.name, export.sheet(entry), saved) {
       report("already converted", entry.name)
     } else {
       dock.stage(entry.name, export.sheet(entry), saved)

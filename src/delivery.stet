@@ -2,6 +2,7 @@
 import csv
 import file_trees
 import io
+import sha256
 import ./manifest { Manifest }
 import ./owners { RunId }
 import ./places { Places }
@@ -82,8 +83,15 @@ pub fn Dock.stage(self, name: Str, take source: Sheet, saved: SavedCodebook) {
 // A claim can't name the calls of a closure, but it can name these.
 fn write_piece(piece: [u8], add: fn([u8]) fails io.Error) { add(piece) }
 
-pub fn Dock.is_staged(self, run: RunId, name: Str) -> Bool {
-  @staging.exists("{folder_of(run)}/{name}")
+// Whether the file is there as `stage` would write it. Anything may happen to it between two runs.
+pub fn Dock.is_staged(self, name: Str, take source: Sheet, saved: SavedCodebook) -> Bool {
+  claim never uses files except [files.read]
+
+  path = "{folder_of(saved.book.run)}/{name}"
+  if @staging.stat(path)?.kind != :file { return false }
+  var expected = sha256.Sha256.new()
+  source.convert(saved.book, piece => expected.add(piece))
+  manifest.digest_of(@staging, path) == expected.digest()
 }
 
 // Checks that the staged files are those of the export and no others, and returns their manifest.

@@ -12,8 +12,8 @@ import ./refusal { Refusal }
 import ./rows
 import ./vault
 
-// Rows are converted only by `Dock.stage`, which has to be given a saved table.
-claim never uses rows.Layout.convert except [delivery.Dock.stage]
+// Rows are converted only by these two, which have to be given a saved table.
+claim never uses rows.Layout.convert except [delivery.Dock.stage, delivery.Dock.is_staged]
 
 // The vault and the staging folder each have one function that writes files, and the delivery
 // folder gets them only by `Dock.deliver`.

@@ -19,12 +19,16 @@ pub fn Manifest.of(folder: io.Folder) -> Manifest {
       fail Refusal("{name} is still being written")
     }
 
-    var hash = sha256.Sha256.new()
-    folder.open(name).read_with(chunk => hash.add(chunk))
-    entries.push(Entry { name, digest: hash.digest() })
+    entries.push(Entry { name, digest: digest_of(folder, name) })
   }
 
   Manifest { entries }
 }
 
 pub fn Manifest.names(self) -> List<Text> { @entries.map(entry => entry.name) }
+
+pub fn digest_of(folder: io.Folder, path: Str) -> Digest {
+  var hash = sha256.Sha256.new()
+  folder.open(path).read_with(chunk => hash.add(chunk))
+  hash.digest()
+}
