@@ -4,8 +4,12 @@
 - **What format are the exports in?** The spec doesn't say. This takes one folder of UTF-8 CSV files with headers, separated by commas, semicolons, tabs or bars.
 - **Does "the same shape" include check digits?** It's taken not to, so a stand-in for a card number or an IBAN won't validate.
 - **May a stand-in be someone else's real value?** It may, since ids such as 1 to 9999 leave no choice. One that isn't yet known to be real is preferred.
-- **What if an order passes to another customer?** Its dates follow the owner in the latest export that was read into the table, even if that run was stopped before it delivered. So they lose their distance from its dates in earlier sets. Two owners in one export stop the run.
-- **Must every file in the plan be in every export?** No, since next month may bring only orders. So a file that was never uploaded isn't noticed.
+- **What if an order passes to another customer?** Its dates follow the owner in the latest export that was read into the table, even if that run was stopped before it delivered. So they lose their distance from its dates in earlier sets. Converting an older month again brings its older owner back. Two owners in one export stop the run. The alternative is to refuse every change of owner, which keeps all intervals but blocks a client who merges two accounts.
+- **Should a plan have to say which group is the customer?** It doesn't, so that staff and customers can both have dates. But a plan that forgets an order's `owner` then gives each order a shift of its own, with no warning.
+- **Can an identifier be a signed number?** It's taken not to be. So -12 may become -05 and -3 may become -5, which an integer column would take for one key.
+- **May a moved date land on a placeholder?** It may, if it's within a year of one such as 1970-01-01, and then looks like no date. Avoiding that would break an interval.
+- **Must a `--staging` folder be private?** One that's open to others only gets a warning, since a shared disk may not allow better. They can then see a set early, or change it as it's delivered.
+- **Must every file in the plan be in every export?** No, since next month may bring only orders. So a file that was never uploaded, or arrives during the run, isn't noticed. Nor is a stalled upload, if the file is another user's or on a network disk. A list of checksums from the client would settle both.
 
 ## Rules that must always hold
 1. **The files still join.** Within a group, equal values get the same stand-in: in every file, in every month, and after any crash.
@@ -27,12 +31,13 @@
 - A date whose order has no owner in any export so far stops the run.
 - An export that's refused for its plan or its cells adds nothing to the table. So if two exports each need an order from the other, convert them as one, or their orders first.
 - The vault remembers which group owns which, and a later plan can't change that, or give an owner to a group that already has shifts.
-- Anything in the export folder that isn't a regular file, is open for writing, or has no header stops the run. So does a column with two treatments.
+- Anything in the export folder that isn't a regular file, is known to be still being written, or has no header stops the run. So does a column with two treatments.
 - A plan may leave out headings that it doesn't need, or have others for remarks, but not both.
 - Spaces around a column's name are ignored. Two columns that then both have an owner's name stop the run.
 - A converted file keeps its separator, its first line's ending, its byte-order mark, and the difference between an empty cell and `""`. Needless quotes are dropped, and so are blank lines unless the file has one column.
 - Messages name the file, the line and the column, and quote no cell except a header's. A first row counts as a header only if the plan has one of its columns.
-- A stopped set starts over, with the same stand-ins, if its plan or any of its files has changed, or another set was converted meanwhile.
+- A resumed run replaces a staged file that has been damaged.
+- A stopped set starts over, with the same stand-ins, if its plan or any of its files has changed, or another set was tried meanwhile.
 - The delivery folder has to exist, and nothing in it is ever replaced. Repeating a finished run succeeds if the set is as it was delivered, and delivers it again if it's gone.
 - Delivered files follow the umask, and don't inherit the delivery folder's group or ACL.
 - The export, vault and delivery folders can't be inside one another. Links are resolved for that check, but a folder that's mounted in two places counts as two.

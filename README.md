@@ -18,8 +18,8 @@ A row such as the first below comes out like the second, in tmp/delivery/2026-01
     M-0942,Ubuzupel H'Huka,p.demaf@pihopup.hiz,09/05/1983,
 
 - **The vault** is a private folder that holds the substitution table. Make one for each client, and back all of it up after each run. It has the real values in it, unencrypted, so guard it as you do the exports.
-- **A run** reads the whole export, saves the table, writes the files in a staging folder, and moves them to the delivery folder by one rename. If it's stopped, run the same command again, and it keeps the files that it had finished.
-- If the delivery folder is on a different disk from the vault, add `--staging DIR`, with a folder on the delivery folder's disk but outside it. Only converted files go there.
+- **A run** reads the whole export, saves the table, writes the files in a staging folder, and moves them to the delivery folder by one rename. If it's stopped, run the same command again, and it keeps the files that it had finished, once it has found them intact.
+- If the delivery folder is on a different disk from the vault, add `--staging DIR`, with a folder on the delivery folder's disk but outside it. Only converted files go there. Keep it closed to others.
 - It exits with 1 if it refuses the plan, the data or the folders, 2 for a wrong command line, and 3 if a file can't be read or written.
 
 The table is held in memory, and the files aren't. Five million rows (144 MB) with 5.5 million different values took 34 s and 1.3 GB.
@@ -36,7 +36,7 @@ The plan is a CSV file with a row for every column of every file, like [example/
 | `group` | For `name`, `identifier` and `hex`: a word of your choice. Columns that have to join share a group, which keeps its name from month to month. |
 | `owner` | The column that says whose date or value this is. It has the same `file`, and a group. |
 | `format` | For a date: `YYYY-MM-DD` unless you say. The year, day or month comes first, with `-`, `/`, `.` or nothing between, as in `DD.MM.YYYY`, `M/D/YYYY` or `YYYYMMDD`. |
-| `placeholders` | For a date: cells to leave alone, such as `NULL\|1900-01-01`. Declare them all, since shifting a date that everyone knows gives the shift away. |
+| `placeholders` | For a date: cells to leave alone, such as `NULL\|1900-01-01`. Declare them all, exactly as they're written, since shifting a date that everyone knows gives the shift away. |
 
 | Treatment | What it does |
 |-|-|
@@ -56,27 +56,28 @@ This doesn't make the data anonymous. File names, headers, row order, shapes, in
 The numbers are those of the rules in NOTES.md. A proof covers every input, but it says what a run may do, and not that it finishes. That a good export is delivered is only tested, on examples and against a plain model of generated months.
 
 **1 and 2. The files join, and two people never become one.**
-- Proved: the table that a run saves has every stand-in and shift of the one that it loaded, unchanged. In a table, and in any that grows from it, two values of a group have the same stand-in exactly if they're equal.
+- Proved: the table that a run saves has every stand-in and shift of the one that it loaded, unchanged, and the ledger is never saved over it. In a table, and in any that grows from it, two values of a group have the same stand-in exactly if they're equal.
 - Only tested: that a saved table reads back, that `init` never replaces one, and that two runs can't use a vault at once.
 
 **3. Nothing real gets through.**
 - Proved: no value is its own stand-in, unless it has nothing but spaces, punctuation, and ASCII symbols or control characters. A new stand-in has as many characters as its value. ASCII digits, capitals, small letters and (for `hex`) A to F each stay of their kind, and the rest of ASCII stays as it is.
 - Proved: a header is accepted only if the plan has a treatment for each column. Each cell of a converted row is what that treatment and the table say.
 - Proved: every row that's read is converted, and the CSV writer gets those converted rows, the header and no other cells. A staged file gets all of the writer's text, and nothing else but a byte-order mark.
-- Only tested: shapes outside ASCII, leading zeros, and that a stand-in is found even when ids fill their shape. So are reading a plan and matching its patterns, splitting a file into rows, writing quotes and nulls, and `write_piece`, the one line that hands text to the file.
+- Only tested: shapes outside ASCII, leading zeros, that a `hex` cell can't reuse a stand-in that isn't hex, and that a stand-in is found even when ids fill their shape. So are reading a plan and matching its patterns, splitting a file into rows, writing quotes and nulls, and `write_piece`, the one line that hands text to the file.
 
 **4. A customer's dates all move, and stay the same distance apart.**
 - Proved: a customer's dates get one shift, in any file and any month, whether the row names the customer or something that the table says they own. Two dates moved by one shift stay the same distance apart, and neither stays where it was.
-- Proved: learning from a row gives each of its values the owner that the row names, and changes no other value's. No later row of that export can change it. A later export can, and that order's dates then follow the new owner.
+- Proved: learning from a row gives each of its values the owner that the row names, and changes no other value's. No later row of that export can change it. A later export can, and that order's dates then follow the new owner. No export can leave an owned value with nobody.
+- Only tested: finding the cells that say whose a date is when its owner's cell is empty, that a refused export leaves the table as it was, and that a placeholder's day is never moved.
 - Only tested: a date's text (reading it, and writing the moved date back), and that the plan's `owner` column decides which group owns which, with no circle.
 
 **5 and 6. A crash loses no substitution that's in use, and a set is whole or absent.**
 - Proved: rows are converted only with a table that the vault has loaded, or has saved with a sync. A run delivers its staging folder only after it has synced it, and found the export's file names in it and no others.
-- Only tested: resuming, and what a failure leaves on the disk. Simulations try a kill, a power cut, a failing disk and a second run at each file operation, and test/kills.py kills the real program.
+- Only tested: resuming, including the check of the files that it keeps, and what a failure leaves on the disk. Simulations try a kill, a power cut, a failing disk and a second run at each file operation, and test/kills.py kills the real program.
 
 **7. The table stays private.**
 - Proved: a conversion opens its folders only after finding that the vault, the export and the staging folder are each apart from the delivery folder, and the vault and the staging folder from the export. Apart means that neither is inside the other. Moving a folder or a link after that isn't noticed.
-- Proved: the program saves files only to the vault or as a staged file, and moves nothing but a finished set.
+- Proved: the program saves files only to the vault or as a staged file, and moves nothing but a finished set, to the delivery folder. It removes nothing outside a run's staging folder, except leftover temporary files.
 - Proved: no table is made or read until the limit on core dumps is 0. test/core-dumps.py checks that on the real program. A machine that pipes its dumps to a crash reporter may ignore the limit, and memory may still be swapped to the disk.
 
-Checked on every run: that the folders are apart, that the staged files have the right names, that the vault is private and undamaged, that no stand-in in the loaded table is shared or is a real value standing for itself, and that no file changed while it was read.
+Checked on every run: that the folders are apart, that the staged files have the right names, that a stopped run's files are intact, that the vault is private and undamaged, that no stand-in in the loaded table is shared or is a real value standing for itself, and that no file changed while it was read.
