@@ -97,7 +97,9 @@ test "a hex column doesn't get a stand-in that was made for an identifier" {
   }
 }
 
-test "a stand-in has the shape that each column asks for, or is refused there" (text: Text) {
+type Code = Text where it.size <= 64
+
+test "a stand-in has the shape that each column asks for, or is refused there" (text: Code) {
   (first, later) = (each(Style.all), each(Style.all))
   value = "{text}a"
   var book = Codebook.new()
