@@ -1,15 +1,9 @@
 # Notes
 
 ## Open questions
-- **What format are the exports in?** The spec doesn't say. This takes one folder of UTF-8 CSV files with headers, separated by commas, semicolons, tabs or bars.
-- **Does "the same shape" include check digits?** It's taken not to, so a stand-in for a card number or an IBAN won't validate.
-- **May a stand-in be someone else's real value?** It may, since ids such as 1 to 9999 leave no choice. One that isn't yet known to be real is preferred.
 - **What if an order passes to another customer?** Its dates follow the owner in the latest export that was read into the table, even if that run was stopped before it delivered. So they lose their distance from its dates in earlier sets. Converting an older month again brings its older owner back. Two owners in one export stop the run. The alternative is to refuse every change of owner, which keeps all intervals but blocks a client who merges two accounts.
 - **Should a plan have to say which group is the customer?** It doesn't, so that staff and customers can both have dates. But a plan that forgets an order's `owner` then gives each order a shift of its own, with no warning.
 - **Can an identifier be a signed number?** It's taken not to be. So -12 may become -05 and -3 may become -5, which an integer column would take for one key.
-- **May a moved date land on a placeholder?** It may, if it's within a year of one such as 1970-01-01, and then looks like no date. Avoiding that would break an interval.
-- **Must a `--staging` folder be private?** One that's open to others only gets a warning, since a shared disk may not allow better. They can then see a set early, or change it as it's delivered.
-- **Must every file in the plan be in every export?** No, since next month may bring only orders. So a file that was never uploaded, or arrives during the run, isn't noticed. Nor is a stalled upload, if the file is another user's or on a network disk. A list of checksums from the client would settle both.
 
 ## Rules that must always hold
 1. **The files still join.** Within a group, equal values get the same stand-in: in every file, in every month, and after any crash.
@@ -21,12 +15,17 @@
 7. **The substitution table stays private,** and never enters the delivery folder.
 
 ## Other rules
+- An export is one folder of UTF-8 CSV files with headers, separated by commas, semicolons, tabs or bars.
+- An export may lack files of the plan, so a file that was never uploaded, or arrives during the run, isn't noticed. A stalled upload may go unnoticed too, if the file is another user's or on a network disk.
 - Values are compared exactly, so `Ann`, `ANN` and `Ann ` are three values, and `NULL` in a replaced column is a value like any other.
 - A value with nothing to replace, such as an empty cell or `-`, stays as it is.
 - A value that starts with two digits neither gains nor loses a leading zero.
+- `identifier` keeps no check digit, so a stand-in for a card number or an IBAN needn't validate.
+- A stand-in may be someone else's real value, since ids such as 1 to 9999 leave no choice. One that isn't yet known to be real is preferred.
 - Letters outside ASCII stay in their script if it's a common one, and otherwise become accented Latin letters. Emoji and other symbols outside ASCII are replaced too.
 - A group that mixes `hex` with another treatment stops the run if a `hex` cell already has a stand-in that isn't hex, or if very short stand-ins run out.
 - A date cell has to be empty, a declared placeholder, or a date in the years 2 to 9998. So an undeclared 9999-12-31 stops the run. So does a placeholder's day that's written another way than the plan has it, as with a time.
+- A moved date may land on a placeholder that's within a year of it, and then looks like no date.
 - An empty cell never takes an order's owner away. A date whose owner's cell is empty follows the row's other cells that `owner` ties to that one, if they agree. Dates that are still nobody's all share one shift.
 - A date whose order has no owner in any export so far stops the run.
 - An export that's refused for its plan or its cells adds nothing to the table. So if two exports each need an order from the other, convert them as one, or their orders first.
@@ -39,6 +38,7 @@
 - A resumed run replaces a staged file that has been damaged.
 - A stopped set starts over, with the same stand-ins, if its plan or any of its files has changed, or another set was tried meanwhile.
 - The delivery folder has to exist, and nothing in it is ever replaced. Repeating a finished run succeeds if the set is as it was delivered, and delivers it again if it's gone.
+- A `--staging` folder that's open to others gets a warning, and is used. They can then see a set early, or change it as it's delivered.
 - Delivered files follow the umask, and don't inherit the delivery folder's group or ACL.
 - The export, vault and delivery folders can't be inside one another. Links are resolved for that check, but a folder that's mounted in two places counts as two.
 - Every command stops if it can't turn core dumps off.
