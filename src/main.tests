@@ -166,6 +166,25 @@ test "a refused export doesn't give an order to another customer" with scenarios
   })
 }
 
+fn example_plan() -> Text { read_file("plan.csv") else panic("the example has a plan") }
+
+test "a plan that forgets the orders' owner is refused, and the corrected one isn't"
+    with scenarios {
+  with_example(() => {
+    corrected = example_plan()
+    write_file("plan.csv", corrected.replace("order,customer,", "order,,"))
+    expect run_command(converting("january", "jan")) == refused(
+      "the plan's dates lead to several groups, and these aren't marked as independent: customer, order. "
+        + "Give a group an owner, or mark it by having one of its columns name itself as owner"
+    )
+    expect files_in("delivery") == []
+
+    write_file("plan.csv", corrected)
+    expect run_command(converting("january", "jan")).exit_code == 0
+    expect_faithful([("january", "jan")])
+  })
+}
+
 test "a vault inside the delivery folder is refused, however it's named" with scenarios {
   with_example(() => {
     make_link("/here", "/tmp/shared")
