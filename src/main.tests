@@ -5,6 +5,7 @@ import server/scenarios {
   CommandResult, check_all_or_nothing, check_concurrent, power_loss, main_host, read_file,
   read_file_bytes, run_command, write_file,
 }
+import ./drafts
 import ./example { expect_faithful }
 import ./shop
 
@@ -83,6 +84,15 @@ fn vault_contents() -> List<(Text, List<u8>?)> {
   files_in("vault").map(path => (path, read_file_bytes(path)))
 }
 
+// Returns the message of a run that has to be refused, and to leave no trace.
+fn refusal_of(command: Str) -> Text {
+  (vault_before, delivered_before) = (vault_contents(), files_in("delivery"))
+  result = run_command(command)
+  expect result.exit_code == 1 and result.stdout == ""
+  expect vault_contents() == vault_before and files_in("delivery") == delivered_before
+  result.stderr
+}
+
 fn expect_as_modeled(months: [shop.Month]) {
   with_example(() => {
     write_file("plan.csv", shop.plan)
@@ -90,14 +100,12 @@ fn expect_as_modeled(months: [shop.Month]) {
     for number, month in months {
       set = "month-{number}"
       month.write(set)
-      vault_before = vault_contents()
-      result = run_command(converting(set, set))
+      command = converting(set, set)
       if model.learn(month) {
-        expect result.exit_code == 0
+        expect run_command(command).exit_code == 0
         model.check_delivered(month, set)
       } else {
-        expect result.exit_code == 1 and files_in("delivery/{set}") == []
-        expect vault_contents() == vault_before
+        _ = refusal_of(command)
       }
     }
   })
@@ -183,6 +191,27 @@ test "a plan that forgets the orders' owner is refused, and the corrected one is
     expect run_command(converting("january", "jan")).exit_code == 0
     expect_faithful([("january", "jan")])
   })
+}
+
+fn expect_plans_as_modeled(plans: [drafts.Draft]) {
+  with_example(() => {
+    var model = drafts.Model {}
+    for number, draft in plans {
+      set = "month-{number}"
+      draft.write(set)
+      if model.learn(draft) {
+        expect run_command(converting(set, set)).exit_code == 0
+        model.check_delivered(draft, set)
+      } else {
+        _ = refusal_of(converting(set, set))
+      }
+    }
+  })
+}
+
+test "dates move apart only where a plan says so, whatever it forgets" (plans: drafts.Drafts)
+    with scenarios {
+  expect_plans_as_modeled(plans)
 }
 
 test "a vault inside the delivery folder is refused, however it's named" with scenarios {
