@@ -2,7 +2,6 @@
 
 ## Open questions
 - **What if an order passes to another customer?** Its dates follow the owner in the latest export that was read into the table, even if that run was stopped before it delivered. So they lose their distance from its dates in earlier sets. Converting an older month again brings its older owner back. Two owners in one export stop the run. The alternative is to refuse every change of owner, which keeps all intervals but blocks a client who merges two accounts.
-- **Should a plan have to say which group is the customer?** It doesn't, so that staff and customers can both have dates. But a plan that forgets an order's `owner` then gives each order a shift of its own, with no warning.
 - **Can an identifier be a signed number?** It's taken not to be. So -12 may become -05 and -3 may become -5, which an integer column would take for one key.
 
 ## Rules that must always hold
@@ -30,6 +29,7 @@
 - A date whose order has no owner in any export so far stops the run.
 - An export that's refused for its plan or its cells adds nothing to the table. So if two exports each need an order from the other, convert them as one, or their orders first.
 - The vault remembers which group owns which, and a later plan can't change that, or give an owner to a group that already has shifts.
+- Marks are asked of the whole plan, even for files that the export lacks, and of a resumed run, even one that an older version began. A set that's `already delivered` needs none.
 - Anything in the export folder that isn't a regular file, is known to be still being written, or has no header stops the run. So does a column with two treatments.
 - A plan may leave out headings that it doesn't need, or have others for remarks, but not both.
 - Spaces around a column's name are ignored. Two columns that then both have an owner's name stop the run.

@@ -34,7 +34,7 @@ The plan is a CSV file with a row for every column of every file, like [example/
 | `column` | The column's name. |
 | `treatment` | One of those below. |
 | `group` | For `name`, `identifier` and `hex`: a word of your choice. Columns that have to join share a group, which keeps its name from month to month. |
-| `owner` | The column that says whose date or value this is. It has the same `file`, and a group. |
+| `owner` | The column that says whose date or value this is. It has the same `file`, and a group. A column that names itself marks its group as independent. |
 | `format` | For a date: `YYYY-MM-DD` unless you say. The year, day or month comes first, with `-`, `/`, `.` or nothing between, as in `DD.MM.YYYY`, `M/D/YYYY` or `YYYYMMDD`. |
 | `placeholders` | For a date: cells to leave alone, such as `NULL\|1900-01-01`. Declare them all, exactly as they're written, since shifting a date that everyone knows gives the shift away. |
 
@@ -48,6 +48,13 @@ The plan is a CSV file with a row for every column of every file, like [example/
 | `keep` | Copies the cell. |
 
 A file needn't name the customer. In the example, a shipment's date is owned by its order, and the orders file says that each order is owned by a customer, so the date moves with that customer's. Without that second `owner`, each order would get a shift of its own.
+
+So each date in the plan is followed through its owners, including those that the vault remembers, to a group that nothing owns. If they reach several groups, the run is refused unless this plan marks each one as independent. Either give the forgotten owner, or have one column of each group name itself:
+
+    customers*.csv,id,identifier,customer,id,,
+    staff.csv,id,identifier,staff,id,,
+
+A mark changes no stand-in or shift, so an existing vault carries on once its plan is marked. A group that has an owner, in the plan or the vault, can't be marked. **If all the dates reach one group, a forgotten owner can't be noticed,** as when only orders have dates.
 
 This doesn't make the data anonymous. File names, headers, row order, shapes, intervals and kept columns all remain, and may be enough to recognize someone.
 

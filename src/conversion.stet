@@ -44,6 +44,9 @@ pub fn convert(folders: Places, take declared: Plan, set: SetName) {
 
   claim Vault.save.calls.size <= 1
 
+  // Nothing is written for a plan that would move dates apart without saying so.
+  claim before stage_all(staged, used, _) { staged.plan.parts_only_marked_groups(used.book.owners) }
+
   // It delivers the folder that it has staged, and has sealed against the same export.
   claim before Dock.deliver(_, delivered, _) {
     Places.check_apart returned _
@@ -65,6 +68,9 @@ pub fn convert(folders: Places, take declared: Plan, set: SetName) {
     dock.discard(saved.book.run)
     saved = learn_and_save(export, saved, safe)
   }
+
+  // A resumed run skips the learning, and may have been begun by a version that had no marks.
+  export.plan.check_independence(saved.book.owners)
 
   run = saved.book.run
   safe.record(set, Progress { source, run, stage: :writing })
@@ -102,6 +108,7 @@ fn learn_and_save(export: Export, take loaded: SavedCodebook, safe: Vault) -> Sa
     if rule.treatment is :replace(group, _, some(owner)) { book.declare_owner(group, owner.group) }
   }
 
+  export.plan.check_independence(book.owners)
   for entry in export.files.entries { export.sheet(entry).learn(edit book) }
   for entry in export.files.entries { export.sheet(entry).check_dates(book) }
   safe.save(book)

@@ -214,6 +214,47 @@ test "dates move apart only where a plan says so, whatever it forgets" (plans: d
   expect_plans_as_modeled(plans)
 }
 
+test "the vault remembers owners from plan to plan, but not marks" with scenarios {
+  second = drafts.Draft {
+    forgotten: each([], [:order]),
+    marked: each([], [:staff], [:staff, :customer], [:staff, :customer, :order]),
+    undated: each([], [:staff]),
+  }
+
+  expect_plans_as_modeled([
+    drafts.Draft { forgotten: [], marked: [:staff, :customer], undated: [] },
+    second,
+  ])
+}
+
+fn marked_plan() -> Text {
+  example_plan().replace("id,identifier,customer,", "id,identifier,customer,id")
+    + "staff.csv,id,identifier,staff,id,,\nstaff.csv,hired,date,,id,,\n"
+}
+
+test "marking a plan changes no stand-in or shift" with scenarios {
+  with_example(() => {
+    expect run_command(converting("january", "jan")).exit_code == 0
+    write_file("plan.csv", marked_plan())
+    expect run_command(converting("january", "again")).exit_code == 0
+    for path in january_files {
+      expect read_file(path.replace("jan", "again")) == read_file(path)
+    }
+  })
+}
+
+test "a missing mark, a mark on an owned group and a circle are each refused" with scenarios {
+  (rows, message) = each(
+    ("a,id,name,van,,,\na,bought,date,,id,,\n", "aren't marked as independent: van. Give"),
+    ("a,id,name,order,id,,\n", "the group order has an owner, so it can't be marked"),
+    ("staff.csv,manager,identifier,staff,id,,\n", "the group staff would own itself"),
+  )
+  with_example(() => {
+    write_file("plan.csv", marked_plan() + rows)
+    expect refusal_of(converting("january", "jan")).contains(message)
+  })
+}
+
 test "a vault inside the delivery folder is refused, however it's named" with scenarios {
   with_example(() => {
     make_link("/here", "/tmp/shared")

@@ -68,9 +68,7 @@ pub fn Owners.declare(edit self, group: Str, owner_group: Str) {
     fail Refusal("the group {group} is already owned by the group {known.owner_group}")
   }
 
-  var top = owner_group
-  while @by_group.get(top) is some(above) { top = above.owner_group }
-  if top == group { fail Refusal("the group {group} would own itself") }
+  if @top_group(owner_group) == group { fail Refusal("the group {group} would own itself") }
   @by_group[group] = OwnedGroup { owner_group, links: Map() }
 }
 
@@ -151,4 +149,31 @@ pub fn Owners.customer_of(self, group: Str, value: Str) -> Customer? {
   }
 
   found
+}
+
+// A chain of owners leads from `group` to `top`, which nothing owns.
+pub spec fn Owners.leads_to(self, group: Str, top: Str) -> Bool {
+  not @is_owned(top) and any steps: Steps { @ancestor(group, steps) == top }
+}
+
+spec fn Owners.ancestor(self, group: Str, steps: Steps) -> Text? {
+  decreases max(steps.count, 0)
+
+  if steps.count <= 0 { return group }
+  @group_above(try @ancestor(group, Steps { count: steps.count - 1 }))
+}
+
+pub fn Owners.top_group(self, group: Str) -> Str {
+  claim @leads_to(group, result)
+
+  var top = group
+  spec var steps = Steps { count: 0 }
+  while @by_group.get(top) is some(above) {
+    invariant steps.count >= 0 and @ancestor(group, steps) == top
+
+    top = above.owner_group
+    spec steps = Steps { count: steps.count + 1 }
+  }
+
+  top
 }

@@ -4,6 +4,7 @@ import glob
 import sha256
 import ./dates { DateFormat }
 import ./manifest { Digest }
+import ./owners { Owners }
 import ./refusal { Refusal }
 import ./shapes { Style }
 
@@ -31,7 +32,9 @@ pub fn Rule.covers(self, file: Str, column: Str) -> Bool {
   @column == column and glob.matches_wildcard(@file, file)
 }
 
-pub data Plan { rules: List<Rule>, digest: Digest }
+// A column that names itself as its owner marks its group as independent. Its treatment has no
+// owner, so the mark changes nothing in the table.
+pub data Plan { rules: List<Rule>, independent_groups: List<Text>, digest: Digest }
 
 // A row as it's written in the plan.
 data Row {
@@ -62,7 +65,8 @@ pub fn Plan.parse(text: Str) -> Plan {
     rules.push(Rule { file: row.file, column: row.column, treatment })
   }
 
-  Plan { rules, digest: sha256.sha256(text) }
+  independent_groups = rows.filter_map(row => row.marked_group())
+  Plan { rules, independent_groups, digest: sha256.sha256(text) }
 }
 
 // An unknown heading may be a missing one that's misspelled, whose cells would then be ignored.
@@ -117,11 +121,64 @@ fn Row.parse_date(self, take owner: Owner) -> Treatment {
   :shift(format, placeholders, owner)
 }
 
+fn Row.marked_group(self) -> Text? {
+  if @owner == @column { @group } else { none }
+}
+
 fn Row.find_owner(self, rows: [Row]) -> Owner? {
+  if @marked_group() is not none { return none }
   column = try @owner
   group = rows.first_where(row => row.file == @file and row.column == column)?.group
     else fail Refusal("its owner {column} has to be a column of {@file} that has a group")
   Owner { column, group }
+}
+
+// Dates that lead to different groups move apart. That suits staff and customers, but it's also how
+// a forgotten owner looks, so the plan has to say that it's meant. `known` has to hold this plan's
+// owners, as well as those of earlier plans.
+pub fn Plan.check_independence(self, known: Owners) {
+  claim if succeeds { @parts_only_marked_groups(known) }
+  claim if succeeds {
+    every group in @independent_groups { not known.is_owned(group) }
+  }
+
+  if @independent_groups.first_where(group => known.is_owned(group)) is some(owned) {
+    fail Refusal("the group {owned} has an owner, so it can't be marked as independent")
+  }
+
+  var tops = List<Text>()
+  for at, rule in @rules {
+    invariant every done in @rules[..at] {
+      done.treatment is not :shift(_, _, _) or any top in tops { done.leads_to(top, known) }
+    }
+
+    if rule.treatment is :shift(_, _, owner) { tops.push_unique(known.top_group(owner.group)) }
+  }
+
+  prove tops.size > 1 or every rule in @rules { rule.leads_to(tops.first() else "", known) }
+  unmarked = tops.filter(top => not @independent_groups.has(top))
+  if tops.size > 1 and not unmarked.is_empty() {
+    fail Refusal(
+      "the plan's dates lead to several groups, and these aren't marked as independent: {unmarked.join(", ")}. "
+        + "Give a group an owner, or mark it by having one of its columns name itself as owner"
+    )
+  }
+}
+
+// The dates all lead to one group, or each leads to one that's marked.
+pub spec fn Plan.parts_only_marked_groups(self, known: Owners) -> Bool {
+  (any top: Text {
+    every rule in @rules { rule.leads_to(top, known) }
+  })
+    or every rule in @rules {
+      any top in @independent_groups { rule.leads_to(top, known) }
+    }
+}
+
+// If it's a date, its owners end at `top`.
+spec fn Rule.leads_to(self, top: Str, known: Owners) -> Bool {
+  :shift(_, _, owner) = @treatment else return true
+  known.leads_to(owner.group, top)
 }
 
 // Returns the treatment of each column in a file's header.

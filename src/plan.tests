@@ -51,6 +51,7 @@ test "a row that's incomplete or contradicts itself is refused" {
   expect mistake_in("a.csv,x,date,,,,") == "a date needs an owner"
   expect mistake_in("a.csv,x,date,,id,DD/MM/YY,").starts_with("the format has to be")
   expect mistake_in("a.csv,x,date,,city,,").starts_with("its owner city has to be a column")
+  expect mistake_in("a.csv,x,date,,x,,").starts_with("its owner x has to be a column")
   expect mistake_in("a.csv,x,date,,who,,").starts_with("its owner who has to be a column")
 }
 
