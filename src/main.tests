@@ -174,6 +174,21 @@ test "a refused export doesn't give an order to another customer" with scenarios
   })
 }
 
+fn write_orders(folder: Str, rows: Str) {
+  write_file("{folder}/orders.csv", "id,customer,placed,total\n{rows}")
+}
+
+test "an order doesn't change hands unnoticed" with scenarios {
+  with_example(() => {
+    write_orders("jan", "50017,{each("C-1001", "")},2026-01-05,19.90\n")
+    write_orders("feb", "50017,,2026-01-05,19.90\n50017,C-1002,2026-01-05,19.90\n")
+    expect run_command(converting("jan", "jan")).exit_code == 0
+    expect refusal_of(converting("feb", "feb"))
+      == "standin: orders.csv, line 3: column id: an earlier export gave this value a different owner, or none. "
+        + "To move its dates with the new owner's, add --accept-new-owners\n"
+  })
+}
+
 fn example_plan() -> Text { read_file("plan.csv") else panic("the example has a plan") }
 
 test "a plan that forgets the orders' owner is refused, and the corrected one isn't"
