@@ -60,6 +60,11 @@ pub spec fn Codebook.continues_run(self, earlier: Codebook) -> Bool {
   @run == earlier.run and @owners.keeps_owners_from(@run, earlier.owners)
 }
 
+// No value of `earlier` has changed hands.
+pub spec fn Codebook.keeps_owners(self, earlier: Codebook) -> Bool {
+  @owners.keeps_settled_owners(@run, earlier.owners)
+}
+
 pub fn Codebook.begin_run(edit self) {
   @earlier_runs.add(@run)
   @run = new_run_id()

@@ -42,6 +42,11 @@ pub fn convert(folders: Places, take declared: Plan, set: SetName) {
     last Vault.load returned loaded and grown.extends(loaded.book)
   }
 
+  // No order changes hands.
+  claim before Vault.save(_, grown) {
+    last Vault.load returned loaded and grown.keeps_owners(loaded.book)
+  }
+
   claim Vault.save.calls.size <= 1
 
   // Nothing is written for a plan that would move dates apart without saying so.

@@ -101,6 +101,7 @@ fn expect_as_modeled(months: [shop.Month]) {
       set = "month-{number}"
       month.write(set)
       command = converting(set, set)
+        + if month.accepts_new_owners { " --accept-new-owners" } else { "" }
       if model.learn(month) {
         expect run_command(command).exit_code == 0
         model.check_delivered(month, set)
@@ -120,7 +121,11 @@ test "a parcel moves with the customer who has its order now" with scenarios {
   parcels: List<shop.Row> = [shop.Row { id: 1, owner: 1, day: 30 }]
   expect_as_modeled([
     shop.Month { sales: [shop.Row { id: 1, owner: 1, day: 10 }], parcels },
-    shop.Month { sales: [shop.Row { id: 1, owner: each(0, 1, 2), day: 20 }], parcels: [] },
+    shop.Month {
+      sales: [shop.Row { id: 1, owner: each(0, 1, 2), day: 20 }],
+      parcels: [],
+      accepts_new_owners: each(false, true),
+    },
     shop.Month { sales: [shop.Row { id: 2, owner: 1, day: 40 }], parcels },
   ])
 }

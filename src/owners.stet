@@ -42,6 +42,24 @@ pub spec fn Owners.keeps_owners_from(self, run: RunId, earlier: Owners) -> Bool 
   }
 }
 
+// The value's owner, or "" for nobody, unless a later row of this run may still name one.
+spec fn Owners.settled_owner(self, run: RunId, group: Str, value: Str) -> Text? {
+  link = try (try @by_group.get(group)).links.get(value)
+  if link.run == run and link.owner.is_empty() { none } else { link.owner }
+}
+
+// Whatever had an owner in `earlier` has the same one, and whatever another run had left as
+// nobody's still is.
+pub spec fn Owners.keeps_settled_owners(self, run: RunId, earlier: Owners) -> Bool {
+  every group: Text {
+    every value: Text {
+      if earlier.settled_owner(run, group, value) is some(owner) {
+        @settled_owner(run, group, value) == owner
+      }
+    }
+  }
+}
+
 // Each group has the owner that it had in `earlier`. A later export may have given a value another
 // owner, but it hasn't left one with nobody.
 pub spec fn Owners.extends(self, earlier: Owners) -> Bool {

@@ -20,7 +20,7 @@ type Id = Int where 0 <= it <= 3
 
 pub data Row { id: Id, owner: Id, day: u16 }
 type Rows = List<Row> where it.size <= 3
-pub data Month { sales: Rows, parcels: Rows }
+pub data Month { sales: Rows, parcels: Rows, accepts_new_owners: Bool = false }
 pub type Months = List<Month> where it.size <= 5
 
 fn Row.date(self) -> time.Date { time.Date.from_day_number(Int(@day)) }
@@ -49,6 +49,14 @@ fn owner_in(rows: [Row], id: Id) -> Id {
   rows.last_where(row => id != 0 and row.id == id and row.owner != 0)?.owner else 0
 }
 
+// A row names an owner for an id that earlier rows gave to someone else, or left as nobody's.
+fn has_new_owner(rows: [Row], earlier: [Row]) -> Bool {
+  named = rows.filter(row => row.id != 0 and row.owner != 0)
+  named.any(
+    row => earlier.any(seen => seen.id == row.id) and owner_in(earlier, row.id) != row.owner
+  )
+}
+
 fn Row.owner_among(self, rows: [Row]) -> Id {
   if @owner != 0 { @owner } else { owner_in(rows, @id) }
 }
@@ -64,6 +72,9 @@ pub data Model {
 // Returns whether the month has to be delivered, or else refused and forgotten.
 pub fn Model.learn(edit self, month: Month) -> Bool {
   if has_two_owners(month.sales) or has_two_owners(month.parcels) { return false }
+  changes_hands = has_new_owner(month.sales, @sales) or has_new_owner(month.parcels, @parcels)
+  if changes_hands and not month.accepts_new_owners { return false }
+
   sales: List<Row> = @sales + month.sales
   parcels: List<Row> = @parcels + month.parcels
   for parcel in month.parcels {
