@@ -1,7 +1,7 @@
 # Notes
 
 ## Open questions
-- **What if an order passes to another customer?** Its dates follow the owner in the latest export that was read into the table, even if that run was stopped before it delivered. So they lose their distance from its dates in earlier sets. Converting an older month again brings its older owner back. Two owners in one export stop the run. The alternative is to refuse every change of owner, which keeps all intervals but blocks a client who merges two accounts.
+- **Is a run that exits with 1 after it has saved the table "refused"?** It's taken to be stopped, since rule 5 needs the save before any output. That happens only if a file of the export or the staging folder changes under it, or the last rename finds the name taken or another mount. Its stand-ins and owners stay, as after a crash.
 - **Can an identifier be a signed number?** It's taken not to be. So -12 may become -05 and -3 may become -5, which an integer column would take for one key.
 
 ## Rules that must always hold
@@ -12,6 +12,8 @@
 5. **No output uses a substitution that a crash could lose.**
 6. **The developers get a whole set or none of it.**
 7. **The substitution table stays private,** and never enters the delivery folder.
+8. **No run changes whose an order is,** unless it has `--accept-new-owners`.
+9. **A refused run changes nothing in any later set.**
 
 ## Other rules
 - An export is one folder of UTF-8 CSV files with headers, separated by commas, semicolons, tabs or bars.
@@ -26,6 +28,7 @@
 - A date cell has to be empty, a declared placeholder, or a date in the years 2 to 9998. So an undeclared 9999-12-31 stops the run. So does a placeholder's day that's written another way than the plan has it, as with a time.
 - A moved date may land on a placeholder that's within a year of it, and then looks like no date.
 - An empty cell never takes an order's owner away. A date whose owner's cell is empty follows the row's other cells that `owner` ties to that one, if they agree. Dates that are still nobody's all share one shift.
+- An owner counts from when the table is saved, even if that run is then stopped. So correcting one in a stopped set needs `--accept-new-owners`.
 - A date whose order has no owner in any export so far stops the run.
 - An export that's refused for its plan or its cells adds nothing to the table. So if two exports each need an order from the other, convert them as one, or their orders first.
 - The vault remembers which group owns which, and a later plan can't change that, or give an owner to a group that already has shifts.

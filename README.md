@@ -20,6 +20,7 @@ A row such as the first below comes out like the second, in tmp/delivery/2026-01
 - **The vault** is a private folder that holds the substitution table. Make one for each client, and back all of it up after each run. It has the real values in it, unencrypted, so guard it as you do the exports.
 - **A run** reads the whole export, saves the table, writes the files in a staging folder, and moves them to the delivery folder by one rename. If it's stopped, run the same command again, and it keeps the files that it had finished, once it has found them intact.
 - If the delivery folder is on a different disk from the vault, add `--staging DIR`, with a folder on the delivery folder's disk but outside it. Only converted files go there. Keep it closed to others.
+- **An export that gives an order a different owner** from the one in the vault is refused, even if the order was nobody's, or the export is an older month. The same goes for any value that has an owner. If the client has merged accounts, add `--accept-new-owners`, which covers that run alone. The order's dates then move with its new owner's, so **they lose their distance from its dates in the sets already delivered,** and a shipment may seem to arrive before an earlier set ordered it. Months that name the old owner are refused from then on. Two owners in one export are always refused.
 - It exits with 1 if it refuses the plan, the data or the folders, 2 for a wrong command line, and 3 if a file can't be read or written.
 
 The table is held in memory, and the files aren't. Five million rows (144 MB) with 5.5 million different values took 34 s and 1.3 GB.

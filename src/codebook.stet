@@ -3,7 +3,7 @@ import bytes { Bytes }
 import clock
 import ./dates { Shift }
 import ./invention
-import ./owners { Customer, Owners, RunId }
+import ./owners { Customer, NewOwners, Owners, RunId }
 import ./refusal { Refusal }
 import ./shapes { Shape, Style }
 import ./substitutions { Substitutions }
@@ -180,6 +180,6 @@ pub fn Codebook.declare_owner(edit self, group: Str, owner_group: Str) {
   @owners.declare(group, owner_group)
 }
 
-pub fn Codebook.learn_owner(edit self, group: Str, value: Str, owner: Str) {
-  @owners.link(group, value, owner, @run)
+pub fn Codebook.learn_owner(edit self, group: Str, value: Str, owner: Str, new_owners: NewOwners) {
+  @owners.link(group, value, owner, @run, new_owners)
 }

@@ -41,7 +41,7 @@ test "an order has its customer's shift" {
   book.learn_customer("order", "o1")
   expect book.shift("order", "o1") is none
 
-  book.learn_owner("order", "o1", "ann")
+  book.learn_owner("order", "o1", "ann", :refuse)
   book.learn_customer("customer", "ann")
   expect book.shift("order", "o1") is some(shift) and book.shift("customer", "ann") == shift
 }
@@ -79,11 +79,11 @@ test "an order that passes to another customer takes their shift, and neither cu
   var book = Codebook.new()
   book.declare_owner("order", "customer")
   book.shifts["customer"] = Map.of_pairs([("ann", 5), ("bob", -9)])
-  book.learn_owner("order", "o1", "ann")
-  book.learn_owner("order", "o2", "ann")
+  book.learn_owner("order", "o1", "ann", :refuse)
+  book.learn_owner("order", "o2", "ann", :refuse)
 
   book.begin_run()
-  book.learn_owner("order", "o1", "bob")
+  book.learn_owner("order", "o1", "bob", :accept)
   expect book.shift("order", "o1") == -9 and book.shift("customer", "bob") == -9
   expect book.shift("order", "o2") == 5 and book.shift("customer", "ann") == 5
 }

@@ -6,6 +6,7 @@ import ./codebook { Codebook }
 import ./delivery { Dock, SetName }
 import ./ledger { Progress, Source }
 import ./manifest { Entry, Manifest }
+import ./owners { NewOwners }
 import ./places { Places }
 import ./plan { Plan }
 import ./refusal { Refusal }
@@ -25,7 +26,7 @@ fn Export.open(path: Path, take declared: Plan) -> Export {
 
 fn Export.sheet(self, entry: Entry) -> Sheet { Sheet.open(@folder, entry, @plan) }
 
-pub fn convert(folders: Places, take declared: Plan, set: SetName) {
+pub fn convert(folders: Places, take declared: Plan, set: SetName, new_owners: NewOwners) {
   // The folders that it opens are the ones that it has found to be apart.
   claim before vault.open(path) {
     path == folders.vault and Places.check_apart(folders) returned _
@@ -42,9 +43,9 @@ pub fn convert(folders: Places, take declared: Plan, set: SetName) {
     last Vault.load returned loaded and grown.extends(loaded.book)
   }
 
-  // No order changes hands.
+  // No order changes hands, unless that's accepted.
   claim before Vault.save(_, grown) {
-    last Vault.load returned loaded and grown.keeps_owners(loaded.book)
+    last Vault.load returned loaded and (new_owners is :accept or grown.keeps_owners(loaded.book))
   }
 
   claim Vault.save.calls.size <= 1
@@ -71,7 +72,7 @@ pub fn convert(folders: Places, take declared: Plan, set: SetName) {
   var saved = safe.load()
   if earlier?.run != saved.book.run {
     dock.discard(saved.book.run)
-    saved = learn_and_save(export, saved, safe)
+    saved = learn_and_save(export, saved, safe, new_owners)
   }
 
   // A resumed run skips the learning, and may have been begun by a version that had no marks.
@@ -100,8 +101,14 @@ fn confirm_delivery(set: SetName, earlier: Progress?, dock: Dock, safe: Vault) {
 }
 
 // An export is refused before the save, or its mistakes would stay in the table for later sets.
-fn learn_and_save(export: Export, take loaded: SavedCodebook, safe: Vault) -> SavedCodebook {
+fn learn_and_save(
+  export: Export,
+  take loaded: SavedCodebook,
+  safe: Vault,
+  new_owners: NewOwners,
+) -> SavedCodebook {
   claim before Vault.save(_, grown) { grown.extends(loaded.book) }
+  claim before Vault.save(_, grown) { new_owners is :accept or grown.keeps_owners(loaded.book) }
   claim Vault.save.calls.size <= 1
 
   // The whole export is one run, so two of its files can't disagree about an owner.
@@ -114,7 +121,7 @@ fn learn_and_save(export: Export, take loaded: SavedCodebook, safe: Vault) -> Sa
   }
 
   export.plan.check_independence(book.owners)
-  for entry in export.files.entries { export.sheet(entry).learn(edit book) }
+  for entry in export.files.entries { export.sheet(entry).learn(edit book, new_owners) }
   for entry in export.files.entries { export.sheet(entry).check_dates(book) }
   safe.save(book)
 }

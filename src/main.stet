@@ -6,6 +6,7 @@ import system
 import ./codebook
 import ./conversion
 import ./delivery { SetName }
+import ./owners { NewOwners }
 import ./places { Places }
 import ./plan { Plan }
 import ./refusal { Refusal }
@@ -61,11 +62,12 @@ data VaultOption {
 }
 
 data ConvertOptions {
-  plan: cli.File,      // the CSV file that gives each column's treatment
-  vault: cli.File,     // the private folder for this client's substitutions
-  delivery: cli.File,  // the folder that the developers can see
-  set: SetName,        // what to call the finished set there
-  staging: cli.File?,  // where to put it together, if the vault is on another disk
+  plan: cli.File,           // the CSV file that gives each column's treatment
+  vault: cli.File,          // the private folder for this client's substitutions
+  delivery: cli.File,       // the folder that the developers can see
+  set: SetName,             // what to call the finished set there
+  staging: cli.File?,       // where to put it together, if the vault is on another disk
+  accept_new_owners: Bool,  // let this export change whose an order is, and so its shift
 }
 
 Command is cli.Cli
@@ -80,6 +82,10 @@ ConvertOptions is cli.Cli {
 }
 
 fn convert(export: Path, options: ConvertOptions) {
+  claim before conversion.convert(new_owners: chosen) {
+    (chosen is :accept) == options.accept_new_owners
+  }
+
   declared = Plan.parse(io.read_text(options.plan.path())) catch Refusal(e) {
     fail e.at(options.plan.text())
   }
@@ -87,7 +93,8 @@ fn convert(export: Path, options: ConvertOptions) {
   vault_path = options.vault.path()
   staging: Path = if options.staging is some(named) { named.path() } else { "{vault_path}/staging" }
   folders = Places { export, vault: vault_path, staging, delivery: options.delivery.path() }
-  conversion.convert(folders, declared, options.set)
+  new_owners: NewOwners = if options.accept_new_owners { :accept } else { :refuse }
+  conversion.convert(folders, declared, options.set, new_owners)
 }
 
 fn print_status(path: Path) {

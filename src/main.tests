@@ -194,6 +194,38 @@ test "an order doesn't change hands unnoticed" with scenarios {
   })
 }
 
+test "accepting new owners covers one run" with scenarios {
+  with_example(() => {
+    expect run_command(converting("january", "jan")).exit_code == 0
+    write_orders("feb", "50017,C-1002,2026-01-05,19.90\n")
+    expect refusal_of(converting("feb", "feb")).contains("--accept-new-owners")
+    expect run_command("{converting("feb", "feb")} --accept-new-owners")
+      == CommandResult { stdout: "converted orders.csv\ndelivered feb\n" }
+
+    expect refusal_of(converting("january", "jan-again")).contains("--accept-new-owners")
+    expect run_command(converting("january", "jan"))
+      == CommandResult { stdout: "already delivered jan\n" }
+
+    write_file("plan.csv", marked_plan())
+    write_orders("mar", "50017,C-1002,2026-01-05,19.90\n50018,C-1002,2026-03-02,5.00\n")
+    write_file("mar/staff.csv", "id,hired\nS-17,2019-06-03\n")
+    expect run_command(converting("mar", "mar"))
+      == CommandResult { stdout: "converted orders.csv\nconverted staff.csv\ndelivered mar\n" }
+  })
+}
+
+test "whatever fails as new owners are accepted, the same command finishes it" with scenarios {
+  with_example(() => {
+    expect run_command(converting("january", "jan")).exit_code == 0
+    write_orders("feb", "50017,C-1002,2026-01-05,19.90\n")
+    command = "{converting("feb", "feb")} --accept-new-owners"
+    _ = simulate(() => run_command(command))
+    expect run_command(command).exit_code == 0
+    expect files_in("delivery/feb") == ["delivery/feb/orders.csv"]
+    expect refusal_of(converting("january", "jan-again")).contains("--accept-new-owners")
+  })
+}
+
 fn example_plan() -> Text { read_file("plan.csv") else panic("the example has a plan") }
 
 test "a plan that forgets the orders' owner is refused, and the corrected one isn't"

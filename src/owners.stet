@@ -90,10 +90,20 @@ pub fn Owners.declare(edit self, group: Str, owner_group: Str) {
   @by_group[group] = OwnedGroup { owner_group, links: Map() }
 }
 
-// A later export may give a value another owner, as when two accounts are merged. Two owners in one
-// export would leave its dates with no right shift. An empty cell names no owner, so it neither
-// replaces one nor contradicts one.
-pub fn Owners.link(edit self, group: Str, value: Str, owner: Str, run: RunId) {
+// What a run does if its export gives a value another owner, as when two accounts are merged.
+pub type NewOwners = refuse | accept
+
+// Two owners in one export would leave a value's dates with no right shift, so they're always
+// refused. An empty cell names no owner, so it neither replaces one nor contradicts one.
+pub fn Owners.link(
+  edit self,
+  group: Str,
+  value: Str,
+  owner: Str,
+  run: RunId,
+  new_owners: NewOwners,
+) {
+  claim new_owners is :accept or @keeps_settled_owners(run, old self)
   claim if succeeds and not value.is_empty() {
     if owner.is_empty() and (old self).owner_of(group, value) is some(known) {
       @owner_of(group, value) == known
@@ -111,14 +121,25 @@ pub fn Owners.link(edit self, group: Str, value: Str, owner: Str, run: RunId) {
 
   if value.is_empty() { return }
   edit owned = @by_group.get(group) else panic("the plan's owners are declared before any row")
-  if owned.links.get(value) is some(known) and not known.owner.is_empty() {
+  if owned.links.get(value) is some(known) {
     if owner.is_empty() { return }
-    if known.run == run and known.owner != owner {
-      fail Refusal("another row gives this value a different owner")
-    }
+    if known.owner != owner { known.check_change(run, new_owners) }
   }
 
   owned.links[value] = Link { owner, run }
+}
+
+fn Link.check_change(self, run: RunId, new_owners: NewOwners) {
+  if @run == run and not @owner.is_empty() {
+    fail Refusal("another row gives this value a different owner")
+  }
+
+  if @run != run and new_owners is :refuse {
+    fail Refusal(
+      "an earlier export gave this value a different owner, or none. "
+        + "To move its dates with the new owner's, add --accept-new-owners"
+    )
+  }
 }
 
 // A value of a group that nothing owns. `id` is empty if a cell on the way to it was.

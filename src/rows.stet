@@ -2,6 +2,7 @@
 // it, so the table can be saved in between.
 import ./codebook { Codebook }
 import ./dates { DateFormat, DatedCell, Shift }
+import ./owners { NewOwners }
 import ./plan { Plan, Treatment }
 import ./refusal { Refusal }
 
@@ -88,7 +89,7 @@ fn Column.owner_cell(self, row: [Text]) -> Str {
 }
 
 // Adds whatever the table needs to convert this row.
-pub fn Layout.learn(self, row: [Text], edit book: Codebook) {
+pub fn Layout.learn(self, row: [Text], edit book: Codebook, new_owners: NewOwners) {
   require row.size == @columns.size
   claim book.extends(old book)
 
@@ -98,6 +99,7 @@ pub fn Layout.learn(self, row: [Text], edit book: Codebook) {
   }
 
   claim book.continues_run(old book)
+  claim new_owners is :accept or book.keeps_owners(old book)
 
   // A value gets an owner, or a different one, only from a row that says so.
   claim @explains_new_owners(row, old book, book)
@@ -105,10 +107,11 @@ pub fn Layout.learn(self, row: [Text], edit book: Codebook) {
   for at, column in @columns {
     invariant book.extends(old book)
     invariant book.continues_run(old book)
+    invariant new_owners is :accept or book.keeps_owners(old book)
     invariant every done in 0..at { @columns[done].is_learned(row[done], row, book) }
     invariant @explains_new_owners(row, old book, book)
 
-    column.learn(row[at], row, edit book) catch e { fail e.at("column {column.name}") }
+    column.learn(row[at], row, edit book, new_owners) catch e { fail e.at("column {column.name}") }
   }
 }
 
@@ -141,9 +144,10 @@ spec fn Column.is_learned(self, cell: Str, row: [Text], book: Codebook) -> Bool 
         and @gives_owner(group, given, row)))
 }
 
-fn Column.learn(self, cell: Str, row: [Text], edit book: Codebook) {
+fn Column.learn(self, cell: Str, row: [Text], edit book: Codebook, new_owners: NewOwners) {
   claim book.extends(old book)
   claim book.continues_run(old book)
+  claim new_owners is :accept or book.keeps_owners(old book)
   claim if succeeds { @is_learned(cell, row, book) }
 
   claim every group: Text {
@@ -158,7 +162,7 @@ fn Column.learn(self, cell: Str, row: [Text], edit book: Codebook) {
     :keep | :blank => {}
     :replace(group, style, owner) => {
       book.learn_value(group, cell, style)
-      if owner is not none { book.learn_owner(group, cell, @owner_cell(row)) }
+      if owner is not none { book.learn_owner(group, cell, @owner_cell(row), new_owners) }
     }
     :shift(format, placeholders, _) => _ = read_date(cell, format, placeholders)
   }

@@ -18,7 +18,7 @@ fn layout_of(names: [Text]) -> Layout { Layout.of("orders.csv", names, Plan.pars
 fn learn_and_convert(names: [Text], row: [Text], edit book: Codebook) -> List<Text> {
   book.declare_owner("order", "customer")
   layout = layout_of(names)
-  layout.learn(row, edit book)
+  layout.learn(row, edit book, :refuse)
   layout.convert(row, book)
 }
 
@@ -85,7 +85,7 @@ test "a cell that isn't a date is refused before anything is saved" {
   message =
     "column placed: expected a date as YYYY-MM-DD in the years 2 to 9998, or a declared placeholder"
   expect layout_of(["placed", "customer"])
-    .learn([each("soon", "9999-12-31"), "77"], edit book) fails Refusal { message }
+    .learn([each("soon", "9999-12-31"), "77"], edit book, :refuse) fails Refusal { message }
 }
 
 test "a date isn't shifted by a guess" {

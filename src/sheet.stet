@@ -6,6 +6,7 @@ import streams
 import system
 import ./codebook { Codebook }
 import ./manifest { Entry }
+import ./owners { NewOwners }
 import ./plan { Plan }
 import ./refusal { Refusal }
 import ./rows { Layout }
@@ -142,15 +143,19 @@ fn Sheet.row(self) -> [Text] {
 }
 
 // Adds whatever the table needs to convert this file.
-pub fn Sheet.learn(take self, edit book: Codebook) {
+pub fn Sheet.learn(take self, edit book: Codebook, new_owners: NewOwners) {
   claim book.extends(old book)
   claim book.continues_run(old book)
+  claim new_owners is :accept or book.keeps_owners(old book)
 
   while @next_row() {
     invariant book.extends(old book)
     invariant book.continues_run(old book)
+    invariant new_owners is :accept or book.keeps_owners(old book)
 
-    @layout.learn(@row(), edit book) catch e { fail @lines.refusal(@parser.line, e.message) }
+    @layout.learn(@row(), edit book, new_owners) catch e {
+      fail @lines.refusal(@parser.line, e.message)
+    }
   }
 }
 

@@ -14,7 +14,7 @@ fn sheet_of(contents: [u8], declared: Str = plan_text) -> Sheet {
 
 fn converted(contents: [u8], declared: Str = plan_text) -> Text {
   var book = Codebook.new(), output = List<u8>()
-  sheet_of(contents, declared).learn(edit book)
+  sheet_of(contents, declared).learn(edit book, :refuse)
   var source = sheet_of(contents, declared)
   source.convert(book, piece => output.extend(piece))
   output.utf8_lossy()
