@@ -307,6 +307,21 @@ test "a missing mark, a mark on an owned group and a circle are each refused" wi
   })
 }
 
+test "the ids -1 to -60 load as 60 integers" with scenarios {
+  with_example(() => {
+    write_file("apr/customers.csv", "id\n" + List.filled_by(60, at => "-{at + 1}\n").join(""))
+    expect run_command(converting("apr", "apr"))
+      == CommandResult { stdout: "converted customers.csv\ndelivered apr\n" }
+
+    delivered = read_file("delivery/apr/customers.csv") else panic("it was delivered")
+    ids = delivered.lines()[1..]
+    expect Set.of(ids.filter_map(id => id.to_int())).size == 60
+    for id in ids {
+      expect id.to_int() is some(number) and -99 <= number <= -1 and id == "{number}"
+    }
+  })
+}
+
 test "a vault inside the delivery folder is refused, however it's named" with scenarios {
   with_example(() => {
     make_link("/here", "/tmp/shared")
