@@ -17,6 +17,13 @@ test "ids that fill their shapes all get stand-ins, and none gets itself" (seed:
   expect substitute_all(ids, :identifier).originals.keys().sorted() == ids.sorted()
 }
 
+test "different whole numbers get different numbers" (style: Style, seed: u16) {
+  var ids = List.filled_by(241, at => "{at - 120}"), rng = random.new(seed)
+  rng.shuffle(edit ids)
+  stand_ins = substitute_all(ids, style).stand_ins.values()
+  expect Set.of(stand_ins.filter_map(stand_in => stand_in.to_int())).size == ids.size
+}
+
 test "the last value of a shape is never left with itself" {
   for _ in 0..500 { _ = substitute_all(["a", "b", "c", "d", "e", "f"], :hex) }
 }

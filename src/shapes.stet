@@ -86,9 +86,23 @@ spec fn is_same_kind(fake: Int, real: Int, style: Style) -> Bool {
 
 spec fn is_hex_letter(code: Int) -> Bool { 'a' <= code <= 'f' or 'A' <= code <= 'F' }
 
+spec fn is_digit(code: Int) -> Bool { '0' <= code <= '9' }
+
+// A whole number with no needless zero or sign. Each number has just one such spelling, so two of
+// these that differ as text are different keys in an integer column too.
+spec fn is_plain_number(text: Str) -> Bool {
+  codes = utf8_chars(text)
+  start = if codes.size > 0 and codes[0] == '-' { 1 } else { 0 }
+  codes.size > start
+    and (codes.size == 1 or codes[start] != '0')
+    and every at in start..codes.size { is_digit(codes[at]) }
+}
+
 pub spec fn looks_like(stand_in: Str, original: Str, style: Style) -> Bool {
   (fake, real) = (utf8_chars(stand_in), utf8_chars(original))
-  fake.size == real.size and every at in 0..real.size { is_same_kind(fake[at], real[at], style) }
+  fake.size == real.size
+    and (every at in 0..real.size { is_same_kind(fake[at], real[at], style) })
+    and (is_plain_number(stand_in) or not is_plain_number(original))
 }
 
 fn alphabet_of(character: Char, style: Style) -> Alphabet {
