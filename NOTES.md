@@ -2,11 +2,10 @@
 
 ## Open questions
 - **Is a run that exits with 1 after it has saved the table "refused"?** It's taken to be stopped, since rule 5 needs the save before any output. That happens only if a file of the export or the staging folder changes under it, or the last rename finds the name taken or another mount. Its stand-ins and owners stay, as after a crash.
-- **Can an identifier be a signed number?** It's taken not to be. So -12 may become -05 and -3 may become -5, which an integer column would take for one key.
 
 ## Rules that must always hold
 1. **The files still join.** Within a group, equal values get the same stand-in: in every file, in every month, and after any crash.
-2. **Two people never become one.** Within a group, different values never share a stand-in.
+2. **Two people never become one.** Within a group, different values never share a stand-in. Different whole numbers, written without needless zeros or signs, get new stand-ins that are different numbers.
 3. **Nothing real gets through.** A replaced value has the shape of the real one but isn't it, and a column with no declared treatment stops the run.
 4. **A customer's dates all move, and stay the same distance apart.**
 5. **No output uses a substitution that a crash could lose.**
@@ -20,7 +19,8 @@
 - An export may lack files of the plan, so a file that was never uploaded, or arrives during the run, isn't noticed. A stalled upload may go unnoticed too, if the file is another user's or on a network disk.
 - Values are compared exactly, so `Ann`, `ANN` and `Ann ` are three values, and `NULL` in a replaced column is a value like any other.
 - A value with nothing to replace, such as an empty cell or `-`, stays as it is.
-- A value that starts with two digits neither gains nor loses a leading zero.
+- A value that starts with two digits, or with `-` or `+` and then two, neither gains nor loses a leading zero.
+- A value that's just a sign and a digit gets a digit from 1 to 9, even if it's `-0` or `+0`. If that, or an older vault, leaves a value no stand-in, the run is refused.
 - `identifier` keeps no check digit, so a stand-in for a card number or an IBAN needn't validate.
 - A stand-in may be someone else's real value, since ids such as 1 to 9999 leave no choice. One that isn't yet known to be real is preferred.
 - Letters outside ASCII stay in their script if it's a common one, and otherwise become accented Latin letters. Emoji and other symbols outside ASCII are replaced too.

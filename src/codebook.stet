@@ -5,7 +5,7 @@ import ./dates { Shift }
 import ./invention
 import ./owners { Customer, NewOwners, Owners, RunId }
 import ./refusal { Refusal }
-import ./shapes { Shape, Style }
+import ./shapes { Style, alphabets_of }
 import ./substitutions { Substitutions }
 
 pub type Codebook {
@@ -85,7 +85,8 @@ pub fn Codebook.learn_value(edit self, group: Str, value: Str, style: Style) {
 
   edit pairs = @groups.get_or_insert_by(group, Substitutions.new)
   if pairs.stand_ins.get(value) is some(given) {
-    if style is not :hex or Shape.of(given, style) == Shape.of(value, style) { return }
+    // Whole shapes aren't compared, since an older version may have saved -04 for -12.
+    if style is not :hex or alphabets_of(given, style) == alphabets_of(value, style) { return }
     fail Refusal(
       "the group {group} has given this value a stand-in that isn't hex. Give its columns one treatment"
     )

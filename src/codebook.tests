@@ -1,3 +1,5 @@
+import ./shapes { Shape }
+
 test "a value keeps its stand-in, and shares it with no other" (values: List<(Text, Style)>) {
   var book = Codebook.new(), first_given = Map<Text, Text?>()
   for (value, style) in values + values {
@@ -113,4 +115,20 @@ test "a stand-in has the shape that each column asks for, or is refused there" (
   }
 
   expect book.stand_in("codes", value) == given
+}
+
+// A table as a version that knew nothing of signs may have saved it.
+fn older_table(saved: [(Str, Str)]) -> Codebook {
+  var book = Codebook.new()
+  edit pairs = book.groups.get_or_insert_by("ids", Substitutions.new)
+  for (value, stand_in) in saved { pairs.add(value, stand_in) }
+  book.begin_run()
+  book
+}
+
+test "a saved stand-in stays, even if it gained or lost a zero after its sign" {
+  (value, saved) = each(("-12", "-04"), ("+07", "+31"), ("-3", "-0"), ("-12a", "-04f"))
+  var book = older_table([(value, saved)])
+  book.learn_value("ids", value, each(Style.all))
+  expect book.stand_in("ids", value) == saved
 }

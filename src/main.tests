@@ -322,6 +322,18 @@ test "the ids -1 to -60 load as 60 integers" with scenarios {
   })
 }
 
+test "a run is refused if a real -0 leaves a value no stand-in" with scenarios {
+  sign = each("-", "+")
+  with_example(() => {
+    write_file(
+      "apr/customers.csv",
+      "id\n" + List.filled_by(10, digit => "{sign}{digit}\n").join(""),
+    )
+    expect refusal_of(converting("apr", "apr"))
+      .ends_with("column id: the group customer has no stand-in of this shape left\n")
+  })
+}
+
 test "a vault inside the delivery folder is refused, however it's named" with scenarios {
   with_example(() => {
     make_link("/here", "/tmp/shared")

@@ -120,6 +120,29 @@ fn alphabet_of(character: Char, style: Style) -> Alphabet {
   script_alphabet(unicode.script(character), unicode.is_upper(character))
 }
 
+// What each character may become, whatever stands around it.
+pub fn alphabets_of(value: Str, style: Style) -> List<Alphabet> {
+  spec characters = value.chars.remaining()
+  claim result.size == characters.size
+  claim every at, alphabet in result { alphabet == alphabet_of(characters[at], style) }
+
+  var alphabets = List<Alphabet>()
+  for character in value.chars {
+    invariant alphabets.size <= characters.size
+      and _rest.chars.remaining() == characters[alphabets.size..]
+    invariant every at, alphabet in alphabets { alphabet == alphabet_of(characters[at], style) }
+
+    alphabets.push(alphabet_of(character, style))
+  }
+
+  alphabets
+}
+
+table first_digit_alphabet(digit: u8) -> Alphabet {
+  '0'  => between('0', '0')
+  else => between('1', '9')
+}
+
 pub data Shape { alphabets: List<Alphabet> }
 
 pub spec fn Shape.varies(self) -> Bool {
@@ -141,20 +164,15 @@ pub fn Shape.of(value: Str, style: Style) -> Shape {
 
   claim result.varies() or has_nothing_to_replace(value)
 
-  var alphabets = List<Alphabet>()
-  spec characters = value.chars.remaining()
-  for character in value.chars {
-    invariant alphabets.size <= characters.size
-      and _rest.chars.remaining() == characters[alphabets.size..]
-    invariant every at, alphabet in alphabets { alphabet == alphabet_of(characters[at], style) }
+  var alphabets = alphabets_of(value, style)
 
-    alphabets.push(alphabet_of(character, style))
-  }
-
-  // A number mustn't gain a leading zero, or 042 and 42 would be one key in an integer column.
-  if value.bytes is [first, second, ..] and first.is_digit() and second.is_digit() {
-    prove characters.size >= 2 and Int(characters[1]) == second
-    alphabets[0] = if first == '0' { between('0', '0') } else { between('1', '9') }
+  // A number mustn't gain a leading zero, or 042 and 42 would be one key in an integer column. So
+  // would -04 and -4, and -0 and 0.
+  match value.bytes {
+    ['0'..='9', '0'..='9', ..] => alphabets[0] = first_digit_alphabet(value[0])
+    ['-' | '+', '0'..='9', '0'..='9', ..] => alphabets[1] = first_digit_alphabet(value[1])
+    ['-' | '+', '0'..='9'] => alphabets[1] = between('1', '9')
+    else => {}
   }
 
   prove every at, alphabet in alphabets { alphabet.can_replace(utf8_chars(value)[at], style) }

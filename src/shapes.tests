@@ -14,6 +14,20 @@ test "a number neither gains nor loses a leading zero" {
   expect Shape.of("0", :identifier).count() == 10
 }
 
+test "a number neither gains nor loses a zero after its sign" {
+  (sign, style) = (each("-", "+"), each(Style.all))
+  (digits, first, count) = each(
+    ("42", "10", 90),
+    ("04", "00", 10),
+    ("44 7", "10 0", 900),
+    ("7", "1", 9),
+    ("0", "1", 9),
+    ("7.5", "0.0", 100),
+  )
+  shape = Shape.of("{sign}{digits}", style)
+  expect shape.nth(0) == "{sign}{first}" and shape.count() == count
+}
+
 test "a value with nothing to replace is alone in its shape" {
   expect Shape.of(each("", "-", " ?"), each(Style.all)).count() == 1
 }
