@@ -132,3 +132,16 @@ test "a saved stand-in stays, even if it gained or lost a zero after its sign" {
   book.learn_value("ids", value, each(Style.all))
   expect book.stand_in("ids", value) == saved
 }
+
+test "a new stand-in isn't the same number as one that an older version padded" {
+  saved = "-" + "0".repeat(each(1, 2, 20)) + each("", "0", "1", "4", "9")
+  value = "-" + "3".repeat(saved.size - 1)
+  var book = older_table([(value, saved)]), refusals = 0
+  for id in -9..=9 {
+    if "{id}" == value { continue }
+    book.learn_value("ids", "{id}", :identifier) catch Refusal(_) { refusals += 1 }
+    expect book.stand_in("ids", "{id}")?.to_int() != saved.to_int()
+  }
+
+  expect refusals == 1  // One shape is a stand-in short.
+}
