@@ -21,6 +21,7 @@
 - A value with nothing to replace, such as an empty cell or `-`, stays as it is.
 - A value that starts with two digits, or with `-` or `+` and then two, neither gains nor loses a leading zero.
 - A value that's just a sign and a digit gets a digit from 1 to 9, even if it's `-0` or `+0`. If that, or an older vault, leaves a value no stand-in, the run is refused.
+- Saved stand-ins stay, even the `-04` that an older version may have given to `-12`. No new value then gets `-4`.
 - `identifier` keeps no check digit, so a stand-in for a card number or an IBAN needn't validate.
 - A stand-in may be someone else's real value, since ids such as 1 to 9999 leave no choice. One that isn't yet known to be real is preferred.
 - Letters outside ASCII stay in their script if it's a common one, and otherwise become accented Latin letters. Emoji and other symbols outside ASCII are replaced too.

@@ -68,6 +68,7 @@ pub spec fn Codebook.keeps_owners(self, earlier: Codebook) -> Bool {
 pub fn Codebook.begin_run(edit self) {
   @earlier_runs.add(@run)
   @run = new_run_id()
+  for _, edit pairs in @groups { pairs.reserve_padded_numbers() }
 }
 
 pub fn Codebook.has_seen(self, run: RunId) -> Bool { run == @run or @earlier_runs.has(run) }

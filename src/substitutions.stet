@@ -32,6 +32,18 @@ pub fn Substitutions.add(edit self, original: Str, stand_in: Str) {
   @originals[stand_in] = original
 }
 
+// An older version may have saved -04 for -12. This counts -4 as taken too, since an integer column
+// can't tell the two apart.
+pub fn Substitutions.reserve_padded_numbers(edit self) {
+  claim identical(@stand_ins, old @stand_ins)
+
+  for original, stand_in in @stand_ins {
+    if not stand_in.starts_with("-0") or original.starts_with("-0") { continue }
+    number = stand_in.to_int() else continue
+    if not @originals.has("{number}") { @originals["{number}"] = original }
+  }
+}
+
 pub proof fn different_values_never_share_a_stand_in(pairs: Substitutions, one: Text, other: Text) {
   require one != other, pairs.stand_ins.has(one)
 
