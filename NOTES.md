@@ -2,6 +2,7 @@
 
 ## Open questions
 - **Is a run that exits with 1 after it has saved the table "refused"?** It's taken to be stopped, since rule 5 needs the save before any output. That happens only if a file of the export or the staging folder changes under it, or the last rename finds the name taken or another mount. Its stand-ins and owners stay, as after a crash.
+- **May a new stand-in be the same number as a padded one in an older vault?** It's taken not to, by rule 2. So beside a saved `-04`, new ids -1 to -9 are one stand-in short, and are refused. Allowing it would deliver them with one key shared.
 
 ## Rules that must always hold
 1. **The files still join.** Within a group, equal values get the same stand-in: in every file, in every month, and after any crash.
@@ -20,7 +21,7 @@
 - Values are compared exactly, so `Ann`, `ANN` and `Ann ` are three values, and `NULL` in a replaced column is a value like any other.
 - A value with nothing to replace, such as an empty cell or `-`, stays as it is.
 - A value that starts with two digits, or with `-` or `+` and then two, neither gains nor loses a leading zero.
-- A value that's just a sign and a digit gets a digit from 1 to 9, even if it's `-0` or `+0`. If that, or an older vault, leaves a value no stand-in, the run is refused.
+- A value that's just a sign and a digit gets a digit from 1 to 9, even if it's `-0` or `+0`. If that, or an older vault, leaves a value no stand-in, the run is refused. With `-0` and just eight others that depends on the draw, so another try may pass.
 - Saved stand-ins stay, even the `-04` that an older version may have given to `-12`. No new value then gets `-4`.
 - `identifier` keeps no check digit, so a stand-in for a card number or an IBAN needn't validate.
 - A stand-in may be someone else's real value, since ids such as 1 to 9999 leave no choice. One that isn't yet known to be real is preferred.

@@ -65,18 +65,20 @@ The numbers are those of the rules in NOTES.md. A proof covers every input, but 
 
 **1 and 2. The files join, and two people never become one.**
 - Proved: the table that a run saves has every stand-in and shift of the one that it loaded, unchanged, and the ledger is never saved over it. In a table, and in any that grows from it, two values of a group have the same stand-in exactly if they're equal.
-- Only tested: that a saved table reads back, that `init` never replaces one, and that two runs can't use a vault at once.
+- Proved: a whole number that's written without needless zeros or signs gets a new stand-in that's written so too. So two such stand-ins that differ are different numbers.
+- Only tested: that a new stand-in avoids a number that an older version saved as `-04` or `-0`, that a saved table reads back, that `init` never replaces one, and that two runs can't use a vault at once.
 
 **3. Nothing real gets through.**
 - Proved: no value is its own stand-in, unless it has nothing but spaces, punctuation, and ASCII symbols or control characters. A new stand-in has as many characters as its value. ASCII digits, capitals, small letters and (for `hex`) A to F each stay of their kind, and the rest of ASCII stays as it is.
 - Proved: a header is accepted only if the plan has a treatment for each column. Each cell of a converted row is what that treatment and the table say.
 - Proved: every row that's read is converted, and the CSV writer gets those converted rows, the header and no other cells. A staged file gets all of the writer's text, and nothing else but a byte-order mark.
-- Only tested: shapes outside ASCII, leading zeros, that a `hex` cell can't reuse a stand-in that isn't hex, and that a stand-in is found even when ids fill their shape. So are reading a plan and matching its patterns, splitting a file into rows, writing quotes and nulls, and `write_piece`, the one line that hands text to the file.
+- Only tested: shapes outside ASCII, zeros in values that aren't plain whole numbers (such as `007` or `+44`), that a `hex` cell can't reuse a stand-in that isn't hex, and that a stand-in is found even when ids fill their shape. So are reading a plan and matching its patterns, splitting a file into rows, writing quotes and nulls, and `write_piece`, the one line that hands text to the file.
 
 **4. A customer's dates all move, and stay the same distance apart.**
 - Proved: a customer's dates get one shift, in any file and any month, whether the row names the customer or something that the table says they own. Two dates moved by one shift stay the same distance apart, and neither stays where it was.
-- Proved: learning from a row gives each of its values the owner that the row names, and changes no other value's. No later row of that export can change it. A later export can, and that order's dates then follow the new owner. No export can leave an owned value with nobody.
-- Only tested: finding the cells that say whose a date is when its owner's cell is empty, that a refused export leaves the table as it was, and that a placeholder's day is never moved.
+- Proved: learning from a row gives each of its values the owner that the row names, and changes no other value's. No later row of that export can change it. A later export can if you accept new owners, and that order's dates then follow the new owner. No export can leave an owned value with nobody.
+- Proved: no file is converted unless the plan's dates all lead to one group, or each to a marked one, by the owners in the table.
+- Only tested: reading the marks from a plan, finding the cells that say whose a date is when its owner's cell is empty, and that a placeholder's day is never moved.
 - Only tested: a date's text (reading it, and writing the moved date back), and that the plan's `owner` column decides which group owns which, with no circle.
 
 **5 and 6. A crash loses no substitution that's in use, and a set is whole or absent.**
@@ -88,4 +90,8 @@ The numbers are those of the rules in NOTES.md. A proof covers every input, but 
 - Proved: the program saves files only to the vault or as a staged file, and moves nothing but a finished set, to the delivery folder. It removes nothing outside a run's staging folder, except leftover temporary files.
 - Proved: no table is made or read until the limit on core dumps is 0. test/core-dumps.py checks that on the real program. A machine that pipes its dumps to a crash reporter may ignore the limit, and memory may still be swapped to the disk.
 
-Checked on every run: that the folders are apart, that the staged files have the right names, that a stopped run's files are intact, that the vault is private and undamaged, that no stand-in in the loaded table is shared or is a real value standing for itself, and that no file changed while it was read.
+**8 and 9. No order changes hands unasked, and a refused run changes nothing.**
+- Proved: without `--accept-new-owners`, the table that a run saves gives each value the owner that it had in the one that it loaded. What an earlier run left as nobody's stays nobody's, provided that the two runs drew different random 63-bit ids. Only a column with an `owner` is compared, so a plan that leaves that out can hide a change.
+- Only tested: that a run that's refused for its plan or its cells leaves the table as it was, and delivers nothing.
+
+Checked on every run: that a plan has the marks that it needs, that the folders are apart, that the staged files have the right names, that a stopped run's files are intact, that the vault is private and undamaged, that no stand-in in the loaded table is shared or is a real value standing for itself, and that no file changed while it was read.
