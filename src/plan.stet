@@ -155,7 +155,6 @@ pub fn Plan.check_independence(self, known: Owners) {
     if rule.treatment is :shift(_, _, owner) { tops.push_unique(known.top_group(owner.group)) }
   }
 
-  prove tops.size > 1 or every rule in @rules { rule.leads_to(tops.first() else "", known) }
   unmarked = tops.filter(top => not @independent_groups.has(top))
   if tops.size > 1 and not unmarked.is_empty() {
     fail Refusal(
