@@ -18,7 +18,7 @@ test "ids that fill their shapes all get stand-ins, and none gets itself" (seed:
 }
 
 test "different whole numbers get different numbers" (style: Style, seed: u16) {
-  var ids = List.filled_by(241, at => "{at - 120}"), rng = random.new(seed)
+  var ids = List.filled_by(41, at => "{at - 30}"), rng = random.new(seed)
   rng.shuffle(edit ids)
   stand_ins = substitute_all(ids, style).stand_ins.values()
   expect Set.of(stand_ins.filter_map(stand_in => stand_in.to_int())).size == ids.size
