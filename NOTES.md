@@ -1,36 +1,44 @@
 # Notes
 
 ## Open questions
-- **Is a run that exits with 1 after it has saved the table "refused"?** It's taken to be stopped, since rule 5 needs the save before any output. That happens only if a file of the export or the staging folder changes under it, or the last rename finds the name taken or another mount. Its stand-ins and owners stay, as after a crash.
-- **May a new stand-in be the same number as a padded one in an older vault?** It's taken not to, by rule 2. So beside a saved `-04`, new ids -1 to -9 are one stand-in short, and are refused. Allowing it would deliver them with one key shared.
+- **Is a leading zero that stays "a character that the treatment replaces"?** It's taken not to be, and nor is an IBAN's country. So `07` doesn't fall under `*7`, and may become `03`. On the other reading it would have no stand-in but itself, and the run would be refused.
+- **Does "a delivered cell is a placeholder exactly if the real cell was" cover dates?** It's taken to cover only replaced columns, since a plan that declares nothing about a group has to work as before. So a moved date may still land on a date's placeholder.
 
 ## Rules that must always hold
 1. **The files still join.** Within a group, equal values get the same stand-in: in every file, in every month, and after any crash.
 2. **Two people never become one.** Within a group, different values never share a stand-in. Different whole numbers, written without needless zeros or signs, get new stand-ins that are different numbers.
-3. **Nothing real gets through.** A replaced value has the shape of the real one but isn't it, and a column with no declared treatment stops the run.
+3. **Nothing real gets through.** A replaced value has the shape of the real one but isn't it, unless it's a placeholder or has nothing to replace. A column with no declared treatment stops the run.
 4. **A customer's dates all move, and stay the same distance apart.**
 5. **No output uses a substitution that a crash could lose.**
 6. **The developers get a whole set or none of it.**
 7. **The substitution table stays private,** and never enters the delivery folder.
 8. **No run changes whose an order is,** unless it has `--accept-new-owners`.
 9. **A refused run changes nothing in any later set.**
+10. **Stand-ins pass the client's own checks.** A delivered cell of a group is a placeholder, falls under a pattern, or has valid check digits exactly if the real cell did.
+11. **A group's declarations only grow, and saved stand-ins never change.** A plan that has the group is refused if it drops one, adds one that a saved stand-in breaks, or makes a saved value a placeholder.
 
 ## Other rules
 - An export is one folder of UTF-8 CSV files with headers, separated by commas, semicolons, tabs or bars.
 - An export may lack files of the plan, so a file that was never uploaded, or arrives during the run, isn't noticed. A stalled upload may go unnoticed too, if the file is another user's or on a network disk.
-- Values are compared exactly, so `Ann`, `ANN` and `Ann ` are three values, and `NULL` in a replaced column is a value like any other.
+- Values are compared exactly, so `Ann`, `ANN` and `Ann ` are three values, and `NULL` in a replaced column is a value like any other, unless it's a placeholder of the group.
 - A value with nothing to replace, such as an empty cell or `-`, stays as it is.
 - A value that starts with two digits, or with `-` or `+` and then two, neither gains nor loses a leading zero.
 - A value that's just a sign and a digit gets a digit from 1 to 9, even if it's `-0` or `+0`. If that, or an older vault, leaves a value no stand-in, the run is refused. With `-0` and just eight others that depends on the draw, so another try may pass.
-- Saved stand-ins stay, even the `-04` that an older version may have given to `-12`. No new value then gets `-4`.
-- `identifier` keeps no check digit, so a stand-in for a card number or an IBAN needn't validate.
+- Saved stand-ins stay, even the `-04` that an older version may have given to `-12`. No new value then gets `-4`, so new ids -1 to -9 are one stand-in short, and are refused.
+- The rules on zeros look at the whole value, and not at what a `*` covers. So under `C-*`, `C-1001` may become `C-0942`.
+- A pattern's length is counted in Unicode code points. An empty pattern, as in `C-*|`, is refused, and an empty placeholder is ignored.
+- The order of a group's placeholders and patterns, their repeats, and which columns declare them make no difference.
+- A value with nothing to replace, such as `-`, is saved like any other, so it can't become a placeholder later.
+- The vault remembers the declarations of every group in the plan, even one that the export lacks. A set that's `already delivered` isn't compared with them, but one that's delivered again is.
+- In an IBAN, only U+0020 counts as a space, and only ASCII as the country's capitals and the digit after them.
 - A stand-in may be someone else's real value, since ids such as 1 to 9999 leave no choice. One that isn't yet known to be real is preferred.
 - Letters outside ASCII stay in their script if it's a common one, and otherwise become accented Latin letters. Emoji and other symbols outside ASCII are replaced too.
 - A group that mixes `hex` with another treatment stops the run if a `hex` cell already has a stand-in that isn't hex, or if very short stand-ins run out.
 - A date cell has to be empty, a declared placeholder, or a date in the years 2 to 9998. So an undeclared 9999-12-31 stops the run. So does a placeholder's day that's written another way than the plan has it, as with a time.
 - A moved date may land on a placeholder that's within a year of it, and then looks like no date.
 - An empty cell never takes an order's owner away. A date whose owner's cell is empty follows the row's other cells that `owner` ties to that one, if they agree. Dates that are still nobody's all share one shift.
-- An owner counts from when the table is saved, even if that run is then stopped. So correcting one in a stopped set needs `--accept-new-owners`.
+- An owner or a declaration counts from when the table is saved, even if that run is then stopped. So correcting an owner in a stopped set needs `--accept-new-owners`.
+- A run that exits with 1 after it has saved the table is stopped, not refused, and what it saved stays, as after a crash. That happens only if a file of the export or the staging folder changes under it, or the last rename finds the name taken or another mount.
 - A date whose order has no owner in any export so far stops the run.
 - An export that's refused for its plan or its cells adds nothing to the table. So if two exports each need an order from the other, convert them as one, or their orders first.
 - The vault remembers which group owns which, and a later plan can't change that, or give an owner to a group that already has shifts.
