@@ -2,6 +2,7 @@
 import bytes { Bytes }
 import clock
 import ./dates { Shift }
+import ./declarations { Declarations }
 import ./invention
 import ./owners { Customer, NewOwners, Owners, RunId }
 import ./refusal { Refusal }
@@ -73,8 +74,34 @@ pub fn Codebook.begin_run(edit self) {
 
 pub fn Codebook.has_seen(self, run: RunId) -> Bool { run == @run or @earlier_runs.has(run) }
 
+// Records all that a plan declares about a group. The messages quote nothing from the table.
+pub fn Codebook.declare(edit self, group: Str, declared: Declarations) {
+  edit pairs = @groups.get_or_insert_by(group, Substitutions.new)
+  if not declared.includes(pairs.declared) {
+    fail Refusal(
+      "the plan drops a placeholder, a pattern or the check digits that an earlier plan declared "
+        + "for the group {group}"
+    )
+  }
+
+  if pairs.declared.includes(declared) { return }
+  if not pairs.declare(declared) {
+    fail Refusal(
+      "the group {group} has saved values or stand-ins that don't fit what the plan now declares. "
+        + "To declare it, start a new vault"
+    )
+  }
+}
+
+pub fn Codebook.is_placeholder(self, group: Str, cell: Str) -> Bool {
+  @groups.get(group) is some(pairs) and pairs.declared.placeholders.has(cell)
+}
+
+// A placeholder stands for itself.
 pub fn Codebook.stand_in(self, group: Str, value: Str) -> Text? {
-  (try @groups.get(group)).stand_ins.get(value)
+  pairs = try @groups.get(group)
+  if pairs.declared.placeholders.has(value) { return value }
+  pairs.stand_ins.get(value)
 }
 
 // Gives a value its stand-in, unless it has one.
@@ -85,6 +112,7 @@ pub fn Codebook.learn_value(edit self, group: Str, value: Str, style: Style) {
   }
 
   edit pairs = @groups.get_or_insert_by(group, Substitutions.new)
+  if pairs.declared.placeholders.has(value) { return }
   if pairs.stand_ins.get(value) is some(given) {
     // Whole shapes aren't compared, since an older version may have saved -04 for -12.
     if style is not :hex or alphabets_of(given, style) == alphabets_of(value, style) { return }
@@ -112,9 +140,11 @@ pub proof fn joins_are_kept(
   claim (earlier.stand_in(group, one) == later.stand_in(group, other)) == (one == other)
 }
 
-// Only a value such as "" or "-" can come out as it went in.
+// Only a placeholder, or a value such as "" or "-", can come out as it went in.
 pub proof fn no_real_value_stays(book: Codebook, group: Text, value: Text) {
-  claim if book.stand_in(group, value) == value { shapes.has_nothing_to_replace(value) }
+  claim if book.stand_in(group, value) == value {
+    book.is_placeholder(group, value) or shapes.has_nothing_to_replace(value)
+  }
 }
 
 // Returns the shift for the dates of this customer, or of the customer who owns this value.

@@ -145,3 +145,35 @@ test "a new stand-in isn't the same number as one that an older version padded" 
 
   expect refusals == 1  // One shape is a stand-in short.
 }
+
+test "a placeholder is copied, and is no other value's stand-in" {
+  var book = Codebook.new()
+  book.declare("ids", Declarations { placeholders: ["0", "7"] })
+  digits = List.filled_by(10, digit => "{digit}")
+  for digit in digits {
+    book.learn_value("ids", digit, :identifier)
+    expect (book.stand_in("ids", digit) == digit) == (digit is "0" | "7")
+  }
+
+  expect digits.filter_map(digit => book.stand_in("ids", digit)).sorted() == digits
+}
+
+test "a placeholder can be added unless it's a saved value or stand-in" {
+  var book = older_table([("NULL", "LXPR"), ("-", "-"), ("-12", "-04")])
+  expect book.declare("ids", Declarations {
+    placeholders: [each("NULL", "LXPR", "-")],
+  }) fails Refusal { .. }
+
+  // -4 is only reserved.
+  book.declare("ids", Declarations { placeholders: ["null", "-4"] })
+  expect book.stand_in("ids", "NULL") == "LXPR" and book.stand_in("ids", "null") == "null"
+}
+
+test "placeholders can be reordered, but not dropped" {
+  var book = Codebook.new()
+  book.declare("ids", Declarations { placeholders: ["NULL", "0"] })
+  book.declare("ids", Declarations { placeholders: ["0", "NULL"] })
+  expect book.declare("ids", Declarations {
+    placeholders: each([], ["0"], ["0", "n/a"]),
+  }) fails Refusal { .. }
+}

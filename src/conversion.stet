@@ -116,6 +116,7 @@ fn learn_and_save(
 
   var book = loaded.into_unsaved()
   book.begin_run()
+  for group, declared in export.plan.groups { book.declare(group, declared) }
   for rule in export.plan.rules {
     if rule.treatment is :replace(group, _, some(owner)) { book.declare_owner(group, owner.group) }
   }

@@ -63,7 +63,9 @@ fn random_stride(count: Int) -> Int {
 }
 
 fn is_free(candidate: Str, original: Str, known: Substitutions) -> Bool {
-  candidate != original and not known.originals.has(candidate)
+  candidate != original
+    and known.declared.allows(original, candidate)
+    and not known.originals.has(candidate)
 }
 
 fn is_real(candidate: Str, known: Substitutions) -> Bool { known.stand_ins.has(candidate) }

@@ -3,6 +3,7 @@ import csv
 import glob
 import sha256
 import ./dates { DateFormat }
+import ./declarations { Declarations }
 import ./manifest { Digest }
 import ./owners { Owners }
 import ./refusal { Refusal }
@@ -34,7 +35,12 @@ pub fn Rule.covers(self, file: Str, column: Str) -> Bool {
 
 // A column that names itself as its owner marks its group as independent. Its treatment has no
 // owner, so the mark changes nothing in the table.
-pub data Plan { rules: List<Rule>, independent_groups: List<Text>, digest: Digest }
+pub data Plan {
+  rules: List<Rule>,
+  groups: Map<Text, Declarations>,  // every group, with all that its columns declare
+  independent_groups: List<Text>,
+  digest: Digest,
+}
 
 // A row as it's written in the plan.
 data Row {
@@ -59,14 +65,18 @@ pub fn Plan.parse(text: Str) -> Plan {
   header = csv.named_reader(text, separator) catch _ { panic("the header has just been decoded") }
   check_headings(header.names.map(name => name.trim()))
 
-  var rules = List<Rule>()
+  var rules = List<Rule>(), groups = Map<Text, Declarations>()
   for row in rows {
     treatment = row.parse_treatment(rows) catch e { fail e.at("{row.file}, column {row.column}") }
+    if row.group is some(group) {
+      row.declare(edit groups.get_or_insert(group, Declarations {}))
+    }
+
     rules.push(Rule { file: row.file, column: row.column, treatment })
   }
 
   independent_groups = rows.filter_map(row => row.marked_group())
-  Plan { rules, independent_groups, digest: sha256.sha256(text) }
+  Plan { rules, groups, independent_groups, digest: sha256.sha256(text) }
 }
 
 // An unknown heading may be a missing one that's misspelled, whose cells would then be ignored.
@@ -85,12 +95,9 @@ fn check_headings(headings: [Str]) {
 }
 
 fn Row.parse_treatment(self, rows: [Row]) -> Treatment {
-  if @treatment != "date" and (@format is not none or @placeholders is not none) {
-    fail Refusal("only a date has a format or placeholders")
-  }
-
   owner = @find_owner(rows)
   if Style.from_name(@treatment) is some(style) {
+    if @format is not none { fail Refusal("only a date has a format") }
     return :replace(@group else fail Refusal("it needs a group"), style, owner)
   }
 
@@ -107,18 +114,30 @@ fn Row.parse_treatment(self, rows: [Row]) -> Treatment {
   }
 
   if owner is not none { fail Refusal("a column that's kept or blanked has no owner") }
+  if @format is not none or @placeholders is not none {
+    fail Refusal("a column that's kept or blanked has no format or placeholders")
+  }
+
   if @treatment == "keep" { :keep } else { :blank }
 }
 
 fn Row.parse_date(self, take owner: Owner) -> Treatment {
   format = DateFormat.named(@format else "YYYY-MM-DD")
     else fail Refusal("the format has to be like YYYY-MM-DD, DD.MM.YYYY, M/D/YYYY or YYYYMMDD")
-  var placeholders = List<Text>()
-  if @placeholders is some(listed) {
-    for placeholder in listed.split('|') { placeholders.push(placeholder.trim()) }
-  }
+  :shift(format, items_of(@placeholders), owner)
+}
 
-  :shift(format, placeholders, owner)
+// Splits a cell such as `NULL | n/a`.
+fn items_of(cell: Text?) -> List<Text> {
+  listed = cell else return []
+  listed.split('|').map(item => item.trim())
+}
+
+// Adds what this column declares to what its group has.
+fn Row.declare(self, edit declared: Declarations) {
+  for placeholder in items_of(@placeholders) {
+    if not placeholder.is_empty() { declared.placeholders.push_unique(placeholder) }
+  }
 }
 
 fn Row.marked_group(self) -> Text? {

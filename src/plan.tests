@@ -47,7 +47,8 @@ test "a row that's incomplete or contradicts itself is refused" {
   expect mistake_in("a.csv,x,name,,,,") == "it needs a group"
   expect mistake_in("a.csv,x,keep,person,,,") == "only a name, an identifier or hex has a group"
   expect mistake_in("a.csv,x,keep,,id,,") == "a column that's kept or blanked has no owner"
-  expect mistake_in("a.csv,x,name,person,,,NULL") == "only a date has a format or placeholders"
+  expect mistake_in("a.csv,x,{each("keep", "blank")},,,{each("C-*,", ",NULL")}")
+    == "a column that's kept or blanked has no format or placeholders"
   expect mistake_in("a.csv,x,date,,,,") == "a date needs an owner"
   expect mistake_in("a.csv,x,date,,id,DD/MM/YY,").starts_with("the format has to be")
   expect mistake_in("a.csv,x,date,,city,,").starts_with("its owner city has to be a column")
@@ -77,4 +78,10 @@ test "a plan that has every heading may have others, for remarks" {
   plan =
     Plan.parse("file,column,treatment,group,owner,format,placeholders,why\n*,a,keep,,,,,public")
   expect plan.treatments("a.csv", ["a"]) == [:keep]
+}
+
+test "a group has the placeholders of all its columns" {
+  plan = plan_of("a,id,hex,buyer,,,NULL | \\N|\nb,buyer,name,buyer,,,0|NULL\nb,id,name,order,,,")
+  expect plan.groups["buyer"].placeholders == ["NULL", "\\N", "0"]
+  expect plan.groups["order"] == Declarations {}
 }

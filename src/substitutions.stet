@@ -1,11 +1,13 @@
 // One group's pairs of real values and stand-ins.
 import bytes { Bytes }
+import ./declarations { Declarations }
 import ./shapes { has_nothing_to_replace }
 
 // `originals` is saved along with `stand_ins`, so the claims are tested whenever a table is loaded.
 pub type Substitutions {
   pub readonly stand_ins: Map<Text, Text>,
   pub readonly originals: Map<Text, Text>,
+  pub readonly declared: Declarations = Declarations {},
 }
   claim every original, stand_in in @stand_ins { @originals.get(stand_in) == original }
   // No real value stands for itself.
@@ -30,6 +32,16 @@ pub fn Substitutions.add(edit self, original: Str, stand_in: Str) {
 
   @stand_ins[original] = stand_in
   @originals[stand_in] = original
+}
+
+// Returns false, and changes nothing, unless every saved pair obeys the new declarations.
+pub fn Substitutions.declare(edit self, declared: Declarations) -> Bool {
+  if not @stand_ins.all((original, stand_in) => declared.allows(original, stand_in)) {
+    return false
+  }
+
+  @declared = declared
+  true
 }
 
 // An older version may have saved -04 for -12. This counts -4 as taken too, since an integer column
