@@ -97,6 +97,13 @@ pub fn Codebook.is_placeholder(self, group: Str, cell: Str) -> Bool {
   @groups.get(group) is some(pairs) and pairs.declared.placeholders.has(cell)
 }
 
+// What a cell names, as an owner or as something owned. A placeholder names nothing.
+pub fn Codebook.id_in(self, group: Str, cell: Str) -> Str {
+  from cell
+
+  if @is_placeholder(group, cell) { "" } else { cell }
+}
+
 // A placeholder stands for itself.
 pub fn Codebook.stand_in(self, group: Str, value: Str) -> Text? {
   pairs = try @groups.get(group)

@@ -137,6 +137,7 @@ test "dates stay with their customer, whichever cells a later month leaves empty
     shop.Month {
       sales: [shop.Row { id: each(0, 1), owner: each(0, 1), day: 20 }],
       parcels: [shop.Row { id: each(0, 1), owner: each(0, 1), day: 30 }],
+      has_placeholders: each(false, true),
     },
     shop.Month { sales: [], parcels: full },
   ])

@@ -3,11 +3,11 @@
 import ./codebook { Codebook }
 import ./dates { DateFormat, DatedCell, Shift }
 import ./owners { NewOwners }
-import ./plan { Plan, Treatment }
+import ./plan { Owner, Plan, Treatment }
 import ./refusal { Refusal }
 
 // `owner_at` is the position of the column that the treatment names as its owner. A date's `clues`
-// say whose it is when that cell is empty.
+// say whose it is when that cell is empty or a placeholder.
 pub data Column { name: Text, treatment: Treatment, owner_at: Size?, clues: List<Clue> }
 
 // A column whose owners lead to the same column of the row as a date's do.
@@ -84,8 +84,11 @@ fn find_clues(date_at: Size, treatments: [Treatment], tops: [Size]) -> List<Clue
   clues
 }
 
-fn Column.owner_cell(self, row: [Text]) -> Str {
-  row[@owner_at else panic("a treatment with an owner has the owner's position")]
+fn Column.owner_id(self, owner: Owner, row: [Text], book: Codebook) -> Str {
+  from row
+
+  at = @owner_at else panic("a treatment with an owner has the owner's position")
+  book.id_in(owner.group, row[at])
 }
 
 // Adds whatever the table needs to convert this row.
@@ -120,18 +123,21 @@ spec fn Layout.explains_new_owners(self, row: [Text], earlier: Codebook, later: 
     every value: Text {
       owner = later.owners.owner_of(group, value)
       owner == earlier.owners.owner_of(group, value) or any at, column in @columns {
-        row.get(at) == value and column.gives_owner(group, owner, row)
+        row.get(at) == value
+          and not earlier.is_placeholder(group, value)
+          and column.gives_owner(group, owner, row, earlier)
       }
     }
   }
 }
 
 // This column's cell is a value of `group`, and the row says that it belongs to `owner`.
-spec fn Column.gives_owner(self, group: Str, owner: Text?, row: [Text]) -> Bool {
-  @treatment is :replace(own_group, _, some(_))
+spec fn Column.gives_owner(self, group: Str, owner: Text?, row: [Text], book: Codebook) -> Bool {
+  @treatment is :replace(own_group, _, some(above))
     and own_group == group
     and @owner_at is some(at)
-    and row.get(at) == owner
+    and row.get(at) is some(cell)
+    and owner == book.id_in(above.group, cell)
 }
 
 spec fn Column.is_learned(self, cell: Str, row: [Text], book: Codebook) -> Bool {
@@ -139,9 +145,10 @@ spec fn Column.is_learned(self, cell: Str, row: [Text], book: Codebook) -> Bool 
   book.stand_in(group, cell) is not none
     and (owner is none
       or cell.is_empty()
-      or (@gives_owner(group, "", row) and book.owners.owner_of(group, cell) is not none)
+      or book.is_placeholder(group, cell)
+      or (@gives_owner(group, "", row, book) and book.owners.owner_of(group, cell) is not none)
       or (book.owners.owner_from(book.run, group, cell) is some(given)
-        and @gives_owner(group, given, row)))
+        and @gives_owner(group, given, row, book)))
 }
 
 fn Column.learn(self, cell: Str, row: [Text], edit book: Codebook, new_owners: NewOwners) {
@@ -154,7 +161,9 @@ fn Column.learn(self, cell: Str, row: [Text], edit book: Codebook, new_owners: N
     every value: Text {
       owner = book.owners.owner_of(group, value)
       owner == (old book).owners.owner_of(group, value)
-        or (value == cell and @gives_owner(group, owner, row))
+        or (value == cell
+          and not (old book).is_placeholder(group, value)
+          and @gives_owner(group, owner, row, old book))
     }
   }
 
@@ -162,12 +171,16 @@ fn Column.learn(self, cell: Str, row: [Text], edit book: Codebook, new_owners: N
     :keep | :blank => {}
     :replace(group, style, owner) => {
       book.learn_value(group, cell, style)
-      if owner is not none { book.learn_owner(group, cell, @owner_cell(row), new_owners) }
+      if owner is some(above) {
+        book.learn_owner(group, book.id_in(group, cell), @owner_id(above, row, book), new_owners)
+      }
     }
     :shift(format, placeholders, _) => _ = read_date(cell, format, placeholders)
   }
 
-  if @treatment.owner() is some(owner) { book.learn_customer(owner.group, @owner_cell(row)) }
+  if @treatment.owner() is some(owner) {
+    book.learn_customer(owner.group, @owner_id(owner, row, book))
+  }
 }
 
 // Returns none for a cell that stands for "no date".
@@ -226,8 +239,8 @@ spec fn Column.is_converted(self, cell: Str, output: Str, row: [Text], book: Cod
     } else {
       format.read(cell) is some(dated)
         and @owner_at is some(at)
-        and row.get(at) is some(id)
-        and @shift(owner.group, id, row, book) is some(shift)
+        and row.get(at) is some(owner_cell)
+        and @shift(owner.group, book.id_in(owner.group, owner_cell), row, book) is some(shift)
         and output == format.write_moved(dated, shift)
     }
   }
@@ -243,7 +256,7 @@ fn Column.convert(self, cell: Str, row: [Text], book: Codebook) -> Text {
       book.stand_in(group, cell) else fail Refusal("the file changed during the run")
     :shift(format, placeholders, owner) => {
       dated = read_date(cell, format, placeholders) else return cell
-      shift = @shift(owner.group, @owner_cell(row), row, book)
+      shift = @shift(owner.group, @owner_id(owner, row, book), row, book)
         else fail Refusal("no export so far says whose {owner.group} this is")
       format.write_moved(dated, shift)
     }
@@ -258,16 +271,17 @@ fn Column.shift(self, group: Str, id: Str, row: [Text], book: Codebook) -> Shift
 
   // A date isn't taken for nobody's when a cell says whose it is, and no other contradicts that.
   claim every clue in @clues {
-    if id.is_empty() and not row[clue.at].is_empty() {
+    if id.is_empty() and not clue.id(row, book).is_empty() {
       result == clue.shift(row, book) or any other in @clues {
-        not row[other.at].is_empty() and other.shift(row, book) != clue.shift(row, book)
+        not other.id(row, book).is_empty() and other.shift(row, book) != clue.shift(row, book)
       }
     }
   }
 
-  if id.is_empty() and @clues.first_where(clue => not row[clue.at].is_empty()) is some(first) {
+  if id.is_empty()
+      and @clues.first_where(clue => not clue.id(row, book).is_empty()) is some(first) {
     shift = first.shift(row, book)
-    if @clues.all(clue => row[clue.at].is_empty() or clue.shift(row, book) == shift) {
+    if @clues.all(clue => clue.id(row, book).is_empty() or clue.shift(row, book) == shift) {
       return shift
     }
   }
@@ -275,7 +289,9 @@ fn Column.shift(self, group: Str, id: Str, row: [Text], book: Codebook) -> Shift
   book.shift(group, id)
 }
 
-fn Clue.shift(self, row: [Text], book: Codebook) -> Shift? { book.shift(@group, row[@at]) }
+fn Clue.id(self, row: [Text], book: Codebook) -> Str { book.id_in(@group, row[@at]) }
+
+fn Clue.shift(self, row: [Text], book: Codebook) -> Shift? { book.shift(@group, @id(row, book)) }
 
 // A blanked cell is always null, or its quotes would show that it had a value.
 pub fn Layout.nulls_after(self, nulls: [Bool]) -> List<Bool> {

@@ -1,4 +1,5 @@
 import time
+import ./declarations { Declarations }
 
 const orders_plan = """
   file,column,treatment,group,owner,placeholders
@@ -124,4 +125,19 @@ test "a guest's order keeps one shift, even if it shares an address with a custo
   _ = learn_and_convert(names, ["1 Mill Lane", "A-1", "77", "2026-02-27"], edit book)
   placed = learn_and_convert(names, ["1 Mill Lane", "A-2", "", "2026-02-27"], edit book)[3]
   expect learn_and_convert(["sent", "order"], ["2026-02-27", "A-2"], edit book)[0] == placed
+}
+
+test "a placeholder is no clue to whose a date is" {
+  var book = Codebook.new()
+  book.declare_owner("address", "customer")
+  book.declare("order", Declarations { placeholders: ["NULL"] })
+  book.declare("address", Declarations { placeholders: ["77"] })
+  order = learn_and_convert(
+    ["address", "id", "customer", "placed", "due"],
+    ["77", "NULL", "77", "2026-02-27", "2026-03-02"],
+    edit book,
+  )
+  expect order[..2] == ["77", "NULL"] and order[2] != "77"
+  expect day(order[4]) - day(order[3]) == 3
+  expect day(order[3]) - day("2026-02-27") == book.shift("customer", "77")
 }

@@ -6,37 +6,52 @@ import server/scenarios { read_file, write_file }
 
 // A parcel is two owners away from its customer, and its file is read before the orders' is.
 pub const plan = """
-  file,column,treatment,group,owner
-  parcels.csv,id,hex,parcel,owner
-  parcels.csv,owner,identifier,order,
-  parcels.csv,date,date,,id
-  sales.csv,id,identifier,order,owner
-  sales.csv,owner,identifier,customer,
-  sales.csv,date,date,,owner
+  file,column,treatment,group,owner,placeholders
+  parcels.csv,id,hex,parcel,owner,n/a
+  parcels.csv,owner,identifier,order,,NULL
+  parcels.csv,date,date,,id,
+  sales.csv,id,identifier,order,owner,
+  sales.csv,owner,identifier,customer,,0
+  sales.csv,date,date,,owner,
   """
 
-// There are few, so that rows often meet. 0 is an empty cell.
+// There are few, so that rows often meet. 0 is an empty cell, or its group's placeholder.
 type Id = Int where 0 <= it <= 3
 
 pub data Row { id: Id, owner: Id, day: u16 }
 type Rows = List<Row> where it.size <= 3
-pub data Month { sales: Rows, parcels: Rows, accepts_new_owners: Bool = false }
+
+pub data Month {
+  sales: Rows,
+  parcels: Rows,
+  accepts_new_owners: Bool = false,
+  has_placeholders: Bool = false,
+}
+
 pub type Months = List<Month> where it.size <= 5
 
 fn Row.date(self) -> time.Date { time.Date.from_day_number(Int(@day)) }
 
-fn cell_of(id: Int) -> Text {
-  if id == 0 { "" } else { "{id}" }
+table placeholder_of(group: Str) -> Str {
+  "parcel" => "n/a"
+  "order"  => "NULL"
+  else     => "0"
 }
 
-fn file_of(rows: [Row]) -> Text {
+fn Month.cell_of(self, group: Str, id: Int) -> Text {
+  if id != 0 { "{id}" } else if @has_placeholders { placeholder_of(group) } else { "" }
+}
+
+fn Month.file_of(self, rows: [Row], group: Str, above: Str) -> Text {
   "id,owner,date\n"
-    + rows.map(row => "{cell_of(row.id)},{cell_of(row.owner)},{row.date()}\n").join("")
+    + rows
+      .map(row => "{@cell_of(group, row.id)},{@cell_of(above, row.owner)},{row.date()}\n")
+      .join("")
 }
 
 pub fn Month.write(self, folder: Str) {
-  write_file("{folder}/sales.csv", file_of(@sales))
-  write_file("{folder}/parcels.csv", file_of(@parcels))
+  write_file("{folder}/sales.csv", @file_of(@sales, "order", "customer"))
+  write_file("{folder}/parcels.csv", @file_of(@parcels, "parcel", "order"))
 }
 
 fn has_two_owners(rows: [Row]) -> Bool {
@@ -90,15 +105,15 @@ pub fn Model.learn(edit self, month: Month) -> Bool {
 pub fn Model.check_delivered(edit self, month: Month, set: Str) {
   for at, fake in delivered_rows("{set}/sales.csv", month.sales.size) {
     sale = month.sales[at]
-    @check_value("order", sale.id, fake[0])
-    @check_value("customer", sale.owner, fake[1])
+    @check_value(month, "order", sale.id, fake[0])
+    @check_value(month, "customer", sale.owner, fake[1])
     @check_date(sale.owner_among(@sales), sale.date(), fake[2])
   }
 
   for at, fake in delivered_rows("{set}/parcels.csv", month.parcels.size) {
     parcel = month.parcels[at]
-    @check_value("parcel", parcel.id, fake[0])
-    @check_value("order", parcel.owner, fake[1])
+    @check_value(month, "parcel", parcel.id, fake[0])
+    @check_value(month, "order", parcel.owner, fake[1])
     @check_date(owner_in(@sales, parcel.owner_among(@parcels)), parcel.date(), fake[2])
   }
 }
@@ -109,8 +124,9 @@ fn delivered_rows(path: Str, count: Size) -> List<List<Text>> {
   rows[1..]
 }
 
-fn Model.check_value(edit self, group: Str, real: Int, fake: Str) {
-  expect fake.size == cell_of(real).size and (real == 0 or fake != cell_of(real))
+fn Model.check_value(edit self, month: Month, group: Str, real: Int, fake: Str) {
+  cell = month.cell_of(group, real)
+  expect fake.size == cell.size and (real == 0) == (fake == cell)
   for (other_group, other_real, other_fake) in @pairs {
     if other_group == group { expect (real == other_real) == (fake == other_fake) }
   }
