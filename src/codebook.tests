@@ -1,3 +1,4 @@
+import ./patterns { Pattern }
 import ./shapes { Shape }
 
 test "a value keeps its stand-in, and shares it with no other" (values: List<(Text, Style)>) {
@@ -176,4 +177,15 @@ test "placeholders can be reordered, but not dropped" {
   expect book.declare("ids", Declarations {
     placeholders: each([], ["0"], ["0", "n/a"]),
   }) fails Refusal { .. }
+}
+
+test "a pattern can be added only if the saved stand-ins obey it, and then can't be dropped" {
+  var book = older_table([("C-17", "C-42"), ("A-1", "B-2")])
+  broken = Pattern { start: each("A-", "B-", "C-1", "C-4"), end: "" }
+  obeyed: List<Pattern> = [Pattern { start: "C-", end: "" }, Pattern { start: "VIP-", end: "" }]
+  expect book.declare("ids", Declarations { patterns: obeyed + [broken] }) fails Refusal { .. }
+
+  book.declare("ids", Declarations { patterns: obeyed })
+  expect book.stand_in("ids", "C-17") == "C-42"
+  expect book.declare("ids", Declarations { patterns: obeyed[..1] }) fails Refusal { .. }
 }

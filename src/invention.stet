@@ -1,21 +1,26 @@
 // Chooses stand-ins. They're drawn from the system's random numbers and not derived from the real
-// value, so they tell nothing about it except its shape.
+// value, so they tell nothing about it except its shape and what its group declares.
 import ./shapes { Shape, Style }
 import ./substitutions { Substitutions }
 
 const name_draws = 16
 const plain_draws = 2
 
-// Returns a free stand-in, or none if every other value of the shape is taken. A value with
+// Returns a free stand-in, or none if every other value that could be one is taken. A value with
 // nothing to replace, such as "" or "-", stands for itself.
 pub fn invent(original: Str, style: Style, known: Substitutions) -> Text? {
   claim if result is some(stand_in) { not known.originals.has(stand_in) }
   claim if result is some(stand_in) { shapes.looks_like(stand_in, original, style) }
   claim if result == original { shapes.has_nothing_to_replace(original) }
 
-  shape = Shape.of(original, style)
-  if shape.count() > 1 { return invent_other(original, shape, style, known) }
-  if known.originals.has(original) { none } else { original }
+  var shape = Shape.of(original, style)
+  if shape.count() == 1 {
+    return if known.originals.has(original) { none } else { original }
+  }
+
+  (start_count, end_count) = known.declared.fixed_ends(original)
+  shape.fix_ends(original, start_count, end_count)
+  invent_other(original, shape, style, known)
 }
 
 fn invent_other(original: Str, shape: Shape, style: Style, known: Substitutions) -> Text? {
@@ -39,12 +44,12 @@ fn search_crowded(original: Str, shape: Shape, known: Substitutions) -> Text? {
   claim if result is some(stand_in) { stand_in != original and not known.originals.has(stand_in) }
   claim if result is some(stand_in) { shape.fits(stand_in) }
 
-  count = shape.count()
+  (count, is_all_numbered) = (shape.count(), shape.is_all_numbered())
   stride = random_stride(count)
   var index = Random.below(count), second_best: Text? = none
   for _ in 0..count {
     index = (index + stride) % count
-    candidate = shape.nth(index)
+    candidate = if is_all_numbered { shape.nth(index) } else { shape.random_value() }
     if not is_free(candidate, original, known) { continue }
     if not is_real(candidate, known) { return candidate }
     if second_best is not none { break }

@@ -1,7 +1,14 @@
 import random
+import ./declarations { Declarations }
+import ./patterns { Pattern }
 
-fn substitute_all(values: [Text], style: Style) -> Substitutions {
+fn substitute_all(
+  values: [Text],
+  style: Style,
+  declared: Declarations = Declarations {},
+) -> Substitutions {
   var pairs = Substitutions.new()
+  expect pairs.declare(declared)
   for value in values {
     stand_in = invent(value, style, pairs) else panic("the shape has room")
     expect stand_in != value and Shape.of(stand_in, style) == Shape.of(value, style)
@@ -52,4 +59,31 @@ test "there's no stand-in once values of another style have taken them all" {
   var pairs = Substitutions.new()
   for letter in ["b", "c", "d", "e", "f"] { pairs.add("not {letter}", letter) }
   expect invent("a", :hex, pairs) is none
+}
+
+fn with_format(format: Str) -> Declarations {
+  Declarations { patterns: format.split('|').filter_map(Pattern.parse) }
+}
+
+test "a pattern's characters stay, even those that no alphabet has" {
+  (start, end) = each(("C-", ""), ("", ".co.uk"), ("Ø№ ", "ß🦄"))
+  value = "{start}ann7{end}"
+  given = substitute_all([value], each(Style.all), with_format("{start}*{end}")).stand_ins[value]
+  expect given.starts_with(start) and given.ends_with(end)
+}
+
+test "ids that fill their shape stay under their own patterns, or under none" (seed: u16) {
+  var ids = List.filled_by(90, at => "{10 + at}"), rng = random.new(seed)
+  rng.shuffle(edit ids)
+  for id, given in substitute_all(ids, :identifier, with_format("*7|1*")).stand_ins {
+    expect given.starts_with("1") == id.starts_with("1")
+    expect id.starts_with("1") or given.ends_with("7") == id.ends_with("7")
+  }
+}
+
+test "a long value is replaced to its end, though most draws fall under a pattern" {
+  ids = List.filled_by(20, at => "{10 + at}{"9".repeat(38)}")
+  pairs = substitute_all(ids, :identifier, with_format("*0|*1|*2|*3|*4|*5|*6|*7|*8"))
+  expect pairs.stand_ins.all((_, given) => given.ends_with("9"))
+  expect Set.of(pairs.stand_ins.map((_, given) => "{given.last_bytes(20)}")).size == ids.size
 }

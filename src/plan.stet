@@ -6,6 +6,7 @@ import ./dates { DateFormat }
 import ./declarations { Declarations }
 import ./manifest { Digest }
 import ./owners { Owners }
+import ./patterns { Pattern }
 import ./refusal { Refusal }
 import ./shapes { Style }
 
@@ -67,9 +68,10 @@ pub fn Plan.parse(text: Str) -> Plan {
 
   var rules = List<Rule>(), groups = Map<Text, Declarations>()
   for row in rows {
-    treatment = row.parse_treatment(rows) catch e { fail e.at("{row.file}, column {row.column}") }
+    place = "{row.file}, column {row.column}"
+    treatment = row.parse_treatment(rows) catch e { fail e.at(place) }
     if row.group is some(group) {
-      row.declare(edit groups.get_or_insert(group, Declarations {}))
+      row.declare(edit groups.get_or_insert(group, Declarations {})) catch e { fail e.at(place) }
     }
 
     rules.push(Rule { file: row.file, column: row.column, treatment })
@@ -97,7 +99,6 @@ fn check_headings(headings: [Str]) {
 fn Row.parse_treatment(self, rows: [Row]) -> Treatment {
   owner = @find_owner(rows)
   if Style.from_name(@treatment) is some(style) {
-    if @format is not none { fail Refusal("only a date has a format") }
     return :replace(@group else fail Refusal("it needs a group"), style, owner)
   }
 
@@ -137,6 +138,12 @@ fn items_of(cell: Text?) -> List<Text> {
 fn Row.declare(self, edit declared: Declarations) {
   for placeholder in items_of(@placeholders) {
     if not placeholder.is_empty() { declared.placeholders.push_unique(placeholder) }
+  }
+
+  for text in items_of(@format) {
+    pattern = Pattern.parse(text)
+      else fail Refusal("each pattern of its format needs exactly one *, and another character")
+    declared.patterns.push_unique(pattern)
   }
 }
 

@@ -85,3 +85,10 @@ test "a group has the placeholders of all its columns" {
   expect plan.groups["buyer"].placeholders == ["NULL", "\\N", "0"]
   expect plan.groups["order"] == Declarations {}
 }
+
+test "a group has the patterns of all its columns, and a bad one is refused" {
+  plan = plan_of("a,id,hex,buyer,,C-* | * x,\nb,buyer,name,buyer,,C-*|V*P,")
+  expect plan.groups["buyer"].patterns == ["C-*", "* x", "V*P"].filter_map(Pattern.parse)
+  expect mistake_in("a.csv,x,name,person,,{each("C-", " * ", "C-*|", "C-*|*-*", "YYYY-MM-DD")},")
+    == "each pattern of its format needs exactly one *, and another character"
+}

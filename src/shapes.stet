@@ -120,6 +120,8 @@ fn alphabet_of(character: Char, style: Style) -> Alphabet {
   script_alphabet(unicode.script(character), unicode.is_upper(character))
 }
 
+pub fn is_replaced(character: Char) -> Bool { alphabet_of(character, :identifier).size() > 1 }
+
 // What each character may become, whatever stands around it.
 pub fn alphabets_of(value: Str, style: Style) -> List<Alphabet> {
   spec characters = value.chars.remaining()
@@ -179,6 +181,26 @@ pub fn Shape.of(value: Str, style: Style) -> Shape {
   Shape { alphabets }
 }
 
+// How many bytes `Shape.of` keeps as a number's leading zero, with any sign before it.
+pub fn kept_zero_size(value: Str) -> Size {
+  match value.bytes {
+    ['0', '0'..='9', ..] => 1
+    ['-' | '+', '0', '0'..='9', ..] => 2
+    else => 0
+  }
+}
+
+// Narrows a value's shape, so that this many characters stay at its start and at its end.
+pub fn Shape.fix_ends(edit self, value: Str, start_count: Int, end_count: Int) {
+  if start_count == 0 and end_count == 0 { return }
+  characters = value.char_list()
+  for at, character in characters {
+    if at < start_count or characters.size - at <= end_count {
+      @alphabets[at] = between(character, character)
+    }
+  }
+}
+
 // Only this many of a shape's values are numbered, which is more than any memory could hold.
 const max_numbered = 1 << 40
 
@@ -192,6 +214,9 @@ pub fn Shape.count(self) -> Int {
 
   count
 }
+
+// If not, `nth` may vary only a value's first characters.
+pub fn Shape.is_all_numbered(self) -> Bool { @count() < max_numbered }
 
 // Each index below `count()` gives a different value.
 pub fn Shape.nth(self, index: Size) -> Text {

@@ -56,3 +56,15 @@ test "whatever is made from a shape has that shape" (value: Text, style: Style, 
     expect Shape.of(made, style) == shape
   }
 }
+
+test "the characters that count as replaced are those that a shape varies" (
+  rest: Text,
+  style: Style,
+) {
+  value = each("", "0", "07", "-0", "+07", "-17") + rest
+  shape = Shape.of(value, style)
+  for at, character in value.char_list() {
+    expect (shape.alphabets[at].size() > 1)
+      == (at >= kept_zero_size(value) and is_replaced(character))
+  }
+}
