@@ -1,3 +1,4 @@
+import ./check_digits { Check }
 import ./patterns { Pattern }
 import ./shapes { Shape }
 
@@ -188,4 +189,23 @@ test "a pattern can be added only if the saved stand-ins obey it, and then can't
   book.declare("ids", Declarations { patterns: obeyed })
   expect book.stand_in("ids", "C-17") == "C-42"
   expect book.declare("ids", Declarations { patterns: obeyed[..1] }) fails Refusal { .. }
+}
+
+test "check digits can't be added if a saved stand-in has another validity or country" {
+  (value, saved, check) = each(
+    ("18", "27", Check.luhn),
+    ("19", "26", Check.luhn),
+    ("NO9386011117947", "NO9386011117948", Check.iban),
+    ("DE12", "FR34", Check.iban),
+  )
+  var book = older_table([(value, saved)])
+  expect book.declare("ids", Declarations { check }) fails Refusal { .. }
+}
+
+test "check digits that the saved stand-ins obey can be added, and then not dropped or changed" {
+  (check, other) = each((Check.luhn, Check.iban), (Check.iban, Check.luhn))
+  var book = older_table([("18", "26"), ("DE12", "DE35"), ("", "")])
+  book.declare("ids", Declarations { check })
+  expect book.declare("ids", Declarations { check: other }) fails Refusal { .. }
+  expect book.declare("ids", Declarations {}) fails Refusal { .. }
 }

@@ -1,4 +1,5 @@
 import random
+import ./check_digits { Check }
 import ./declarations { Declarations }
 import ./patterns { Pattern }
 
@@ -86,4 +87,29 @@ test "a long value is replaced to its end, though most draws fall under a patter
   pairs = substitute_all(ids, :identifier, with_format("*0|*1|*2|*3|*4|*5|*6|*7|*8"))
   expect pairs.stand_ins.all((_, given) => given.ends_with("9"))
   expect Set.of(pairs.stand_ins.map((_, given) => "{given.last_bytes(20)}")).size == ids.size
+}
+
+test "an IBAN keeps its country and its validity, whatever a pattern fixes" {
+  (value, is_valid) = each(
+    ("GB82 WEST 1234 5698 7654 32", true),
+    ("GB82WEST12345698765432", true),
+    ("GB82WEST12345698765532", false),
+    ("GB99", false),
+  )
+  declared = Declarations { ..with_format(each("", "G*", "GB8*", "GB82*", "*32")), check: :iban }
+  given = substitute_all([value], :identifier, declared).stand_ins[value]
+  expect given.starts_with("GB") and Check.iban.passes(given) == is_valid
+}
+
+test "a star that covers only an IBAN's country doesn't match" {
+  declared = Declarations { ..with_format("*89"), check: :iban }
+  expect substitute_all(["DE89"], :identifier, declared).stand_ins["DE89"].starts_with("DE")
+}
+
+test "there's no stand-in if a pattern leaves only the check digits" {
+  (value, format, check) =
+    each(("18", "1*", Check.luhn), ("NO9386011117947", "NO*86011117947", Check.iban))
+  var pairs = Substitutions.new()
+  expect pairs.declare(Declarations { ..with_format(format), check })
+  expect invent(value, :identifier, pairs) is none
 }

@@ -2,6 +2,7 @@
 import csv
 import glob
 import sha256
+import ./check_digits { Check }
 import ./dates { DateFormat }
 import ./declarations { Declarations }
 import ./manifest { Digest }
@@ -71,7 +72,7 @@ pub fn Plan.parse(text: Str) -> Plan {
     place = "{row.file}, column {row.column}"
     treatment = row.parse_treatment(rows) catch e { fail e.at(place) }
     if row.group is some(group) {
-      row.declare(edit groups.get_or_insert(group, Declarations {})) catch e { fail e.at(place) }
+      row.declare(group, edit groups) catch e { fail e.at(place) }
     }
 
     rules.push(Rule { file: row.file, column: row.column, treatment })
@@ -98,16 +99,16 @@ fn check_headings(headings: [Str]) {
 
 fn Row.parse_treatment(self, rows: [Row]) -> Treatment {
   owner = @find_owner(rows)
-  if Style.from_name(@treatment) is some(style) {
+  if @style() is some(style) {
     return :replace(@group else fail Refusal("it needs a group"), style, owner)
   }
 
   if @treatment is not ("date" | "keep" | "blank") {
-    fail Refusal("the treatment has to be name, identifier, hex, date, keep or blank")
+    fail Refusal("the treatment has to be name, identifier, hex, luhn, iban, date, keep or blank")
   }
 
   if @group is not none {
-    fail Refusal("only a name, an identifier or hex has a group")
+    fail Refusal("only a name, an identifier, hex, luhn or iban has a group")
   }
 
   if @treatment == "date" {
@@ -120,6 +121,11 @@ fn Row.parse_treatment(self, rows: [Row]) -> Treatment {
   }
 
   if @treatment == "keep" { :keep } else { :blank }
+}
+
+// Returns none unless the column is replaced. Check digits are declared for its whole group.
+fn Row.style(self) -> Style? {
+  if Check.from_name(@treatment) is none { Style.from_name(@treatment) } else { :identifier }
 }
 
 fn Row.parse_date(self, take owner: Owner) -> Treatment {
@@ -135,7 +141,13 @@ fn items_of(cell: Text?) -> List<Text> {
 }
 
 // Adds what this column declares to what its group has.
-fn Row.declare(self, edit declared: Declarations) {
+fn Row.declare(self, group: Str, edit groups: Map<Text, Declarations>) {
+  check = Check.from_name(@treatment)
+  edit declared = groups.get_or_insert(group, Declarations { check })
+  if declared.check != check {
+    fail Refusal("if one column of the group {group} is luhn or iban, all need that treatment")
+  }
+
   for placeholder in items_of(@placeholders) {
     if not placeholder.is_empty() { declared.placeholders.push_unique(placeholder) }
   }

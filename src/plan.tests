@@ -45,7 +45,8 @@ test "a column needs exactly one treatment" {
 test "a row that's incomplete or contradicts itself is refused" {
   expect mistake_in("a.csv,x,{each("", "Keep", "mask")},,,,").starts_with("the treatment has to be")
   expect mistake_in("a.csv,x,name,,,,") == "it needs a group"
-  expect mistake_in("a.csv,x,keep,person,,,") == "only a name, an identifier or hex has a group"
+  expect mistake_in("a.csv,x,keep,person,,,")
+    == "only a name, an identifier, hex, luhn or iban has a group"
   expect mistake_in("a.csv,x,keep,,id,,") == "a column that's kept or blanked has no owner"
   expect mistake_in("a.csv,x,{each("keep", "blank")},,,{each("C-*,", ",NULL")}")
     == "a column that's kept or blanked has no format or placeholders"
@@ -91,4 +92,18 @@ test "a group has the patterns of all its columns, and a bad one is refused" {
   expect plan.groups["buyer"].patterns == ["C-*", "* x", "V*P"].filter_map(Pattern.parse)
   expect mistake_in("a.csv,x,name,person,,{each("C-", " * ", "C-*|", "C-*|*-*", "YYYY-MM-DD")},")
     == "each pattern of its format needs exactly one *, and another character"
+}
+
+test "a group's columns all have the same check digits, or none" {
+  treatments = ["luhn", "iban", "identifier"]
+  (first, second) = (each(treatments), each(treatments))
+  rows = "a,x,{first},card,,,\nb,x,{second},card,,,"
+  if first == second {
+    expect plan_of(rows).groups["card"].check == Check.from_name(first)
+    expect plan_of(rows).treatments("b", ["x"]) == [:replace("card", :identifier, none)]
+  } else {
+    expect plan_of(rows) fails Refusal {
+      message: "b, column x: if one column of the group card is luhn or iban, all need that treatment",
+    }
+  }
 }
