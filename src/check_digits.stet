@@ -32,6 +32,19 @@ fn passes_iban(value: Str) -> Bool {
     and mod_97(carried, head) == 1
 }
 
+// Gives the right check digits to a value that has the shape of a valid IBAN.
+pub fn mend_iban(value: Str) -> Text? {
+  compact = value.bytes.filter(byte => byte != ' ')
+  [first, second, _, _, ..] = compact else return none
+  digits = 98 - try mod_97(try mod_97(0, compact[4..]), [first, second, '0', '0'])
+
+  var mended = copy value.bytes
+  tens_at = value.skip(country_size(value), " ")
+  mended[tens_at] = '0' + u8(digits / 10)
+  mended[value.skip(tens_at + 1, " ")] = '0' + u8(digits % 10)
+  mended.into_text()
+}
+
 type Remainder = Int where 0 <= it < 97
 
 // Carries on dividing a number in which A to Z stand for 10 to 35. Returns none at anything else.

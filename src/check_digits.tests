@@ -50,3 +50,8 @@ test "a country is two leading capitals that a digit follows" {
   expect Check.iban.kept_size(each("", "DE", "DE ", "DEU8", "De89", "D89", "DE-89", "-DE89")) == 0
   expect Check.luhn.kept_size("DE89") == 0
 }
+
+test "mending an IBAN changes only its check digits" {
+  expect mend_iban("DE00 3704 0044 0532 0130 00") == "DE89 3704 0044 0532 0130 00"
+  expect mend_iban(" G B 9 9WEST12345698765432") == " G B 8 2WEST12345698765432"
+}

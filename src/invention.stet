@@ -1,5 +1,6 @@
 // Chooses stand-ins. They're drawn from the system's random numbers and not derived from the real
 // value, so they tell nothing about it except its shape and what its group declares.
+import ./check_digits { Check }
 import ./shapes { Shape, Style }
 import ./substitutions { Substitutions }
 
@@ -28,12 +29,29 @@ fn invent_other(original: Str, shape: Shape, style: Style, known: Substitutions)
   claim if result is some(stand_in) { shape.fits(stand_in) }
 
   names = if style is :name { name_draws } else { 0 }
+  is_iban = known.declared.check == :iban and Check.iban.passes(original)
   for draw in 0..names + plain_draws {
-    candidate = if draw < names { shape.random_name() } else { shape.random_value() }
+    candidate = if draw < names {
+      shape.random_name()
+    } else if is_iban {
+      random_iban(shape)
+    } else {
+      shape.random_value()
+    }
+
     if is_free(candidate, original, known) and not is_real(candidate, known) { return candidate }
   }
 
   search_crowded(original, shape, known)
+}
+
+// Only one draw in 100 is valid by chance, so this works out the check digits. If a pattern fixes
+// them, that's left to the search.
+fn random_iban(shape: Shape) -> Text {
+  claim shape.fits(result)
+
+  drawn = shape.random_value()
+  if check_digits.mend_iban(drawn) is some(mended) and shape.has(mended) { mended } else { drawn }
 }
 
 // Visits the shape's values in a random order, since ids such as 1 to 9999 need every one of them.

@@ -159,6 +159,18 @@ spec fn is_spelled_from(text: Str, alphabets: [Alphabet]) -> Bool {
 
 pub spec fn Shape.fits(self, value: Str) -> Bool { is_spelled_from(value, @alphabets) }
 
+pub fn Shape.has(self, value: Str) -> Bool {
+  claim result == @fits(value)
+
+  characters = value.char_list()
+  if characters.size != @alphabets.size { return false }
+  for at, alphabet in @alphabets {
+    if not (alphabet.first <= Int(characters[at]) <= alphabet.last) { return false }
+  }
+
+  true
+}
+
 pub fn Shape.of(value: Str, style: Style) -> Shape {
   claim every made: Text {
     if result.fits(made) { looks_like(made, value, style) }
