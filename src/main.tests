@@ -5,6 +5,7 @@ import server/scenarios {
   CommandResult, check_all_or_nothing, check_concurrent, power_loss, main_host, read_file,
   read_file_bytes, run_command, write_file,
 }
+import ./client
 import ./drafts
 import ./example { expect_faithful }
 import ./shop
@@ -333,6 +334,31 @@ test "a run is refused if a real -0 leaves a value no stand-in" with scenarios {
     expect refusal_of(converting("apr", "apr"))
       .ends_with("column id: the group customer has no stand-in of this shape left\n")
   })
+}
+
+fn expect_declarations_as_modeled(months: [client.Month]) {
+  with_example(() => {
+    var model = client.Model {}
+    for number, month in months {
+      set = "month-{number}"
+      next = model.changed_by(month)
+      next.write(month, set)
+      if next.refusal_after(model) is some(words) {
+        message = refusal_of(converting(set, set))
+        expect message.contains("the group voucher") and message.contains(words)
+      } else {
+        expect run_command(converting(set, set)).exit_code == 0
+        model = next
+        model.check_delivered(month, set)
+      }
+    }
+  })
+}
+
+test "whatever plans declare, cells pass the client's checks as the real ones did" (
+  months: client.Months,
+) with scenarios {
+  expect_declarations_as_modeled(months)
 }
 
 test "a vault inside the delivery folder is refused, however it's named" with scenarios {
