@@ -3,18 +3,23 @@
 import csv
 import time
 import server/scenarios { read_file }
+import ./client
 
 pub const files: [(Str, [u8])] = embed "../example/"
 
 // What each column of a file is. Any other word is a group.
 fn roles_in(file: Str) -> List<Text> {
-  if file.contains("customers") { return ["customer", "person", "email", "date", "blank"] }
+  if file.contains("customers") {
+    return ["customer", "person", "email", "card", "account", "date", "blank"]
+  }
+
   if file.contains("orders") { return ["order", "customer", "date", "keep"] }
   ["order", "person", "date"]
 }
 
 table customer_of(first_cell: Str) -> Str {
   "C-1001" or "50017" or "50019" => "Margaret"
+  "50020"                        => "a guest"
   else                           => "Zoë"
 }
 
@@ -39,7 +44,7 @@ type Judge { pairs: List<(Text, Text, Text)> = [], dates: List<(Text, Int, Int)>
 fn Judge.check_cell(edit self, role: Str, customer: Str, real: Str, fake: Str) {
   if role == "blank" {
     expect fake == ""
-  } else if role == "keep" or real is "" | "9999-12-31" {
+  } else if role == "keep" or real is "" | "NULL" | "9999-12-31" {
     expect fake == real
   } else {
     expect fake != real and outline(fake) == outline(real)
@@ -47,7 +52,19 @@ fn Judge.check_cell(edit self, role: Str, customer: Str, real: Str, fake: Str) {
   }
 }
 
+fn passes_same_checks(group: Str, real: Str, fake: Str) -> Bool {
+  match group {
+    "customer" => fake.starts_with("C-")
+    "email" => fake.ends_with(real.last_bytes(4))
+    "card" => client.is_luhn(fake) == client.is_luhn(real)
+      and ["4", "51"].all(start => fake.starts_with(start) == real.starts_with(start))
+    "account" => fake.starts_with("DE") and client.is_iban(fake)
+    else => true
+  }
+}
+
 fn Judge.check_pair(edit self, group: Str, real: Str, fake: Str) {
+  expect passes_same_checks(group, real, fake)
   for (other_group, other_real, other_fake) in @pairs {
     if other_group == group { expect (real == other_real) == (fake == other_fake) }
   }
