@@ -56,9 +56,15 @@ pub spec fn Codebook.extends(self, earlier: Codebook) -> Bool {
     and @unowned_shift == earlier.unowned_shift
 }
 
-// It's the same run, and each owner that the run had given still stands.
+// It's the same run, with the same declarations, and each owner that it had given still stands.
 pub spec fn Codebook.continues_run(self, earlier: Codebook) -> Bool {
-  @run == earlier.run and @owners.keeps_owners_from(@run, earlier.owners)
+  @run == earlier.run
+    and @owners.keeps_owners_from(@run, earlier.owners)
+    and every group: Text { @declared_for(group) == earlier.declared_for(group) }
+}
+
+pub spec fn Codebook.declared_for(self, group: Str) -> Declarations {
+  @groups.get(group)?.declared else Declarations {}
 }
 
 // No value of `earlier` has changed hands.
@@ -74,8 +80,20 @@ pub fn Codebook.begin_run(edit self) {
 
 pub fn Codebook.has_seen(self, run: RunId) -> Bool { run == @run or @earlier_runs.has(run) }
 
+spec fn Codebook.obeys(self, group: Str, declared: Declarations) -> Bool {
+  pairs = @groups.get(group) else return true
+  every original, stand_in in pairs.stand_ins { declared.allows(original, stand_in) }
+}
+
 // Records all that a plan declares about a group. The messages quote nothing from the table.
 pub fn Codebook.declare(edit self, group: Str, declared: Declarations) {
+  claim succeeds
+    == (declared.includes((old self).declared_for(group)) and (old self).obeys(group, declared))
+  claim if succeeds { @declared_for(group) == declared }
+  claim every other: Text {
+    other == group or @declared_for(other) == (old self).declared_for(other)
+  }
+
   edit pairs = @groups.get_or_insert_by(group, Substitutions.new)
   if not declared.includes(pairs.declared) {
     fail Refusal(
@@ -84,7 +102,7 @@ pub fn Codebook.declare(edit self, group: Str, declared: Declarations) {
     )
   }
 
-  if pairs.declared.includes(declared) { return }
+  if declared == pairs.declared { return }
   if not pairs.declare(declared) {
     fail Refusal(
       "the group {group} has saved values or stand-ins that don't fit what the plan now declares. "
@@ -94,18 +112,23 @@ pub fn Codebook.declare(edit self, group: Str, declared: Declarations) {
 }
 
 pub fn Codebook.is_placeholder(self, group: Str, cell: Str) -> Bool {
+  claim result == @declared_for(group).placeholders.has(cell)
+
   @groups.get(group) is some(pairs) and pairs.declared.placeholders.has(cell)
 }
 
 // What a cell names, as an owner or as something owned. A placeholder names nothing.
 pub fn Codebook.id_in(self, group: Str, cell: Str) -> Str {
   from cell
+  claim result.is_empty() == (cell.is_empty() or @is_placeholder(group, cell))
 
   if @is_placeholder(group, cell) { "" } else { cell }
 }
 
 // A placeholder stands for itself.
 pub fn Codebook.stand_in(self, group: Str, value: Str) -> Text? {
+  claim if @is_placeholder(group, value) { result == value }
+
   pairs = try @groups.get(group)
   if pairs.declared.placeholders.has(value) { return value }
   pairs.stand_ins.get(value)
@@ -114,6 +137,11 @@ pub fn Codebook.stand_in(self, group: Str, value: Str) -> Text? {
 // Gives a value its stand-in, unless it has one.
 pub fn Codebook.learn_value(edit self, group: Str, value: Str, style: Style) {
   claim if succeeds { @stand_in(group, value) is not none }
+  claim identical(self, Codebook { ..old self, groups: @groups })
+  claim every any_group: Text {
+    @declared_for(any_group) == (old self).declared_for(any_group)
+  }
+
   claim if (old self).stand_in(group, value) is none and @stand_in(group, value) is some(given) {
     shapes.looks_like(given, value, style)
   }
@@ -152,6 +180,40 @@ pub proof fn no_real_value_stays(book: Codebook, group: Text, value: Text) {
   claim if book.stand_in(group, value) == value {
     book.is_placeholder(group, value) or shapes.has_nothing_to_replace(value)
   }
+}
+
+// A delivered cell passes the client's checks exactly if the real one did, even those that are
+// declared in a later month.
+pub proof fn cells_pass_the_same_checks(
+  earlier: Codebook,
+  later: Codebook,
+  group: Text,
+  real: Text,
+  given: Text,
+) {
+  require later.extends(earlier), earlier.stand_in(group, real) == given
+
+  spec declared = later.declared_for(group)
+  claim declared.placeholders.has(given) == declared.placeholders.has(real)
+  claim declared.find_pattern(given) == declared.find_pattern(real)
+  claim if declared.check is some(check) { check.passes(given) == check.passes(real) }
+}
+
+pub proof fn no_declaration_is_dropped(earlier: Codebook, later: Codebook, group: Text) {
+  require later.extends(earlier)
+
+  spec first = earlier.declared_for(group)
+  spec now = later.declared_for(group)
+  claim every placeholder in first.placeholders { now.placeholders.has(placeholder) }
+  claim every pattern in first.patterns { now.patterns.has(pattern) }
+  claim first.check is none or now.check == first.check
+}
+
+// A cell that named a customer or an order in one month names them in every later one.
+pub proof fn cells_keep_their_meaning(earlier: Codebook, later: Codebook, group: Text, cell: Text) {
+  require later.extends(earlier), earlier.stand_in(group, cell) is not none
+
+  claim later.id_in(group, cell) == earlier.id_in(group, cell)
 }
 
 // Returns the shift for the dates of this customer, or of the customer who owns this value.

@@ -209,3 +209,11 @@ test "check digits that the saved stand-ins obey can be added, and then not drop
   expect book.declare("ids", Declarations { check: other }) fails Refusal { .. }
   expect book.declare("ids", Declarations {}) fails Refusal { .. }
 }
+
+test "a table can't be read if a stand-in in it breaks its group's declarations" {
+  var book = older_table([("79927398713", "12345678903")])
+  book.declare("ids", Declarations { check: :luhn })
+  saved = bytes.encode(book)
+  expect bytes.try_decode<Codebook>(saved) == book
+  expect bytes.try_decode<Codebook>(saved.replace("12345678903", "12345678904")) is none
+}

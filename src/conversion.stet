@@ -111,6 +111,10 @@ fn learn_and_save(
   claim before Vault.save(_, grown) { new_owners is :accept or grown.keeps_owners(loaded.book) }
   claim Vault.save.calls.size <= 1
 
+  claim before Vault.save(_, grown) {
+    every group, declared in export.plan.groups { grown.declared_for(group) == declared }
+  }
+
   // The whole export is one run, so two of its files can't disagree about an owner.
   claim before Sheet.learn { Codebook.begin_run.calls.size == 1 }
 

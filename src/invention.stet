@@ -10,8 +10,10 @@ const plain_draws = 2
 // Returns a free stand-in, or none if every other value that could be one is taken. A value with
 // nothing to replace, such as "" or "-", stands for itself.
 pub fn invent(original: Str, style: Style, known: Substitutions) -> Text? {
+  proved require not known.declared.placeholders.has(original)
   claim if result is some(stand_in) { not known.originals.has(stand_in) }
   claim if result is some(stand_in) { shapes.looks_like(stand_in, original, style) }
+  claim if result is some(stand_in) { known.declared.allows(original, stand_in) }
   claim if result == original { shapes.has_nothing_to_replace(original) }
 
   var shape = Shape.of(original, style)
@@ -21,12 +23,14 @@ pub fn invent(original: Str, style: Style, known: Substitutions) -> Text? {
 
   (start_count, end_count) = known.declared.fixed_ends(original)
   shape.fix_ends(original, start_count, end_count)
+  proof shapes.what_fits_looks_alike(shape, original, style)
   invent_other(original, shape, style, known)
 }
 
 fn invent_other(original: Str, shape: Shape, style: Style, known: Substitutions) -> Text? {
   claim if result is some(stand_in) { stand_in != original and not known.originals.has(stand_in) }
   claim if result is some(stand_in) { shape.fits(stand_in) }
+  claim if result is some(stand_in) { known.declared.allows(original, stand_in) }
 
   names = if style is :name { name_draws } else { 0 }
   is_iban = known.declared.check == :iban and Check.iban.passes(original)
@@ -61,6 +65,7 @@ fn random_iban(shape: Shape) -> Text {
 fn search_crowded(original: Str, shape: Shape, known: Substitutions) -> Text? {
   claim if result is some(stand_in) { stand_in != original and not known.originals.has(stand_in) }
   claim if result is some(stand_in) { shape.fits(stand_in) }
+  claim if result is some(stand_in) { known.declared.allows(original, stand_in) }
 
   (count, is_all_numbered) = (shape.count(), shape.is_all_numbered())
   stride = random_stride(count)

@@ -27,6 +27,13 @@ fn Pattern.fixed_count(self) -> Int { @start.char_count() + @end.char_count() }
 
 // Returns the position of the pattern that the value falls under.
 pub fn find_best(patterns: [Pattern], value: Str, kept: Size) -> Size? {
+  claim (result is none) == every pattern in patterns { not pattern.matches(value, kept) }
+  claim if result is some(at) {
+    at < patterns.size and patterns[at].matches(value, kept) and every other in patterns {
+      not (other.matches(value, kept) and other.outranks(patterns[at]))
+    }
+  }
+
   var best: Size? = none
   for at, pattern in patterns {
     if not pattern.matches(value, kept) { continue }

@@ -17,6 +17,8 @@ fn Alphabet.size(self) -> Int { @last - @first + 1 }
 
 spec fn Alphabet.has(self, code: Int) -> Bool { @first <= code <= @last }
 
+spec fn Alphabet.is_only(self, code: Int?) -> Bool { @first == @last and code == @first }
+
 spec fn Alphabet.can_replace(self, real: Int, style: Style) -> Bool {
   every code in @first..=@last { is_same_kind(code, real, style) }
 }
@@ -171,11 +173,26 @@ pub fn Shape.has(self, value: Str) -> Bool {
   true
 }
 
-pub fn Shape.of(value: Str, style: Style) -> Shape {
-  claim every made: Text {
-    if result.fits(made) { looks_like(made, value, style) }
-  }
+// Each character stays of its kind, and a plain number can't gain a leading zero.
+pub spec fn Shape.suits(self, value: Str, style: Style) -> Bool {
+  codes = utf8_chars(value)
+  @alphabets.size == codes.size
+    and (every at, alphabet in @alphabets { alphabet.can_replace(codes[at], style) })
+    and (codes.size < 2
+      or not is_plain_number(value)
+      or @alphabets[if codes[0] == '-' { 1 } else { 0 }].first > '0')
+}
 
+pub proof fn what_fits_looks_alike(shape: Shape, value: Str, style: Style) {
+  require shape.suits(value, style)
+
+  claim every made: Text {
+    if shape.fits(made) { looks_like(made, value, style) }
+  }
+}
+
+pub fn Shape.of(value: Str, style: Style) -> Shape {
+  claim result.suits(value, style)
   claim result.varies() or has_nothing_to_replace(value)
 
   var alphabets = alphabets_of(value, style)
@@ -204,9 +221,18 @@ pub fn kept_zero_size(value: Str) -> Size {
 
 // Narrows a value's shape, so that this many characters stay at its start and at its end.
 pub fn Shape.fix_ends(edit self, value: Str, start_count: Int, end_count: Int) {
+  claim every style: Style {
+    if (old self).suits(value, style) { @suits(value, style) }
+  }
+
   if start_count == 0 and end_count == 0 { return }
   characters = value.char_list()
   for at, character in characters {
+    invariant @alphabets.size == old @alphabets.size
+    invariant every place, alphabet in @alphabets {
+      alphabet == (old @alphabets)[place] or alphabet.is_only(utf8_chars(value).get(place))
+    }
+
     if at < start_count or characters.size - at <= end_count {
       @alphabets[at] = between(character, character)
     }

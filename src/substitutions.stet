@@ -14,19 +14,22 @@ pub type Substitutions {
   claim every original, stand_in in @stand_ins {
     stand_in != original or has_nothing_to_replace(original)
   }
+  claim every original, stand_in in @stand_ins { @declared.allows(original, stand_in) }
 
 pub Substitutions is Bytes
 
 pub fn Substitutions.new() -> Substitutions { Substitutions { stand_ins: Map(), originals: Map() } }
 
-// Every pair of `earlier` is still here.
+// Every pair and declaration of `earlier` is still here.
 pub spec fn Substitutions.extends(self, earlier: Substitutions) -> Bool {
-  every original, stand_in in earlier.stand_ins { @stand_ins.get(original) == stand_in }
+  @declared.includes(earlier.declared)
+    and every original, stand_in in earlier.stand_ins { @stand_ins.get(original) == stand_in }
 }
 
 pub fn Substitutions.add(edit self, original: Str, stand_in: Str) {
   require not @stand_ins.has(original), not @originals.has(stand_in)
   proved require stand_in != original or has_nothing_to_replace(original)
+  proved require @declared.allows(original, stand_in)
   claim @stand_ins.get(original) == stand_in
   claim @extends(old self)
 
