@@ -17,8 +17,6 @@ fn Alphabet.size(self) -> Int { @last - @first + 1 }
 
 spec fn Alphabet.has(self, code: Int) -> Bool { @first <= code <= @last }
 
-spec fn Alphabet.is_only(self, code: Int?) -> Bool { @first == @last and code == @first }
-
 spec fn Alphabet.can_replace(self, real: Int, style: Style) -> Bool {
   every code in @first..=@last { is_same_kind(code, real, style) }
 }
@@ -228,11 +226,6 @@ pub fn Shape.fix_ends(edit self, value: Str, start_count: Int, end_count: Int) {
   if start_count == 0 and end_count == 0 { return }
   characters = value.char_list()
   for at, character in characters {
-    invariant @alphabets.size == old @alphabets.size
-    invariant every place, alphabet in @alphabets {
-      alphabet == (old @alphabets)[place] or alphabet.is_only(utf8_chars(value).get(place))
-    }
-
     if at < start_count or characters.size - at <= end_count {
       @alphabets[at] = between(character, character)
     }

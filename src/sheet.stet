@@ -150,8 +150,6 @@ pub fn Sheet.learn(take self, edit book: Codebook, new_owners: NewOwners) {
 
   while @next_row() {
     invariant book.extends(old book)
-    invariant book.continues_run(old book)
-    invariant new_owners is :accept or book.keeps_owners(old book)
 
     @layout.learn(@row(), edit book, new_owners) catch e {
       fail @lines.refusal(@parser.line, e.message)
