@@ -92,8 +92,8 @@ fn random_stride(count: Int) -> Int {
 
 fn is_free(candidate: Str, original: Str, known: Substitutions) -> Bool {
   candidate != original
-    and known.declared.allows(original, candidate)
     and not known.originals.has(candidate)
+    and known.declared.allows(original, candidate)
 }
 
 fn is_real(candidate: Str, known: Substitutions) -> Bool { known.stand_ins.has(candidate) }
