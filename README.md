@@ -14,8 +14,8 @@ Turns a client's CSV exports into test data. Names and identifiers get invented 
 
 A row such as the first below comes out like the second, in tmp/delivery/2026-01/customers.csv.
 
-    C-1001,Margaret O'Neil,m.oneil@example.com,29/02/1984,"Ring first, ask for Peggy"
-    M-0942,Ubuzupel H'Huka,p.demaf@pihopup.hiz,09/05/1983,
+    C-1001,Margaret O'Neil,m.oneil@example.com,4111111111111111,DE89370400440532013000,29/02/1984,"Ring first, ask for Peggy"
+    C-9678,Owecadek F'Disu,c.zomah@nucefut.com,4571345014570444,DE12992375799913031986,21/10/1984,
 
 - **The vault** is a private folder that holds the substitution table. Make one for each client, and back all of it up after each run. It has the real values in it, unencrypted, so guard it as you do the exports.
 - **A run** reads the whole export, saves the table, writes the files in a staging folder, and moves them to the delivery folder by one rename. If it's stopped, run the same command again, and it keeps the files that it had finished, once it has found them intact.
@@ -23,7 +23,7 @@ A row such as the first below comes out like the second, in tmp/delivery/2026-01
 - **An export that gives an order a different owner** from the one in the vault is refused, even if the order was nobody's, or the export is an older month. The same goes for any value that has an owner. If the client has merged accounts, add `--accept-new-owners`, which covers that run alone. The order's dates then move with its new owner's, so **they lose their distance from its dates in the sets already delivered,** and a shipment may seem to arrive before an earlier set ordered it. Months that name the old owner are refused from then on. Two owners in one export are always refused.
 - It exits with 1 if it refuses the plan, the data or the folders, 2 for a wrong command line, and 3 if a file can't be read or written.
 
-The table is held in memory, and the files aren't. Five million rows (144 MB) with 5.5 million different values took 34 s and 1.3 GB.
+The table is held in memory, and the files aren't. Five million rows (144 MB) with 5.5 million different values took 34 s and 1.3 GB. A million rows with a card, an IBAN and two ids that fill their shapes took 46 s and 0.9 GB.
 
 ## The plan
 
@@ -34,16 +34,18 @@ The plan is a CSV file with a row for every column of every file, like [example/
 | `file` | The file's name, in which `*` and `?` are wildcards. |
 | `column` | The column's name. |
 | `treatment` | One of those below. |
-| `group` | For `name`, `identifier` and `hex`: a word of your choice. Columns that have to join share a group, which keeps its name from month to month. |
+| `group` | For a replaced column (`name`, `identifier`, `hex`, `luhn` or `iban`): a word of your choice. Columns that have to join share a group, which keeps its name from month to month. |
 | `owner` | The column that says whose date or value this is. It has the same `file`, and a group. A column that names itself marks its group as independent. |
-| `format` | For a date: `YYYY-MM-DD` unless you say. The year, day or month comes first, with `-`, `/`, `.` or nothing between, as in `DD.MM.YYYY`, `M/D/YYYY` or `YYYYMMDD`. |
-| `placeholders` | For a date: cells to leave alone, such as `NULL\|1900-01-01`. Declare them all, exactly as they're written, since shifting a date that everyone knows gives the shift away. |
+| `format` | For a date: `YYYY-MM-DD` unless you say. The year, day or month comes first, with `-`, `/`, `.` or nothing between, as in `DD.MM.YYYY`, `M/D/YYYY` or `YYYYMMDD`. For a replaced column: patterns whose fixed parts stay, such as `C-*\|VIP-*`. |
+| `placeholders` | For a date or a replaced column: cells to leave alone, exactly as they're written, such as `NULL\|\N\|0`. Declare all of a date's, such as `1900-01-01`, since shifting a date that everyone knows gives the shift away. |
 
 | Treatment | What it does |
 |-|-|
 | `identifier` | Replaces letters with letters and digits with digits. Length, case, spaces and punctuation stay. |
 | `name` | The same, but pronounceable where possible. It suits e-mail addresses too. |
 | `hex` | The same, but A to F stay among A to F, as a UUID needs. |
+| `luhn` | Like `identifier`, but a stand-in is valid exactly if its value is. Valid means two or more ASCII digits that pass the Luhn check. Other characters don't count. |
+| `iban` | The same for an IBAN. Spaces aside, valid means two capitals, two digits from 02 to 98, and 11 to 30 capitals or digits, which pass the mod 97 check. Valid or not, two leading capitals that a digit follows stay. |
 | `date` | Moves the date by its owner's shift, 1 to 364 days either way. A time of day after it stays. |
 | `blank` | Empties the cell. Use it for free text. |
 | `keep` | Copies the cell. |
@@ -57,7 +59,23 @@ So each date in the plan is followed through its owners, including those that th
 
 A mark changes no stand-in or shift, so an existing vault carries on once its plan is marked. A group that has an owner, in the plan or the vault, can't be marked. **If all the dates reach one group, a forgotten owner can't be noticed,** as when only orders have dates.
 
-This doesn't make the data anonymous. File names, headers, row order, shapes, intervals and kept columns all remain, and may be enough to recognize someone.
+### Passing the client's own checks
+
+Placeholders and patterns on any column hold for its whole group. If one column of a group is `luhn` or `iban`, all have to be. The example has all three:
+
+    customers*.csv,id,identifier,customer,,C-*,
+    customers*.csv,card,luhn,card,,4*|51*,NULL
+    orders*.csv,customer,identifier,customer,,,NULL
+
+- **A placeholder** is copied, and is no value's stand-in. For owners and dates it counts as an empty cell, so the example's guest order is nobody's.
+- **A pattern** has one `*`, and at least one other character. Those are literal, case counts, and spaces around the pattern are ignored. It matches only if the `*` covers something that the treatment replaces. A value falls under the match that fixes the most characters, or in a tie the one with the longer start. Its stand-in falls under the same one, or under none if the value does.
+- **A mistyped card or IBAN** stays invalid, and doesn't stop the run. **Bank codes and national check digits aren't kept,** so a system that checks those may still reject an IBAN.
+- If no stand-in can obey every rule, the run is refused. With `luhn` and `1*`, the only valid number like 18 is 18.
+- **Declare them before the first set.** The vault remembers them, and refuses a plan that has the group but drops one. One can be added later only if the group's saved stand-ins all obey it, and no new placeholder is a saved value. Otherwise it takes a new vault, whose sets won't join the earlier ones.
+
+### What gets through
+
+This doesn't make the data anonymous. **Fixed parts, countries and placeholders are real text that gets through.** File names, headers, row order, shapes, intervals, kept columns and whether a number is valid all remain too, and may be enough to recognize someone.
 
 ## What's proved, and what isn't
 
@@ -69,7 +87,7 @@ The numbers are those of the rules in NOTES.md. A proof covers every input, but 
 - Only tested: that a new stand-in avoids a number that an older version saved as `-04` or `-0`, that a saved table reads back, that `init` never replaces one, and that two runs can't use a vault at once.
 
 **3. Nothing real gets through.**
-- Proved: no value is its own stand-in, unless it has nothing but spaces, punctuation, and ASCII symbols or control characters. A new stand-in has as many characters as its value. ASCII digits, capitals, small letters and (for `hex`) A to F each stay of their kind, and the rest of ASCII stays as it is.
+- Proved: no value is its own stand-in, unless it's a placeholder of its group, or has nothing but spaces, punctuation, and ASCII symbols or control characters. A new stand-in has as many characters as its value. ASCII digits, capitals, small letters and (for `hex`) A to F each stay of their kind, and the rest of ASCII stays as it is.
 - Proved: a header is accepted only if the plan has a treatment for each column. Each cell of a converted row is what that treatment and the table say.
 - Proved: every row that's read is converted, and the CSV writer gets those converted rows, the header and no other cells. A staged file gets all of the writer's text, and nothing else but a byte-order mark.
 - Only tested: shapes outside ASCII, zeros in values that aren't plain whole numbers (such as `007` or `+44`), that a `hex` cell can't reuse a stand-in that isn't hex, and that a stand-in is found even when ids fill their shape. So are reading a plan and matching its patterns, splitting a file into rows, writing quotes and nulls, and `write_piece`, the one line that hands text to the file.
@@ -94,4 +112,11 @@ The numbers are those of the rules in NOTES.md. A proof covers every input, but 
 - Proved: without `--accept-new-owners`, the table that a run saves gives each value the owner that it had in the one that it loaded. What an earlier run left as nobody's stays nobody's, provided that the two runs drew different random 63-bit ids. Only a column with an `owner` is compared, so a plan that leaves that out can hide a change.
 - Only tested: that a run that's refused for its plan or its cells leaves the table as it was, and delivers nothing.
 
-Checked on every run: that a plan has the marks that it needs, that the folders are apart, that the staged files have the right names, that a stopped run's files are intact, that the vault is private and undamaged, that no stand-in in the loaded table is shared or is a real value standing for itself, and that no file changed while it was read.
+**10 and 11. Stand-ins pass the client's checks, and declarations only grow.**
+- Proved, since each pair is checked before it's saved: a stand-in is a placeholder, falls under a pattern, or is valid exactly if its value is, in that table and any that grows from it. That's as this program judges them. Whether a pattern matches, the Luhn and IBAN arithmetic, and keeping the country are only tested, against separate versions in src/client.tests and test/checks.py.
+- Proved: a value falls under a pattern if any matches, and no other match outranks that one.
+- Proved: a placeholder is copied. Learning from a row gives it no owner and takes it for nobody as an owner, and a date that it owns is treated as if that cell were empty.
+- Proved: the table that a run saves has the plan's declarations for each of its groups, and every earlier one. A group's declarations are accepted exactly if they drop none, and every saved pair obeys them. No saved value becomes a placeholder.
+- Only tested: reading the declarations from a plan, the words of the refusals, and that a stand-in is found whenever one is left.
+
+Checked on every run: that a plan has the marks that it needs, that the loaded table's stand-ins obey its declarations, that the folders are apart, that the staged files have the right names, that a stopped run's files are intact, that the vault is private and undamaged, that no stand-in in the loaded table is shared or is a real value standing for itself, and that no file changed while it was read.
