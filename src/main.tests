@@ -146,6 +146,14 @@ test "dates stay with their customer, whichever cells a later month leaves empty
   ])
 }
 
+test "an empty cell and a placeholder are both nobody, and each is copied" with scenarios {
+  rows: List<shop.Row> = [shop.Row { id: 0, owner: 0, day: 0 }]
+  expect_as_modeled([
+    shop.Month { sales: [], parcels: rows },
+    shop.Month { sales: [], parcels: rows, has_placeholders: true },
+  ])
+}
+
 test "a mistake in the last file stops the run before anything is saved" with scenarios {
   (contents, message) = each(
     ("order,phone\n50017,555\n", ": the plan has no treatment for the column \"phone\""),

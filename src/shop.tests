@@ -80,7 +80,7 @@ fn Row.owner_among(self, rows: [Row]) -> Id {
 pub data Model {
   sales: List<Row> = [],
   parcels: List<Row> = [],
-  pairs: List<(Text, Int, Text)> = [],
+  pairs: List<(Text, Text, Text)> = [],
   shifts: Map<Int, Int> = Map(),
 }
 
@@ -127,11 +127,11 @@ fn delivered_rows(path: Str, count: Size) -> List<List<Text>> {
 fn Model.check_value(edit self, month: Month, group: Str, real: Int, fake: Str) {
   cell = month.cell_of(group, real)
   expect fake.size == cell.size and (real == 0) == (fake == cell)
-  for (other_group, other_real, other_fake) in @pairs {
-    if other_group == group { expect (real == other_real) == (fake == other_fake) }
+  for (other_group, other_cell, other_fake) in @pairs {
+    if other_group == group { expect (cell == other_cell) == (fake == other_fake) }
   }
 
-  @pairs.push((group, real, fake))
+  @pairs.push((group, cell, fake))
 }
 
 fn Model.check_date(edit self, customer: Int, real: time.Date, fake: Str) {
