@@ -1,8 +1,8 @@
 # Notes
 
 ## Open questions
-- **Is a leading zero that stays "a character that the treatment replaces"?** It's taken not to be, and nor is an IBAN's country. So `07` doesn't fall under `*7`, and may become `03`. On the other reading it would have no stand-in but itself, and the run would be refused.
-- **Does "a delivered cell is a placeholder exactly if the real cell was" cover dates?** It's taken to cover only replaced columns, since a plan that declares nothing about a group has to work as before. So a moved date may still land on a date's placeholder.
+- **What should `--keep-weekdays` do for a customer whose saved shift isn't whole weeks?** The ticket wants every date on its weekday, but a new shift would break rule 4 against the earlier sets. So the run is refused, and a client who was converted without the option will in practice need a new vault.
+- **Does rule 4 cover the dates that are nobody's?** It's taken to, since a guest's order may be placed in one month and arrive in the next. So they keep their one shift, and are refused in the same way, even for a new guest.
 
 ## Rules that must always hold
 1. **The files still join.** Within a group, equal values get the same stand-in: in every file, in every month, and after any crash.
@@ -16,6 +16,8 @@
 9. **A refused run changes nothing in any later set.**
 10. **Stand-ins pass the client's own checks.** A delivered cell of a group is a placeholder, falls under a pattern, or has valid check digits exactly if the real cell did.
 11. **A group's declarations only grow, and saved stand-ins never change.** A plan that has the group is refused if it drops one, adds one that a saved stand-in breaks, or makes a saved value a placeholder.
+12. **With `--keep-weekdays`, a moved date falls on the same day of the week as the real one.** A run that can't keep both this and rule 4 is refused.
+13. **No shift is printed or delivered,** with that option or without it.
 
 ## Other rules
 - An export is one folder of UTF-8 CSV files with headers, separated by commas, semicolons, tabs or bars.
@@ -26,6 +28,7 @@
 - A value that's just a sign and a digit gets a digit from 1 to 9, even if it's `-0` or `+0`. If that, or an older vault, leaves a value no stand-in, the run is refused. With `-0` and just eight others that depends on the draw, so another try may pass.
 - Saved stand-ins stay, even the `-04` that an older version may have given to `-12`. No new value then gets `-4`, so new ids -1 to -9 are one stand-in short, and are refused.
 - The rules on zeros look at the whole value, and not at what a `*` covers. So under `C-*`, `C-1001` may become `C-0942`.
+- A leading zero that stays isn't a character that the treatment replaces, and nor is an IBAN's country. So `07` doesn't fall under `*7`, and may become `03`.
 - A pattern's length is counted in Unicode code points. An empty pattern, as in `C-*|`, is refused, and an empty placeholder is ignored.
 - The order of a group's placeholders and patterns, their repeats, and which columns declare them make no difference.
 - A value with nothing to replace, such as `-`, is saved like any other, so it can't become a placeholder later.
@@ -35,13 +38,15 @@
 - Letters outside ASCII stay in their script if it's a common one, and otherwise become accented Latin letters. Emoji and other symbols outside ASCII are replaced too.
 - A group that mixes `hex` with another treatment stops the run if a `hex` cell already has a stand-in that isn't hex, or if very short stand-ins run out.
 - A date cell has to be empty, a declared placeholder, or a date in the years 2 to 9998. So an undeclared 9999-12-31 stops the run. So does a placeholder's day that's written another way than the plan has it, as with a time.
-- A moved date may land on a placeholder that's within a year of it, and then looks like no date.
+- Rule 10 covers only replaced columns. A moved date may land on a placeholder that's within a year of it, and then looks like no date.
+- A shift, a customer's or nobody's, is drawn by the first run that has a date that needs it. Older versions drew one for every customer who was named as an owner, and nobody's counts as drawn in any vault where they saved a run.
+- With `--keep-weekdays`, a set that was stopped without it starts over, and one that was delivered without it is refused. A set that was begun with it can be resumed or repeated without.
 - An empty cell never takes an order's owner away. A date whose owner's cell is empty follows the row's other cells that `owner` ties to that one, if they agree. Dates that are still nobody's all share one shift.
-- An owner or a declaration counts from when the table is saved, even if that run is then stopped. So correcting an owner in a stopped set needs `--accept-new-owners`.
+- An owner, a shift or a declaration counts from when the table is saved, even if that run is then stopped. So correcting an owner in a stopped set needs `--accept-new-owners`.
 - A run that exits with 1 after it has saved the table is stopped, not refused, and what it saved stays, as after a crash. That happens only if a file of the export or the staging folder changes under it, or the last rename finds the name taken or another mount.
 - A date whose order has no owner in any export so far stops the run.
 - An export that's refused for its plan or its cells adds nothing to the table. So if two exports each need an order from the other, convert them as one, or their orders first.
-- The vault remembers which group owns which, and a later plan can't change that, or give an owner to a group that already has shifts.
+- The vault remembers which group owns which, and a later plan can't change that, or give an owner to a group whose values already own something as customers.
 - Marks are asked of the whole plan, even for files that the export lacks, and of a resumed run, even one that an older version began. A set that's `already delivered` needs none.
 - Anything in the export folder that isn't a regular file, is known to be still being written, or has no header stops the run. So does a column with two treatments.
 - A plan may leave out headings that it doesn't need, or have others for remarks, but not both.
