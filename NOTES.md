@@ -46,7 +46,7 @@
 - A run that exits with 1 after it has saved the table is stopped, not refused, and what it saved stays, as after a crash. That happens only if a file of the export or the staging folder changes under it, or the last rename finds the name taken or another mount.
 - A date whose order has no owner in any export so far stops the run.
 - An export that's refused for its plan or its cells adds nothing to the table. So if two exports each need an order from the other, convert them as one, or their orders first.
-- The vault remembers which group owns which, and a later plan can't change that, or give an owner to a group whose values already own something as customers.
+- The vault remembers which group owns which, and a later plan can't change that, or give an owner to a group whose values have already been taken for customers, even if they had no dates.
 - Marks are asked of the whole plan, even for files that the export lacks, and of a resumed run, even one that an older version began. A set that's `already delivered` needs none.
 - Anything in the export folder that isn't a regular file, is known to be still being written, or has no header stops the run. So does a column with two treatments.
 - A plan may leave out headings that it doesn't need, or have others for remarks, but not both.

@@ -12,20 +12,46 @@ import ./substitutions { Substitutions }
 pub type Codebook {
   pub readonly groups: Map<Text, Substitutions>,
   shifts: Map<Text, Map<Text, Shift>>,  // by group, and then by customer
-  unowned_shift: Shift,                 // for a date that's nobody's
+  unowned_shift: Shift?,                // for a date that's nobody's, once there has been one
   pub readonly owners: Owners,
   pub readonly run: RunId,  // the run that added to it last
   earlier_runs: Set<RunId>,
 }
   claim every method { @extends(old self) }
 
-pub Codebook is Bytes { is_saved = true }
+pub Codebook is Bytes {
+  is_saved = true
+  version = 2
+
+  // `init` used to draw the shift for nobody's dates, and any run since may have used it.
+  fn upgrade(take old: CodebookV1) -> Codebook {
+    Codebook {
+      groups: take old.groups,
+      shifts: take old.shifts,
+      unowned_shift: if old.earlier_runs.is_empty() { none } else { old.unowned_shift },
+      owners: take old.owners,
+      run: old.run,
+      earlier_runs: take old.earlier_runs,
+    }
+  }
+}
+
+type CodebookV1 {
+  groups: Map<Text, Substitutions>,
+  shifts: Map<Text, Map<Text, Shift>>,
+  unowned_shift: Shift,
+  owners: Owners,
+  run: RunId,
+  earlier_runs: Set<RunId>,
+}
+
+pub CodebookV1 is Bytes
 
 pub fn Codebook.new() -> Codebook {
   Codebook {
     groups: Map(),
     shifts: Map(),
-    unowned_shift: dates.random_shift(),
+    unowned_shift: none,
     owners: Owners.new(),
     run: new_run_id(),
     earlier_runs: Set(),
@@ -53,7 +79,7 @@ pub spec fn Codebook.extends(self, earlier: Codebook) -> Bool {
     and keeps_shifts
     and keeps_customers
     and @owners.extends(earlier.owners)
-    and @unowned_shift == earlier.unowned_shift
+    and (earlier.unowned_shift is none or @unowned_shift == earlier.unowned_shift)
 }
 
 // It's the same run, with the same declarations, and each owner that it had given still stands.
@@ -264,13 +290,23 @@ pub proof fn growth_adds_up(first: Codebook, second: Codebook, third: Codebook) 
   claim third.extends(first)
 }
 
-// Gives a customer a shift, unless they have one. A value that has an owner needs none of its own.
-pub fn Codebook.learn_customer(edit self, group: Str, id: Str) {
-  claim @owners.is_owned(group) or @shift(group, id) is not none
+// An owner that has none of its own is a customer, and its group can't be given one from then on.
+pub fn Codebook.learn_customer_group(edit self, group: Str, id: Str) {
+  if id.is_empty() or @owners.is_owned(group) or @shifts.has(group) { return }
+  @shifts[group] = Map()
+}
 
-  if id.is_empty() or @owners.is_owned(group) { return }
-  edit customers = @shifts.get_or_insert(group, Map())
-  if not customers.has(id) { customers[id] = dates.random_shift() }
+// Gives a shift to the customer that this value leads to, or to nobody, unless they have one.
+pub fn Codebook.learn_shift(edit self, group: Str, value: Str) {
+  claim @owners.customer_of(group, value) is none or @shift(group, value) is not none
+
+  customer = @owners.customer_of(group, value) else return
+  if customer.id.is_empty() {
+    if @unowned_shift is none { @unowned_shift = dates.random_shift() }
+  } else {
+    edit customers = @shifts.get_or_insert(customer.group, Map())
+    if not customers.has(customer.id) { customers[customer.id] = dates.random_shift() }
+  }
 }
 
 pub fn Codebook.declare_owner(edit self, group: Str, owner_group: Str) {

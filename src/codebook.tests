@@ -29,9 +29,9 @@ test "groups have nothing to do with each other" {
 test "customers get shifts of their own, and keep them" {
   var book = Codebook.new(), seen = Set<Shift>()
   for id in 0..100 {
-    book.learn_customer("customer", "{id}")
+    book.learn_shift("customer", "{id}")
     shift = book.shift("customer", "{id}") else panic("the customer was learned")
-    book.learn_customer("customer", "{id}")
+    book.learn_shift("customer", "{id}")
     expect book.shift("customer", "{id}") == shift
     seen.add(shift)
   }
@@ -42,17 +42,17 @@ test "customers get shifts of their own, and keep them" {
 test "an order has its customer's shift" {
   var book = Codebook.new()
   book.declare_owner("order", "customer")
-  book.learn_customer("order", "o1")
+  book.learn_shift("order", "o1")
   expect book.shift("order", "o1") is none
 
   book.learn_owner("order", "o1", "ann", :refuse)
-  book.learn_customer("customer", "ann")
+  book.learn_shift("customer", "ann")
   expect book.shift("order", "o1") is some(shift) and book.shift("customer", "ann") == shift
 }
 
 test "a group that has shifted dates can't be given an owner" {
   var book = Codebook.new()
-  book.learn_customer("order", "o1")
+  book.learn_shift("order", "o1")
   expect book.declare_owner("order", "customer") fails Refusal { .. }
 }
 

@@ -127,7 +127,7 @@ fn learn_and_save(
 
   export.plan.check_independence(book.owners)
   for entry in export.files.entries { export.sheet(entry).learn(edit book, new_owners) }
-  for entry in export.files.entries { export.sheet(entry).check_dates(book) }
+  for entry in export.files.entries { export.sheet(entry).learn_shifts(edit book) }
   safe.save(book)
 }
 

@@ -1,4 +1,5 @@
 // These tests run the real main on a simulated machine.
+import codec
 import csv
 import file_details
 import file_trees
@@ -754,5 +755,45 @@ test "a table that has lost a delivered set's substitutions is refused" with sce
     write_file("vault/table", backup)
     expect run_command(converting("february", "feb"))
       == refused("vault/table is older than the set jan, or isn't this vault's")
+  })
+}
+
+// The version before --keep-weekdays saved these, as it delivered `older_export` as jan. C-1's
+// shift is 14 days, and nobody's is 163.
+const older_table: [Str] = [
+  "868f4f785206640764a6c86fec611fb0883aacc3b37d37811826606245627579657283bd32694b1882834412a71f",
+  "36af6060e06443432d3143552d3240406443552d3243432d3140401f2af5488240450b2562456275796572624343",
+  "2d310e18a3c4f25d70cec8d6c0c6dece49fa73899c63c5ea9564a60d410975e3891727b157",
+]
+
+const older_ledger: [Str] = [
+  "8120ea62436a616e83771217320764c153e481abeda102df30f9ac45612e6373765820a1f76645af6d3877c21627",
+  "f8dfc771003117e56361ce35dced674147bb4758cd82d970777e582089e4367c9b0851e1725ebfd8a4d4e56c07a7",
+  "ff71be359a0ba2815ea81b73cff781abeda102df30f9ac45612e6373765820fef7ed37700d19acc0e840dbb1cc1c",
+  "7f311a0eea070ad8d6d59b95f90cf973a11f2af5488240450b25c896c56d22a56b5f3702c2f8e09a152dc462289c",
+  "df76b7f7139f6f011541c204",
+]
+
+const older_export = "id,day\nC-1,2026-01-05\n,2026-01-05\n"
+
+fn write_hex(path: Str, lines: [Str]) {
+  write_file(path, codec.from_hex(lines.join("")) else panic("that's hex"))
+}
+
+fn write_older_vault() {
+  write_hex("vault/table", older_table)
+  write_hex("vault/sets", older_ledger)
+  write_file(
+    "plan.csv",
+    "file,column,treatment,group,owner\n*,id,identifier,buyer,\n*,day,date,,id\n",
+  )
+  write_file("jan/a.csv", older_export)
+}
+
+test "an older vault keeps the shifts that it has used" with scenarios {
+  with_example(() => {
+    write_older_vault()
+    expect run_command(converting("jan", "again")).exit_code == 0
+    expect read_file("delivery/again/a.csv") == "id,day\nU-2,2026-01-19\n,2026-06-17\n"
   })
 }

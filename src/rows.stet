@@ -91,7 +91,7 @@ fn Column.owner_id(self, owner: Owner, row: [Text], book: Codebook) -> Str {
   book.id_in(owner.group, row[at])
 }
 
-// Adds whatever the table needs to convert this row.
+// Adds whatever the table needs to convert this row, apart from shifts that wait for owners.
 pub fn Layout.learn(self, row: [Text], edit book: Codebook, new_owners: NewOwners) {
   require row.size == @columns.size
   claim book.extends(old book)
@@ -175,11 +175,15 @@ fn Column.learn(self, cell: Str, row: [Text], edit book: Codebook, new_owners: N
         book.learn_owner(group, book.id_in(group, cell), @owner_id(above, row, book), new_owners)
       }
     }
-    :shift(format, placeholders, _) => _ = read_date(cell, format, placeholders)
+    :shift(format, placeholders, _) => if @waits_for_owners(book) {
+      _ = read_date(cell, format, placeholders)
+    } else {
+      @learn_shift(cell, row, edit book)
+    }
   }
 
   if @treatment.owner() is some(owner) {
-    book.learn_customer(owner.group, @owner_id(owner, row, book))
+    book.learn_customer_group(owner.group, @owner_id(owner, row, book))
   }
 }
 
@@ -198,20 +202,40 @@ fn read_date(cell: Str, format: DateFormat, placeholders: [Text]) -> DatedCell? 
   dated
 }
 
-// Only a value that has an owner can lead to a customer who isn't known.
-pub fn Layout.may_lack_shifts(self, book: Codebook) -> Bool {
-  @columns.any(column => column.clues.any(clue => book.owners.is_owned(clue.group)))
+// Whose date this is may depend on a later row, or on another file.
+fn Column.waits_for_owners(self, book: Codebook) -> Bool {
+  @clues.any(clue => book.owners.is_owned(clue.group))
 }
 
-// Fails unless the table says whose each of the row's dates is.
-pub fn Layout.check_dates(self, row: [Text], book: Codebook) {
+pub fn Layout.may_lack_shifts(self, book: Codebook) -> Bool {
+  @columns.any(column => column.waits_for_owners(book))
+}
+
+// Adds the shifts that the row's dates need. Fails unless the table says whose each date is.
+pub fn Layout.learn_shifts(self, row: [Text], edit book: Codebook) {
   require row.size == @columns.size
 
   for at, column in @columns {
-    if column.treatment is :shift(_, _, _) {
-      _ = column.convert(row[at], row, book) catch e { fail e.at("column {column.name}") }
+    column.learn_shift(row[at], row, edit book) catch e { fail e.at("column {column.name}") }
+  }
+}
+
+// A shift can never be changed, so none is drawn until a date needs it.
+fn Column.learn_shift(self, cell: Str, row: [Text], edit book: Codebook) {
+  :shift(format, placeholders, owner) = @treatment else return
+  if read_date(cell, format, placeholders) is none { return }
+
+  id = @owner_id(owner, row, book)
+  if id.is_empty() {
+    for clue in @clues {
+      named = clue.id(row, book)
+      if not named.is_empty() { book.learn_shift(clue.group, named) }
     }
   }
+
+  follows_clues = id.is_empty() and @shift(owner.group, id, row, book) is not none
+  if not follows_clues { book.learn_shift(owner.group, id) }
+  _ = @checked_shift(owner, row, book)
 }
 
 pub fn Layout.convert(self, row: [Text], book: Codebook) -> List<Text> {
@@ -256,11 +280,14 @@ fn Column.convert(self, cell: Str, row: [Text], book: Codebook) -> Text {
       book.stand_in(group, cell) else fail Refusal("the file changed during the run")
     :shift(format, placeholders, owner) => {
       dated = read_date(cell, format, placeholders) else return cell
-      shift = @shift(owner.group, @owner_id(owner, row, book), row, book)
-        else fail Refusal("no export so far says whose {owner.group} this is")
-      format.write_moved(dated, shift)
+      format.write_moved(dated, @checked_shift(owner, row, book))
     }
   }
+}
+
+fn Column.checked_shift(self, owner: Owner, row: [Text], book: Codebook) -> Shift {
+  @shift(owner.group, @owner_id(owner, row, book), row, book)
+    else fail Refusal("no export so far says whose {owner.group} this is")
 }
 
 // Returns the shift of this column's date, whose owner's cell is `id`.
@@ -289,7 +316,11 @@ fn Column.shift(self, group: Str, id: Str, row: [Text], book: Codebook) -> Shift
   book.shift(group, id)
 }
 
-fn Clue.id(self, row: [Text], book: Codebook) -> Str { book.id_in(@group, row[@at]) }
+fn Clue.id(self, row: [Text], book: Codebook) -> Str {
+  from row
+
+  book.id_in(@group, row[@at])
+}
 
 fn Clue.shift(self, row: [Text], book: Codebook) -> Shift? { book.shift(@group, @id(row, book)) }
 

@@ -20,6 +20,7 @@ fn learn_and_convert(names: [Text], row: [Text], edit book: Codebook) -> List<Te
   book.declare_owner("order", "customer")
   layout = layout_of(names)
   layout.learn(row, edit book, :refuse)
+  layout.learn_shifts(row, edit book)
   layout.convert(row, book)
 }
 
@@ -140,4 +141,15 @@ test "a placeholder is no clue to whose a date is" {
   expect order[..2] == ["77", "NULL"] and order[2] != "77"
   expect day(order[4]) - day(order[3]) == 3
   expect day(order[3]) - day("2026-02-27") == book.shift("customer", "77")
+}
+
+test "only a date draws a shift, and only for the one whose date it is" {
+  var book = Codebook.new()
+  names: List<Text> = ["id", "customer", "due"]
+  _ = learn_and_convert(names, ["A-1", "77", ""], edit book)
+  _ = learn_and_convert(["sent", "order"], ["9999-12-31", each("A-1", "")], edit book)
+  _ = learn_and_convert(names, [each("A-2", ""), "78", "2026-02-27"], edit book)
+
+  expect book.shift("customer", "78") is not none
+  expect book.shift("customer", "77") is none and book.shift("customer", "") is none
 }

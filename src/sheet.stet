@@ -142,7 +142,7 @@ fn Sheet.row(self) -> [Text] {
   if @is_blank_row { blank_row } else { @parser.row }
 }
 
-// Adds whatever the table needs to convert this file.
+// Adds whatever the table needs to convert this file, apart from what `learn_shifts` does.
 pub fn Sheet.learn(take self, edit book: Codebook, new_owners: NewOwners) {
   claim book.extends(old book)
   claim book.continues_run(old book)
@@ -157,11 +157,11 @@ pub fn Sheet.learn(take self, edit book: Codebook, new_owners: NewOwners) {
   }
 }
 
-// Fails unless the table says whose each date is. That may take any file of the export.
-pub fn Sheet.check_dates(take self, book: Codebook) {
+// Adds the shifts that had to wait until every file of the export had named its owners.
+pub fn Sheet.learn_shifts(take self, edit book: Codebook) {
   if not @layout.may_lack_shifts(book) { return }
   while @next_row() {
-    @layout.check_dates(@row(), book) catch e { fail @lines.refusal(@parser.line, e.message) }
+    @layout.learn_shifts(@row(), edit book) catch e { fail @lines.refusal(@parser.line, e.message) }
   }
 }
 
