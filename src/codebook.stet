@@ -1,7 +1,7 @@
 // The substitution table: every stand-in and every customer's shift. It only grows.
 import bytes { Bytes }
 import clock
-import ./dates { Shift }
+import ./dates { Shift, ShiftUnit }
 import ./declarations { Declarations }
 import ./invention
 import ./owners { Customer, NewOwners, Owners, RunId }
@@ -14,7 +14,8 @@ pub type Codebook {
   shifts: Map<Text, Map<Text, Shift>>,  // by group, and then by customer
   unowned_shift: Shift?,                // for a date that's nobody's, once there has been one
   pub readonly owners: Owners,
-  pub readonly run: RunId,  // the run that added to it last
+  pub readonly run: RunId,       // the run that added to it last
+  pub readonly unit: ShiftUnit,  // what that run moves dates by
   earlier_runs: Set<RunId>,
 }
   claim every method { @extends(old self) }
@@ -31,6 +32,7 @@ pub Codebook is Bytes {
       unowned_shift: if old.earlier_runs.is_empty() { none } else { old.unowned_shift },
       owners: take old.owners,
       run: old.run,
+      unit: :day,
       earlier_runs: take old.earlier_runs,
     }
   }
@@ -54,6 +56,7 @@ pub fn Codebook.new() -> Codebook {
     unowned_shift: none,
     owners: Owners.new(),
     run: new_run_id(),
+    unit: :day,
     earlier_runs: Set(),
   }
 }
@@ -85,6 +88,7 @@ pub spec fn Codebook.extends(self, earlier: Codebook) -> Bool {
 // It's the same run, with the same declarations, and each owner that it had given still stands.
 pub spec fn Codebook.continues_run(self, earlier: Codebook) -> Bool {
   @run == earlier.run
+    and @unit == earlier.unit
     and @owners.keeps_owners_from(@run, earlier.owners)
     and every group: Text { @declared_for(group) == earlier.declared_for(group) }
 }
@@ -98,9 +102,10 @@ pub spec fn Codebook.keeps_owners(self, earlier: Codebook) -> Bool {
   @owners.keeps_settled_owners(@run, earlier.owners)
 }
 
-pub fn Codebook.begin_run(edit self) {
+pub fn Codebook.begin_run(edit self, unit: ShiftUnit) {
   @earlier_runs.add(@run)
   @run = new_run_id()
+  @unit = unit
   for _, edit pairs in @groups { pairs.reserve_padded_numbers() }
 }
 
@@ -302,10 +307,10 @@ pub fn Codebook.learn_shift(edit self, group: Str, value: Str) {
 
   customer = @owners.customer_of(group, value) else return
   if customer.id.is_empty() {
-    if @unowned_shift is none { @unowned_shift = dates.random_shift() }
+    if @unowned_shift is none { @unowned_shift = dates.random_shift(@unit) }
   } else {
     edit customers = @shifts.get_or_insert(customer.group, Map())
-    if not customers.has(customer.id) { customers[customer.id] = dates.random_shift() }
+    if not customers.has(customer.id) { customers[customer.id] = dates.random_shift(@unit) }
   }
 }
 

@@ -86,7 +86,7 @@ test "an order that passes to another customer takes their shift, and neither cu
   book.learn_owner("order", "o1", "ann", :refuse)
   book.learn_owner("order", "o2", "ann", :refuse)
 
-  book.begin_run()
+  book.begin_run(:day)
   book.learn_owner("order", "o1", "bob", :accept)
   expect book.shift("order", "o1") == -9 and book.shift("customer", "bob") == -9
   expect book.shift("order", "o2") == 5 and book.shift("customer", "ann") == 5
@@ -124,7 +124,7 @@ fn older_table(saved: [(Str, Str)]) -> Codebook {
   var book = Codebook.new()
   edit pairs = book.groups.get_or_insert_by("ids", Substitutions.new)
   for (value, stand_in) in saved { pairs.add(value, stand_in) }
-  book.begin_run()
+  book.begin_run(:day)
   book
 }
 

@@ -3,6 +3,7 @@
 import io
 import printf
 import ./codebook { Codebook }
+import ./dates { ShiftUnit }
 import ./delivery { Dock, SetName }
 import ./ledger { Progress, Source }
 import ./manifest { Entry, Manifest }
@@ -26,7 +27,13 @@ fn Export.open(path: Path, take declared: Plan) -> Export {
 
 fn Export.sheet(self, entry: Entry) -> Sheet { Sheet.open(@folder, entry, @plan) }
 
-pub fn convert(folders: Places, take declared: Plan, set: SetName, new_owners: NewOwners) {
+pub fn convert(
+  folders: Places,
+  take declared: Plan,
+  set: SetName,
+  new_owners: NewOwners,
+  unit: ShiftUnit,
+) {
   // The folders that it opens are the ones that it has found to be apart.
   claim before vault.open(path) {
     path == folders.vault and Places.check_apart(folders) returned _
@@ -70,9 +77,9 @@ pub fn convert(folders: Places, take declared: Plan, set: SetName, new_owners: N
   if dock.has_name(set) { return confirm_delivery(set, earlier, dock, safe) }
 
   var saved = safe.load()
-  if earlier?.run != saved.book.run {
+  if earlier?.run != saved.book.run or not saved.book.unit.satisfies(unit) {
     dock.discard(saved.book.run)
-    saved = learn_and_save(export, saved, safe, new_owners)
+    saved = learn_and_save(export, saved, safe, new_owners, unit)
   }
 
   // A resumed run skips the learning, and may have been begun by a version that had no marks.
@@ -106,6 +113,7 @@ fn learn_and_save(
   take loaded: SavedCodebook,
   safe: Vault,
   new_owners: NewOwners,
+  unit: ShiftUnit,
 ) -> SavedCodebook {
   claim before Vault.save(_, grown) { grown.extends(loaded.book) }
   claim before Vault.save(_, grown) { new_owners is :accept or grown.keeps_owners(loaded.book) }
@@ -119,7 +127,7 @@ fn learn_and_save(
   claim before Sheet.learn { Codebook.begin_run.calls.size == 1 }
 
   var book = loaded.into_unsaved()
-  book.begin_run()
+  book.begin_run(unit)
   for group, declared in export.plan.groups { book.declare(group, declared) }
   for rule in export.plan.rules {
     if rule.treatment is :replace(group, _, some(owner)) { book.declare_owner(group, owner.group) }

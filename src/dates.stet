@@ -1,4 +1,5 @@
 // Reads the date in a cell, moves it, and writes it in the same format.
+import bytes { Bytes }
 import time { Date }
 
 const max_shift = 364  // A whole year would leave a birthday where it was.
@@ -6,8 +7,23 @@ const max_shift = 364  // A whole year would leave a birthday where it was.
 // A number of days.
 pub type Shift = Int where -max_shift <= it <= max_shift and it != 0
 
-pub fn random_shift() -> Shift {
-  days = 1 + Random.below(max_shift)
+// A run moves each date by a whole number of these.
+pub table ShiftUnit | days: Int {
+  day               | 1
+  week              | 7
+}
+
+pub ShiftUnit is Bytes
+
+pub fn ShiftUnit.divides(self, shift: Shift) -> Bool { shift % @days == 0 }
+
+// Whether what was moved by this unit will do for a run that asks for another.
+pub fn ShiftUnit.satisfies(self, asked: ShiftUnit) -> Bool { self is :week or asked is :day }
+
+pub fn random_shift(unit: ShiftUnit) -> Shift {
+  claim unit.divides(result)
+
+  days = unit.days * (1 + Random.below(max_shift / unit.days))
   if Random.below(2) == 0 { -days } else { days }
 }
 

@@ -41,5 +41,11 @@ test "a date reads back as it was written" (day: time.DayNumber) {
 }
 
 test "shifts go both ways, and cover their range" {
-  expect Set.of(List.filled_by(20_000, _ => random_shift())).size == 2 * 364
+  expect Set.of(List.filled_by(20_000, _ => random_shift(:day))).size == 2 * 364
+}
+
+test "a shift in weeks is any of 1 to 52, either way" {
+  forward = List.filled_by(52, at => 7 * (at + 1))
+  drawn = List.filled_by(5000, _ => Int(random_shift(:week)))
+  expect Set.of(drawn) == Set.of(forward + forward.map(days => -days))
 }

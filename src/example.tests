@@ -33,7 +33,7 @@ fn outline(value: Str) -> List<Char> {
   })
 }
 
-fn day_of(cell: Str) -> Int {
+pub fn day_of(cell: Str) -> Int {
   iso = cell.first_bytes(10).split('/').list().reversed().join("-")
   (time.Date.parse(iso) else panic("a date stays a date")).day_number()
 }

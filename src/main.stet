@@ -5,6 +5,7 @@ import printf
 import system
 import ./codebook
 import ./conversion
+import ./dates { ShiftUnit }
 import ./delivery { SetName }
 import ./owners { NewOwners }
 import ./places { Places }
@@ -68,6 +69,7 @@ data ConvertOptions {
   set: SetName,             // what to call the finished set there
   staging: cli.File?,       // where to put it together, if the vault is on another disk
   accept_new_owners: Bool,  // let this export change whose an order is, and so its shift
+  keep_weekdays: Bool,      // move dates by whole weeks, so that a Monday stays a Monday
 }
 
 Command is cli.Cli
@@ -94,7 +96,8 @@ fn convert(export: Path, options: ConvertOptions) {
   staging: Path = if options.staging is some(named) { named.path() } else { "{vault_path}/staging" }
   folders = Places { export, vault: vault_path, staging, delivery: options.delivery.path() }
   new_owners: NewOwners = if options.accept_new_owners { :accept } else { :refuse }
-  conversion.convert(folders, declared, options.set, new_owners)
+  unit: ShiftUnit = if options.keep_weekdays { :week } else { :day }
+  conversion.convert(folders, declared, options.set, new_owners, unit)
 }
 
 fn print_status(path: Path) {

@@ -4,6 +4,7 @@ import csv
 import file_details
 import file_trees
 import time
+import zone
 import server/scenarios {
   CommandResult, check_all_or_nothing, check_concurrent, power_loss, main_host, read_file,
   read_file_bytes, run_command, write_file,
@@ -579,8 +580,12 @@ test "each kind of failure has its exit code" with scenarios {
 // Runs January's conversion on a disk that has no room for its last file.
 fn interrupt_january() {
   write_file("january/shipments-02.csv", "order\n" + "50017\n".repeat(2000))
+  run_out_of_room(converting("january", "jan"))
+}
+
+fn run_out_of_room(command: Str) {
   main_host().edit_disk(disk => { disk.max_file_size = 10_000 })
-  expect run_command(converting("january", "jan")).exit_code == 3
+  expect run_command(command).exit_code == 3
   main_host().edit_disk(disk => { disk.max_file_size = 1 << 30 })
   expect files_in("delivery") == []
 }
@@ -795,5 +800,129 @@ test "an older vault keeps the shifts that it has used" with scenarios {
     write_older_vault()
     expect run_command(converting("jan", "again")).exit_code == 0
     expect read_file("delivery/again/a.csv") == "id,day\nU-2,2026-01-19\n,2026-06-17\n"
+  })
+}
+
+fn keeping_weekdays(export: Str, set: Str) -> Text { "{converting(export, set)} --keep-weekdays" }
+
+const weekday_plan = """
+  file,column,treatment,group,owner,format,placeholders
+  customers.csv,id,identifier,customer,,C-*,NULL
+  customers.csv,born,date,,id,DD/MM/YYYY,
+  orders.csv,id,identifier,order,customer,,
+  orders.csv,customer,identifier,customer,,,
+  orders.csv,placed,date,,customer,,
+  shipments.csv,order,identifier,order,,,
+  shipments.csv,arrived,date,,order,,9999-12-31
+  """
+
+const weekday_files: [(Str, Str)] = [
+  ("plan.csv", weekday_plan),
+  ("jan/customers.csv", "id,born\nC-1,29/02/1984\nC-2,31/12/1995\n"),
+  (
+    "jan/orders.csv",
+    "id,customer,placed\n501,C-1,2026-01-05 09:30\n502,C-2,2026-01-30\n503,NULL,2026-01-13\n",
+  ),
+  ("jan/shipments.csv", "order,arrived\n501,2026-01-08\n502,9999-12-31\n503,2026-01-14\n"),
+  ("feb/customers.csv", "id,born\nC-3,\n"),
+  ("feb/orders.csv", "id,customer,placed\n504,C-1,2026-02-03\n505,C-3,2026-02-06\n"),
+  ("feb/shipments.csv", "order,arrived\n502,2026-02-02\n"),
+  ("ends/customers.csv", "id,born\nC-8,01/01/0002\nC-9,31/12/9998\n"),
+  ("bad/orders.csv", "id,customer,placed\n506,C-1,2026-02-30\n"),
+]
+
+// The last column of a delivered file, with the day of the week in place of each date that moved.
+fn delivered_weekdays(path: Str) -> List<Text> {
+  real = csv.rows(read_file(path) else panic("the export has it"), ',')[1..]
+  at = real[0].size - 1
+  var cells = delivered_column(path, at)
+  for line, edit cell in cells {
+    if cell == real[line][at] { continue }
+    day = time.Date.from_day_number(example.day_of(cell))
+    cell = zone.format("%a", day.start_of_day()) + cell.last_bytes(cell.size - 10)
+  }
+
+  cells
+}
+
+test "each date keeps its weekday, whether it's a customer's, an order's or nobody's"
+    with scenarios {
+  with_example(() => {
+    for (path, contents) in weekday_files { write_file(path, contents) }
+    converted = "converted customers.csv\nconverted orders.csv\nconverted shipments.csv\n"
+    expect run_command(keeping_weekdays("jan", "jan"))
+      == CommandResult { stdout: "{converted}delivered jan\n" }
+    expect run_command(keeping_weekdays("jan", "jan"))
+      == CommandResult { stdout: "already delivered jan\n" }
+    expect delivered_weekdays("jan/customers.csv") == ["Wed", "Sun"]
+    expect delivered_weekdays("jan/orders.csv") == ["Mon 09:30", "Fri", "Tue"]
+    expect delivered_weekdays("jan/shipments.csv") == ["Thu", "9999-12-31", "Wed"]
+
+    expect run_command("{keeping_weekdays("feb", "feb")} --accept-new-owners")
+      == CommandResult { stdout: "{converted}delivered feb\n" }
+    expect delivered_weekdays("feb/customers.csv") == [""]
+    expect delivered_weekdays("feb/orders.csv") == ["Tue", "Fri"]
+    expect delivered_weekdays("feb/shipments.csv") == ["Mon"]
+
+    expect run_command(keeping_weekdays("ends", "ends"))
+      == CommandResult { stdout: "converted customers.csv\ndelivered ends\n" }
+    expect delivered_weekdays("ends/customers.csv") == ["Tue", "Thu"]
+    expect refusal_of(keeping_weekdays("bad", "bad")).contains("column placed: expected a date")
+  })
+}
+
+test "only convert takes --keep-weekdays" with scenarios {
+  with_example(() => {
+    result = run_command("{each("init --vault new", "status --vault vault")} --keep-weekdays")
+    expect result.exit_code == 2
+      and result.stdout == ""
+      and result.stderr.contains("--keep-weekdays")
+  })
+}
+
+const not_whole_weeks = "an earlier run has fixed this date's shift, and it isn't whole weeks. "
+  + "Leave out --keep-weekdays, or start a new vault\n"
+
+test "weekdays are refused only for a date whose saved shift isn't whole weeks" with scenarios {
+  with_example(() => {
+    write_older_vault()
+    write_file("feb/a.csv", "id,day\nC-1,2026-02-02\nC-2,2026-02-03\n,2026-02-04\n")
+    expect refusal_of(keeping_weekdays("feb", "feb") + each("", " --accept-new-owners"))
+      == "standin: a.csv, line 4: column day: {not_whole_weeks}"
+
+    write_file("feb/a.csv", "id,day\nC-1,2026-02-02\nC-2,2026-02-03\n,\n")
+    expect run_command(keeping_weekdays("feb", "feb")).exit_code == 0
+    expect delivered_weekdays("feb/a.csv") == ["Mon", "Tue", ""]
+    expect delivered_column("feb/a.csv", 1)[0] == "2026-02-16"
+  })
+}
+
+// An older `init` saved this, with a shift of 163 days for nobody's dates.
+const older_new_table: [Str] = [
+  "868f4f785206640764a6c86fec6081182660601fb0883aacc3b37d376018a3417900732313719efb4ca004019fe3",
+  "7b30c4b61d489bdabe7f3bbc05878f873d",
+]
+
+test "an older vault that was never used keeps a guest's weekday" with scenarios {
+  with_example(() => {
+    write_hex("vault/table", older_new_table)
+    for (path, contents) in weekday_files { write_file(path, contents) }
+    expect run_command(keeping_weekdays("jan", "jan")).exit_code == 0
+    expect delivered_weekdays("jan/orders.csv") == ["Mon 09:30", "Fri", "Tue"]
+  })
+}
+
+test "a stopped run's files aren't delivered as if they kept their weekdays" with scenarios {
+  with_example(() => {
+    write_older_vault()
+    write_file("jan/b.csv", "id\n" + "C-1\n".repeat(3000))
+    run_out_of_room(converting("jan", "jan"))
+    expect run_command(keeping_weekdays("jan", "jan")) == CommandResult {
+      exit_code: 1,
+      stderr: "standin: a.csv, line 3: column day: {not_whole_weeks}",
+    }
+
+    expect files_in("delivery") == []
+    expect run_command(converting("jan", "jan")).exit_code == 0
   })
 }

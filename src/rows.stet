@@ -286,8 +286,18 @@ fn Column.convert(self, cell: Str, row: [Text], book: Codebook) -> Text {
 }
 
 fn Column.checked_shift(self, owner: Owner, row: [Text], book: Codebook) -> Shift {
-  @shift(owner.group, @owner_id(owner, row, book), row, book)
+  shift = @shift(owner.group, @owner_id(owner, row, book), row, book)
     else fail Refusal("no export so far says whose {owner.group} this is")
+
+  // Any other shift would change this date's distance from its owner's dates in earlier sets.
+  if not book.unit.divides(shift) {
+    fail Refusal(
+      "an earlier run has fixed this date's shift, and it isn't whole weeks. "
+        + "Leave out --keep-weekdays, or start a new vault"
+    )
+  }
+
+  shift
 }
 
 // Returns the shift of this column's date, whose owner's cell is `id`.

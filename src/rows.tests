@@ -104,7 +104,7 @@ test "an order's dates stay with its customer when a later export leaves the cus
   names: List<Text> = ["id", "customer", "placed"]
   placed = learn_and_convert(names, ["A-1", "77", "2026-02-27"], edit book)[2]
 
-  book.begin_run()
+  book.begin_run(:day)
   expect learn_and_convert(names, ["A-1", "", "2026-02-27"], edit book)[2] == placed
   expect learn_and_convert(["sent", "order"], ["2026-02-27", "A-1"], edit book)[0] == placed
 }
