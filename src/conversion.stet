@@ -74,7 +74,7 @@ pub fn convert(
   dock = Dock.open(folders)
   source = Source { plan: export.plan.digest, files: export.files }
   earlier = safe.ledger().progress(set, source)
-  if dock.has_name(set) { return confirm_delivery(set, earlier, dock, safe) }
+  if dock.has_name(set) { return confirm_delivery(set, earlier, unit, dock, safe) }
 
   var saved = safe.load()
   if earlier?.run != saved.book.run or not saved.book.unit.satisfies(unit) {
@@ -86,16 +86,17 @@ pub fn convert(
   export.plan.check_independence(saved.book.owners)
 
   run = saved.book.run
-  safe.record(set, Progress { source, run, stage: :writing })
+  begun = Progress { source, run, unit: saved.book.unit, stage: :writing }
+  safe.record(set, begun)
   stage_all(export, saved, dock)
   output = dock.seal(run, export.files)
-  safe.record(set, Progress { source, run, stage: :ready(output) })
+  safe.record(set, Progress { ..begun, stage: :ready(output) })
   dock.deliver(run, set)
-  safe.record(set, Progress { source, run, stage: :delivered(output) })
+  safe.record(set, Progress { ..begun, stage: :delivered(output) })
   report("delivered", set)
 }
 
-fn confirm_delivery(set: SetName, earlier: Progress?, dock: Dock, safe: Vault) {
+fn confirm_delivery(set: SetName, earlier: Progress?, unit: ShiftUnit, dock: Dock, safe: Vault) {
   progress = earlier else fail dock.name_is_taken(set)
   output = match progress.stage {
     :writing => fail dock.name_is_taken(set)
@@ -103,6 +104,10 @@ fn confirm_delivery(set: SetName, earlier: Progress?, dock: Dock, safe: Vault) {
   }
 
   dock.confirm(set, output)
+  if not progress.unit.satisfies(unit) {
+    fail Refusal("the set {set} was delivered without --keep-weekdays")
+  }
+
   safe.record(set, Progress { ..progress, stage: :delivered(output) })
   report("already delivered", set)
 }

@@ -1,5 +1,6 @@
 // How far each set has got, so that a later run can carry on from there.
 import bytes { Bytes }
+import ./dates { ShiftUnit }
 import ./manifest { Digest, Manifest }
 import ./owners { RunId }
 
@@ -7,7 +8,7 @@ pub data Ledger { sets: Map<Text, Progress> = Map() }
 
 pub Ledger is Bytes { is_saved = true }
 
-pub data Progress { source: Source, run: RunId, stage: Stage }
+pub data Progress { source: Source, run: RunId, unit: ShiftUnit = :day, stage: Stage }
 
 // All that a set is made from, apart from the table.
 pub data Source { plan: Digest, files: Manifest }

@@ -780,6 +780,7 @@ const older_ledger: [Str] = [
 ]
 
 const older_export = "id,day\nC-1,2026-01-05\n,2026-01-05\n"
+const older_delivery = "id,day\nU-2,2026-01-19\n,2026-06-17\n"
 
 fn write_hex(path: Str, lines: [Str]) {
   write_file(path, codec.from_hex(lines.join("")) else panic("that's hex"))
@@ -799,7 +800,7 @@ test "an older vault keeps the shifts that it has used" with scenarios {
   with_example(() => {
     write_older_vault()
     expect run_command(converting("jan", "again")).exit_code == 0
-    expect read_file("delivery/again/a.csv") == "id,day\nU-2,2026-01-19\n,2026-06-17\n"
+    expect read_file("delivery/again/a.csv") == older_delivery
   })
 }
 
@@ -924,5 +925,33 @@ test "a stopped run's files aren't delivered as if they kept their weekdays" wit
 
     expect files_in("delivery") == []
     expect run_command(converting("jan", "jan")).exit_code == 0
+  })
+}
+
+test "a set that was delivered without --keep-weekdays doesn't pass for one with it"
+    with scenarios {
+  with_example(() => {
+    write_older_vault()
+    write_file("delivery/jan/a.csv", older_delivery)
+    expect run_command(converting("jan", "again")).exit_code == 0
+
+    set = each("jan", "again")
+    expect refusal_of(keeping_weekdays("jan", set))
+      == "standin: the set {set} was delivered without --keep-weekdays\n"
+    expect run_command(converting("jan", set))
+      == CommandResult { stdout: "already delivered {set}\n" }
+  })
+}
+
+test "a set that was begun with --keep-weekdays is resumed and repeated with it or without"
+    with scenarios {
+  with_example(() => {
+    commands = [keeping_weekdays("january", "jan"), converting("january", "jan")]
+    write_file("january/shipments-02.csv", "order\n" + "50017\n".repeat(2000))
+    run_out_of_room(commands[0])
+    expect run_command(commands[each(0, 1)]).stdout.starts_with("already converted customers.csv\n")
+    for command in commands.reversed() {
+      expect run_command(command) == CommandResult { stdout: "already delivered jan\n" }
+    }
   })
 }
