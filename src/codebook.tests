@@ -39,6 +39,20 @@ test "customers get shifts of their own, and keep them" {
   expect seen.size > 70
 }
 
+test "nobody's shift is drawn in the unit of the run that first needs it" {
+  (earlier, unit) = (each(ShiftUnit.all), each(ShiftUnit.all))
+  var days_over = Set<Int>()
+  for _ in 0..200 {
+    var book = Codebook.new()
+    book.begin_run(earlier)
+    book.begin_run(unit)
+    book.learn_shift("customer", "")
+    days_over.add((book.shift("customer", "") else panic("it was learned")).floor_mod(7))
+  }
+
+  expect days_over == Set.of(if unit is :week { [0][..] } else { [0, 1, 2, 3, 4, 5, 6][..] })
+}
+
 test "an order has its customer's shift" {
   var book = Codebook.new()
   book.declare_owner("order", "customer")

@@ -105,8 +105,9 @@ fn expect_as_modeled(months: [shop.Month]) {
     for number, month in months {
       set = "month-{number}"
       month.write(set)
-      command = converting(set, set)
-        + if month.accepts_new_owners { " --accept-new-owners" } else { "" }
+      var command = converting(set, set)
+      if month.accepts_new_owners { command += " --accept-new-owners" }
+      if month.keeps_weekdays { command += " --keep-weekdays" }
       if model.learn(month) {
         expect run_command(command).exit_code == 0
         model.check_delivered(month, set)
@@ -153,6 +154,23 @@ test "an empty cell and a placeholder are both nobody, and each is copied" with 
   expect_as_modeled([
     shop.Month { sales: [], parcels: rows },
     shop.Month { sales: [], parcels: rows, has_placeholders: true },
+  ])
+}
+
+test "dates stay the same distance apart, whichever months keep weekdays" with scenarios {
+  (first, second) = each((true, false), (false, true))
+  expect_as_modeled([
+    shop.Month {
+      sales: [shop.Row { id: 1, owner: each(0, 1), day: 10, is_undated: each(false, true) }],
+      parcels: [],
+      keeps_weekdays: first,
+    },
+    shop.Month {
+      sales: [shop.Row { id: 1, owner: each(0, 2), day: 10, is_undated: true }],
+      parcels: [shop.Row { id: 1, owner: each(0, 1), day: 40 }],
+      accepts_new_owners: true,
+      keeps_weekdays: second,
+    },
   ])
 }
 
@@ -953,5 +971,30 @@ test "a set that was begun with --keep-weekdays is resumed and repeated with it 
     for command in commands.reversed() {
       expect run_command(command) == CommandResult { stdout: "already delivered jan\n" }
     }
+  })
+}
+
+test "keeping weekdays covers one run" with scenarios {
+  with_example(() => {
+    expect run_command(keeping_weekdays("january", "jan")).exit_code == 0
+    write_file(
+      "feb/customers.csv",
+      "id,born\n" + List.filled_by(200, at => "C-{2000 + at},29/02/1984\n").join(""),
+    )
+    expect run_command(converting("feb", "feb")).exit_code == 0
+    expect Set.of(delivered_weekdays("feb/customers.csv")).size == 7
+  })
+}
+
+test "whatever fails as weekdays are kept, the same command finishes it" with scenarios {
+  with_example(() => {
+    _ = simulate(() => run_command(keeping_weekdays("january", "january")))
+    for month in ["january", "february"] {
+      expect run_command(keeping_weekdays(month, month)).exit_code == 0
+    }
+
+    expect_faithful([("january", "january"), ("february", "february")])
+    expect delivered_weekdays("january/shipments-01.csv") == ["Thu", "9999-12-31"]
+    expect delivered_weekdays("february/shipments-02.csv") == ["Mon", "Mon"]
   })
 }

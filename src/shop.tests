@@ -18,7 +18,7 @@ pub const plan = """
 // There are few, so that rows often meet. 0 is an empty cell, or its group's placeholder.
 type Id = Int where 0 <= it <= 3
 
-pub data Row { id: Id, owner: Id, day: u16 }
+pub data Row { id: Id, owner: Id, day: u16, is_undated: Bool = false }
 type Rows = List<Row> where it.size <= 3
 
 pub data Month {
@@ -26,11 +26,16 @@ pub data Month {
   parcels: Rows,
   accepts_new_owners: Bool = false,
   has_placeholders: Bool = false,
+  keeps_weekdays: Bool = false,
 }
 
 pub type Months = List<Month> where it.size <= 5
 
 fn Row.date(self) -> time.Date { time.Date.from_day_number(Int(@day)) }
+
+fn Row.date_cell(self) -> Text {
+  if @is_undated { "" } else { "{@date()}" }
+}
 
 table placeholder_of(group: Str) -> Str {
   "parcel" => "n/a"
@@ -45,7 +50,7 @@ fn Month.cell_of(self, group: Str, id: Int) -> Text {
 fn Month.file_of(self, rows: [Row], group: Str, above: Str) -> Text {
   "id,owner,date\n"
     + rows
-      .map(row => "{@cell_of(group, row.id)},{@cell_of(above, row.owner)},{row.date()}\n")
+      .map(row => "{@cell_of(group, row.id)},{@cell_of(above, row.owner)},{row.date_cell()}\n")
       .join("")
 }
 
@@ -97,9 +102,24 @@ pub fn Model.learn(edit self, month: Month) -> Bool {
     if order != 0 and not sales.any(sale => sale.id == order) { return false }
   }
 
+  if month.keeps_weekdays {
+    for sale in month.sales {
+      if @loses_weekday(sale, sale.owner_among(sales)) { return false }
+    }
+
+    for parcel in month.parcels {
+      if @loses_weekday(parcel, owner_in(sales, parcel.owner_among(parcels))) { return false }
+    }
+  }
+
   @sales = sales
   @parcels = parcels
   true
+}
+
+// An earlier set has shown this customer's dates on other days of the week.
+fn Model.loses_weekday(self, row: Row, customer: Int) -> Bool {
+  not row.is_undated and @shifts.get(customer) is some(shift) and shift % 7 != 0
 }
 
 pub fn Model.check_delivered(edit self, month: Month, set: Str) {
@@ -107,14 +127,14 @@ pub fn Model.check_delivered(edit self, month: Month, set: Str) {
     sale = month.sales[at]
     @check_value(month, "order", sale.id, fake[0])
     @check_value(month, "customer", sale.owner, fake[1])
-    @check_date(sale.owner_among(@sales), sale.date(), fake[2])
+    @check_date(month, sale.owner_among(@sales), sale, fake[2])
   }
 
   for at, fake in delivered_rows("{set}/parcels.csv", month.parcels.size) {
     parcel = month.parcels[at]
     @check_value(month, "parcel", parcel.id, fake[0])
     @check_value(month, "order", parcel.owner, fake[1])
-    @check_date(owner_in(@sales, parcel.owner_among(@parcels)), parcel.date(), fake[2])
+    @check_date(month, owner_in(@sales, parcel.owner_among(@parcels)), parcel, fake[2])
   }
 }
 
@@ -134,7 +154,12 @@ fn Model.check_value(edit self, month: Month, group: Str, real: Int, fake: Str) 
   @pairs.push((group, cell, fake))
 }
 
-fn Model.check_date(edit self, customer: Int, real: time.Date, fake: Str) {
-  shift = time.days_between(real, time.Date.parse(fake) else panic("a date stays a date"))
+fn Model.check_date(edit self, month: Month, customer: Int, row: Row, fake: Str) {
+  expect fake.is_empty() == row.is_undated
+  if row.is_undated { return }
+
+  moved = time.Date.parse(fake) else panic("a date stays a date")
+  if month.keeps_weekdays { expect moved.weekday() == row.date().weekday() }
+  shift = time.days_between(row.date(), moved)
   expect 1 <= shift.abs() <= 364 and @shifts.get_or_insert(customer, shift) == shift
 }
