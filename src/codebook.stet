@@ -93,6 +93,11 @@ pub spec fn Codebook.continues_run(self, earlier: Codebook) -> Bool {
     and every group: Text { @declared_for(group) == earlier.declared_for(group) }
 }
 
+pub spec fn Codebook.adds_only_shifts(self, earlier: Codebook) -> Bool {
+  @extends(earlier)
+    and identical(self, Codebook { ..earlier, shifts: @shifts, unowned_shift: @unowned_shift })
+}
+
 pub spec fn Codebook.declared_for(self, group: Str) -> Declarations {
   @groups.get(group)?.declared else Declarations {}
 }
@@ -304,6 +309,7 @@ pub fn Codebook.learn_customer_group(edit self, group: Str, id: Str) {
 // Gives a shift to the customer that this value leads to, or to nobody, unless they have one.
 pub fn Codebook.learn_shift(edit self, group: Str, value: Str) {
   claim @owners.customer_of(group, value) is none or @shift(group, value) is not none
+  claim @adds_only_shifts(old self)
 
   customer = @owners.customer_of(group, value) else return
   if customer.id.is_empty() {

@@ -60,6 +60,9 @@ pub fn convert(
   // Nothing is written for a plan that would move dates apart without saying so.
   claim before stage_all(staged, used, _) { staged.plan.parts_only_marked_groups(used.book.owners) }
 
+  // If weekdays are to be kept, they are, even if the run was begun without that.
+  claim before stage_all(_, used, _) { unit is :day or used.book.unit is :week }
+
   // It delivers the folder that it has staged, and has sealed against the same export.
   claim before Dock.deliver(_, delivered, _) {
     Places.check_apart returned _
@@ -123,6 +126,7 @@ fn learn_and_save(
   claim before Vault.save(_, grown) { grown.extends(loaded.book) }
   claim before Vault.save(_, grown) { new_owners is :accept or grown.keeps_owners(loaded.book) }
   claim Vault.save.calls.size <= 1
+  claim if succeeds { result.book.unit == unit }
 
   claim before Vault.save(_, grown) {
     every group, declared in export.plan.groups { grown.declared_for(group) == declared }

@@ -44,6 +44,10 @@ pub proof fn intervals_are_kept(first: MovableDate, second: MovableDate, shift: 
 
 pub proof fn no_date_stays(date: MovableDate, shift: Shift) { claim moved(date, shift) != date }
 
+pub proof fn only_whole_weeks_keep_the_weekday(date: MovableDate, shift: Shift) {
+  claim (moved(date, shift).weekday() == date.weekday()) == ShiftUnit.week.divides(shift)
+}
+
 // Where each part of a date is written.
 table Order   | year_at: Size | month_at: Size | day_at: Size {
   year_first  | 0             | 1              | 2

@@ -88,6 +88,8 @@ fn convert(export: Path, options: ConvertOptions) {
     (chosen is :accept) == options.accept_new_owners
   }
 
+  claim before conversion.convert(unit: chosen) { (chosen is :week) == options.keep_weekdays }
+
   declared = Plan.parse(io.read_text(options.plan.path())) catch Refusal(e) {
     fail e.at(options.plan.text())
   }

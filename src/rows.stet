@@ -214,6 +214,7 @@ pub fn Layout.may_lack_shifts(self, book: Codebook) -> Bool {
 // Adds the shifts that the row's dates need. Fails unless the table says whose each date is.
 pub fn Layout.learn_shifts(self, row: [Text], edit book: Codebook) {
   require row.size == @columns.size
+  claim book.adds_only_shifts(old book)
 
   for at, column in @columns {
     column.learn_shift(row[at], row, edit book) catch e { fail e.at("column {column.name}") }
@@ -222,6 +223,8 @@ pub fn Layout.learn_shifts(self, row: [Text], edit book: Codebook) {
 
 // A shift can never be changed, so none is drawn until a date needs it.
 fn Column.learn_shift(self, cell: Str, row: [Text], edit book: Codebook) {
+  claim book.adds_only_shifts(old book)
+
   :shift(format, placeholders, owner) = @treatment else return
   if read_date(cell, format, placeholders) is none { return }
 
@@ -266,6 +269,7 @@ spec fn Column.is_converted(self, cell: Str, output: Str, row: [Text], book: Cod
         and row.get(at) is some(owner_cell)
         and @shift(owner.group, book.id_in(owner.group, owner_cell), row, book) is some(shift)
         and output == format.write_moved(dated, shift)
+        and (book.unit is :day or dates.moved(dated.date, shift).weekday() == dated.date.weekday())
     }
   }
 }
@@ -286,6 +290,10 @@ fn Column.convert(self, cell: Str, row: [Text], book: Codebook) -> Text {
 }
 
 fn Column.checked_shift(self, owner: Owner, row: [Text], book: Codebook) -> Shift {
+  claim succeeds
+    == (@shift(owner.group, @owner_id(owner, row, book), row, book) is some(days)
+      and (book.unit is :day or days % 7 == 0))
+
   shift = @shift(owner.group, @owner_id(owner, row, book), row, book)
     else fail Refusal("no export so far says whose {owner.group} this is")
 

@@ -159,6 +159,8 @@ pub fn Sheet.learn(take self, edit book: Codebook, new_owners: NewOwners) {
 
 // Adds the shifts that had to wait until every file of the export had named its owners.
 pub fn Sheet.learn_shifts(take self, edit book: Codebook) {
+  claim book.adds_only_shifts(old book)
+
   if not @layout.may_lack_shifts(book) { return }
   while @next_row() {
     @layout.learn_shifts(@row(), edit book) catch e { fail @lines.refusal(@parser.line, e.message) }
