@@ -60,6 +60,6 @@
 - Delivered files follow the umask, and don't inherit the delivery folder's group or ACL.
 - The export, vault and delivery folders can't be inside one another. Links are resolved for that check, but a folder that's mounted in two places counts as two.
 - Every command stops if it can't turn core dumps off.
-- Older vaults open. Once this version has saved a table, the version before declarations calls it damaged.
+- Older vaults open. Once this version has written to a vault, earlier versions call it damaged.
 - A vault serves one command at a time, and refuses a second at once.
 - A table that's older than a set in the vault's ledger is refused. Removing the vault's `sets` file accepts it, though new sets then won't fully join those that it missed.

@@ -8,19 +8,21 @@ Turns a client's CSV exports into test data. Names and identifiers get invented 
 
     mkdir -p tmp/delivery
     out/standin init --vault tmp/vault
-    out/standin convert example/january --set 2026-01 --plan example/plan.csv --vault tmp/vault --delivery tmp/delivery
-    out/standin convert example/february --set 2026-02 --plan example/plan.csv --vault tmp/vault --delivery tmp/delivery
+    out/standin convert example/january --set 2026-01 --plan example/plan.csv --vault tmp/vault --delivery tmp/delivery --keep-weekdays
+    out/standin convert example/february --set 2026-02 --plan example/plan.csv --vault tmp/vault --delivery tmp/delivery --keep-weekdays
     out/standin status --vault tmp/vault
 
 A row such as the first below comes out like the second, in tmp/delivery/2026-01/customers.csv.
 
     C-1001,Margaret O'Neil,m.oneil@example.com,4111111111111111,DE89370400440532013000,29/02/1984,"Ring first, ask for Peggy"
-    C-9678,Owecadek F'Disu,c.zomah@nucefut.com,4571345014570444,DE12992375799913031986,21/10/1984,
+    C-1706,Olivukat V'Vewu,c.sefih@memeses.com,4000982133008913,DE35878798608285611302,28/12/1983,
 
 - **The vault** is a private folder that holds the substitution table. Make one for each client, and back all of it up after each run. It has the real values in it, unencrypted, so guard it as you do the exports.
 - **A run** reads the whole export, saves the table, writes the files in a staging folder, and moves them to the delivery folder by one rename. If it's stopped, run the same command again, and it keeps the files that it had finished, once it has found them intact.
 - If the delivery folder is on a different disk from the vault, add `--staging DIR`, with a folder on the delivery folder's disk but outside it. Only converted files go there. Keep it closed to others.
 - **An export that gives an order a different owner** from the one in the vault is refused, even if the order was nobody's, or the export is an older month. The same goes for any value that has an owner. If the client has merged accounts, add `--accept-new-owners`, which covers that run alone. The order's dates then move with its new owner's, so **they lose their distance from its dates in the sets already delivered,** and a shipment may seem to arrive before an earlier set ordered it. Months that name the old owner are refused from then on. Two owners in one export are always refused.
+- **`--keep-weekdays`** moves every date by 1 to 52 whole weeks, either way, so a Monday stays a Monday. That has a cost: **the weekday is real and gets through, and there are 104 shifts to guess among in place of 728.**
+- **Give it on every run of a vault, from the first.** It covers one run, but a customer keeps the shift that their first date got, or their dates would lose their distances. The dates that are nobody's share one shift in the same way. So a run with the option is refused if one of its dates already has a shift that isn't whole weeks. That takes a new vault, whose sets won't join the earlier ones. And a shift of whole weeks goes on showing the weekday in later runs, even without the option.
 - It exits with 1 if it refuses the plan, the data or the folders, 2 for a wrong command line, and 3 if a file can't be read or written.
 
 The table is held in memory, and the files aren't. Five million rows (144 MB) with 5.5 million different values took 34 s and 1.3 GB. A million rows with a card, an IBAN and two ids that fill their shapes took 46 s and 0.9 GB.
@@ -46,7 +48,7 @@ The plan is a CSV file with a row for every column of every file, like [example/
 | `hex` | The same, but A to F stay among A to F, as a UUID needs. |
 | `luhn` | Like `identifier`, but a stand-in is valid exactly if its value is. Valid means two or more ASCII digits that pass the Luhn check. Other characters don't count. |
 | `iban` | The same for an IBAN. Spaces aside, valid means two capitals, two digits from 02 to 98, and 11 to 30 capitals or digits, which pass the mod 97 check. Valid or not, two leading capitals that a digit follows stay. |
-| `date` | Moves the date by its owner's shift, 1 to 364 days either way. A time of day after it stays. |
+| `date` | Moves the date by its owner's shift, 1 to 364 days either way, and whole weeks with `--keep-weekdays`. A time of day after it stays. |
 | `blank` | Empties the cell. Use it for free text. |
 | `keep` | Copies the cell. |
 
@@ -75,7 +77,7 @@ Placeholders and patterns on any column hold for its whole group. If one column 
 
 ### What gets through
 
-This doesn't make the data anonymous. **Fixed parts, countries and placeholders are real text that gets through.** File names, headers, row order, shapes, intervals, kept columns and whether a number is valid all remain too, and may be enough to recognize someone.
+This doesn't make the data anonymous. **Fixed parts, countries and placeholders are real text that gets through.** File names, headers, row order, shapes, intervals, kept columns and whether a number is valid all remain too, and may be enough to recognize someone. With `--keep-weekdays`, each date's weekday remains as well.
 
 ## What's proved, and what isn't
 
@@ -118,5 +120,11 @@ The numbers are those of the rules in NOTES.md. A proof covers every input, but 
 - Proved: a placeholder is copied. Learning from a row gives it no owner and takes it for nobody as an owner, and a date that it owns is treated as if that cell were empty.
 - Proved: the table that a run saves has the plan's declarations for each of its groups, and every earlier one. A group's declarations are accepted exactly if they drop none, and every saved pair obeys them. No saved value becomes a placeholder.
 - Only tested: reading the declarations from a plan, the words of the refusals, and that a stand-in is found whenever one is left.
+
+**12 and 13. Weekdays are kept on request, and no shift gets out.**
+- Proved, since each date's shift is checked as it's used: with `--keep-weekdays`, a moved date falls on the real one's day of the week, even in a run that was begun without the option. That check refuses a known shift only with the option, and only if it isn't whole weeks.
+- Proved: a shift that's drawn in weeks is 1 to 52 of them, either way.
+- Only tested: that all 104 shifts are drawn, that none is drawn until a date needs it, that later runs draw days again, that a set delivered without the option doesn't pass for one with it, and that an older vault keeps the shifts that it has used.
+- Only tested: that no shift is printed, by comparing whole outputs and messages. What a delivered file holds is under rule 3.
 
 Checked on every run: that a plan has the marks that it needs, that the loaded table's stand-ins obey its declarations, that the folders are apart, that the staged files have the right names, that a stopped run's files are intact, that the vault is private and undamaged, that no stand-in in the loaded table is shared or is a real value standing for itself, and that no file changed while it was read.
