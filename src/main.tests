@@ -157,6 +157,11 @@ test "an empty cell and a placeholder are both nobody, and each is copied" with 
   ])
 }
 
+test "a parcel with no date needn't wait for its order" with scenarios {
+  parcels: List<shop.Row> = [shop.Row { id: 0, owner: 1, day: 0, is_undated: true }]
+  expect_as_modeled([shop.Month { sales: [], parcels }])
+}
+
 test "dates stay the same distance apart, whichever months keep weekdays" with scenarios {
   (first, second) = each((true, false), (false, true))
   expect_as_modeled([

@@ -98,6 +98,7 @@ pub fn Model.learn(edit self, month: Month) -> Bool {
   sales: List<Row> = @sales + month.sales
   parcels: List<Row> = @parcels + month.parcels
   for parcel in month.parcels {
+    if parcel.is_undated { continue }
     order = parcel.owner_among(parcels)
     if order != 0 and not sales.any(sale => sale.id == order) { return false }
   }
