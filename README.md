@@ -83,23 +83,26 @@ This doesn't make the data anonymous. **Fixed parts, countries and placeholders 
 
 The numbers are those of the rules in NOTES.md. A proof covers every input, but it says what a run may do, and not that it finishes. That a good export is delivered is only tested, on examples and against a plain model of generated months.
 
+Every rule relies on some reading and writing that's only tested: reading the plan and matching its file names, listing a folder's files, splitting a file into cells, reading a date and writing the moved one, and writing cells out to a file.
+
 **1 and 2. The files join, and two people never become one.**
-- Proved: the table that a run saves has every stand-in and shift of the one that it loaded, unchanged, and the ledger is never saved over it. In a table, and in any that grows from it, two values of a group have the same stand-in exactly if they're equal.
+- Proved: the table that a run saves has every stand-in and shift of the one that it loaded, unchanged, and the vault's list of sets is never saved over it. In a table, and in any that grows from it, two values of a group have the same stand-in exactly if they're equal.
 - Proved: a whole number that's written without needless zeros or signs gets a new stand-in that's written so too. So two such stand-ins that differ are different numbers.
 - Only tested: that a new stand-in avoids a number that an older version saved as `-04` or `-0`, that a saved table reads back, that `init` never replaces one, and that two runs can't use a vault at once.
 
 **3. Nothing real gets through.**
-- Proved: no value is its own stand-in, unless it's a placeholder of its group, or has nothing but spaces, punctuation, and ASCII symbols or control characters. A new stand-in has as many characters as its value. ASCII digits, capitals, small letters and (for `hex`) A to F each stay of their kind, and the rest of ASCII stays as it is.
+- Proved: no value is its own stand-in, unless it's a placeholder of its group, or has nothing but spaces, punctuation, and ASCII symbols or control characters. One changed character would meet that. That a stand-in is random, and so hides its value, isn't proved.
+- Proved: a new stand-in has as many characters as its value. ASCII digits, capitals, small letters and (for `hex`) A to F each stay of their kind, and the rest of ASCII stays as it is.
 - Proved: a header is accepted only if the plan has a treatment for each column. Each cell of a converted row is what that treatment and the table say.
 - Proved: every row that's read is converted, and the CSV writer gets those converted rows, the header and no other cells. A staged file gets all of the writer's text, and nothing else but a byte-order mark.
-- Only tested: shapes outside ASCII, zeros in values that aren't plain whole numbers (such as `007` or `+44`), that a `hex` cell can't reuse a stand-in that isn't hex, and that a stand-in is found even when ids fill their shape. So are reading a plan and matching its patterns, splitting a file into rows, writing quotes and nulls, and `write_piece`, the one line that hands text to the file.
+- Only tested: shapes outside ASCII, zeros in values that aren't plain whole numbers (such as `007` or `+44`), that a `hex` column gets no stand-in of another treatment's shape, and that a stand-in is found even when ASCII ids fill their shape.
 
 **4. A customer's dates all move, and stay the same distance apart.**
-- Proved: a customer's dates get one shift, in any file and any month, whether the row names the customer or something that the table says they own. Two dates moved by one shift stay the same distance apart, and neither stays where it was.
-- Proved: learning from a row gives each of its values the owner that the row names, and changes no other value's. No later row of that export can change it. A later export can if you accept new owners, and that order's dates then follow the new owner. No export can leave an owned value with nobody.
+- Proved: a date gets its customer's one shift, in any file and any month, if the cell in its `owner` column names the customer, or something that the table says they own. Two dates moved by one shift stay the same distance apart, and neither stays where it was.
+- Proved: each value in a row gets the owner that the row names, and no other value's owner changes. No later row of that export can change it. A later export can if you accept new owners, and that order's dates then follow the new owner. No export can leave an owned value with nobody.
 - Proved: no file is converted unless the plan's dates all lead to one group, or each to a marked one, by the owners in the table.
-- Only tested: reading the marks from a plan, finding the cells that say whose a date is when its owner's cell is empty, and that a placeholder's day is never moved.
-- Only tested: a date's text (reading it, and writing the moved date back), and that the plan's `owner` column decides which group owns which, with no circle.
+- Only tested: that a placeholder's day is never moved, and that the plan's `owner` column decides which group owns which, with no circle.
+- **Not proved, and not always true:** that a date moves with its customer when a cell on the way to them is empty, as for a parcel that has no order number yet. It may then move apart from their other dates, even if its row names them. See bug 1 in [REVIEWS.md](REVIEWS.md).
 
 **5 and 6. A crash loses no substitution that's in use, and a set is whole or absent.**
 - Proved: rows are converted only with a table that the vault has loaded, or has saved with a sync. A run delivers its staging folder only after it has synced it, and found the export's file names in it and no others.
@@ -111,20 +114,20 @@ The numbers are those of the rules in NOTES.md. A proof covers every input, but 
 - Proved: no table is made or read until the limit on core dumps is 0. test/core-dumps.py checks that on the real program. A machine that pipes its dumps to a crash reporter may ignore the limit, and memory may still be swapped to the disk.
 
 **8 and 9. No order changes hands unasked, and a refused run changes nothing.**
-- Proved: without `--accept-new-owners`, the table that a run saves gives each value the owner that it had in the one that it loaded. What an earlier run left as nobody's stays nobody's, provided that the two runs drew different random 63-bit ids. Only a column with an `owner` is compared, so a plan that leaves that out can hide a change.
+- Proved: without `--accept-new-owners`, the table that a run saves gives each value the owner that it had in the one that it loaded. What an earlier run left as nobody's stays nobody's, unless two runs draw the same random id, which is all but impossible. Only a column with an `owner` is compared, so a plan that leaves that out can hide a change.
 - Only tested: that a run that's refused for its plan or its cells leaves the table as it was, and delivers nothing.
 
 **10 and 11. Stand-ins pass the client's checks, and declarations only grow.**
 - Proved, since each pair is checked before it's saved: a stand-in is a placeholder, falls under a pattern, or is valid exactly if its value is, in that table and any that grows from it. That's as this program judges them. Whether a pattern matches, the Luhn and IBAN arithmetic, and keeping the country are only tested, against separate versions in src/client.tests and test/checks.py.
-- Proved: a value falls under a pattern if any matches, and no other match outranks that one.
-- Proved: a placeholder is copied. Learning from a row gives it no owner and takes it for nobody as an owner, and a date that it owns is treated as if that cell were empty.
+- Proved: a value that matches any pattern falls under its best match. Which of two matches is better is only tested.
+- Proved: a placeholder is copied. For owners and dates, it counts as an empty cell.
 - Proved: the table that a run saves has the plan's declarations for each of its groups, and every earlier one. A group's declarations are accepted exactly if they drop none, and every saved pair obeys them. No saved value becomes a placeholder.
-- Only tested: reading the declarations from a plan, the words of the refusals, and that a stand-in is found whenever one is left.
+- Only tested: the words of the refusals, and that a stand-in is found whenever one is left. Very short values outside ASCII can run out too soon (bug 3 in REVIEWS.md).
 
 **12 and 13. Weekdays are kept on request, and no shift gets out.**
-- Proved, since each date's shift is checked as it's used: with `--keep-weekdays`, a moved date falls on the real one's day of the week, even in a run that was begun without the option. That check refuses a known shift only with the option, and only if it isn't whole weeks.
+- Proved, since each date's shift is checked as it's used: with `--keep-weekdays`, a moved date falls on the real one's day of the week, even in a run that was begun without the option. That check never refuses a shift of whole weeks.
 - Proved: a shift that's drawn in weeks is 1 to 52 of them, either way.
-- Only tested: that all 104 shifts are drawn, that none is drawn until a date needs it, that later runs draw days again, that a set delivered without the option doesn't pass for one with it, and that an older vault keeps the shifts that it has used.
+- Only tested: that all 104 shifts are drawn, that none is drawn until a date needs it (but see bug 4 in REVIEWS.md), that a run without the option draws days and accepts any saved shift, that a set delivered without the option doesn't pass for one with it, and that an older vault keeps the shifts that it has used.
 - Only tested: that no shift is printed, by comparing whole outputs and messages. What a delivered file holds is under rule 3.
 
 Checked on every run: that a plan has the marks that it needs, that the loaded table's stand-ins obey its declarations, that the folders are apart, that the staged files have the right names, that a stopped run's files are intact, that the vault is private and undamaged, that no stand-in in the loaded table is shared or is a real value standing for itself, and that no file changed while it was read.
