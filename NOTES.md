@@ -1,8 +1,7 @@
 # Notes
 
 ## Open questions
-- **What should `--keep-weekdays` do for a customer whose saved shift isn't whole weeks?** The ticket wants every date on its weekday, but a new shift would break rule 4 against the earlier sets. So the run is refused, and a client who was converted without the option will in practice need a new vault.
-- **Does rule 4 cover the dates that are nobody's?** It's taken to, since a guest's order may be placed in one month and arrive in the next. So they keep their one shift, and are refused in the same way, even for a new guest.
+None.
 
 ## Rules that must always hold
 1. **The files still join.** Within a group, equal values get the same stand-in: in every file, in every month, and after any crash.
@@ -40,6 +39,8 @@
 - A date cell has to be empty, a declared placeholder, or a date in the years 2 to 9998. So an undeclared 9999-12-31 stops the run. So does a placeholder's day that's written another way than the plan has it, as with a time.
 - Rule 10 covers only replaced columns. A moved date may land on a placeholder that's within a year of it, and then looks like no date.
 - A shift, a customer's or nobody's, is drawn by the first run that has a date that needs it. Older versions drew one for every customer who was named as an owner, and nobody's counts as drawn in any vault where they saved a run.
+- `--keep-weekdays` is refused if a date's saved shift isn't whole weeks. So a client who was converted without it will in practice need a new vault.
+- Rule 4 covers the dates that are nobody's. They keep their one shift, and are refused in the same way, even for a new guest.
 - With `--keep-weekdays`, a set that was stopped without it starts over, and one that was delivered without it is refused. A set that was begun with it can be resumed or repeated without.
 - An empty cell never takes an order's owner away. A date whose owner's cell is empty follows the row's other cells that `owner` ties to that one, if they agree. Dates that are still nobody's all share one shift.
 - An owner, a shift or a declaration counts from when the table is saved, even if that run is then stopped. So correcting an owner in a stopped set needs `--accept-new-owners`.
