@@ -1003,3 +1003,63 @@ test "whatever fails as weekdays are kept, the same command finishes it" with sc
     expect delivered_weekdays("february/shipments-02.csv") == ["Mon", "Mon"]
   })
 }
+
+const parcel_plan = """
+  file,column,treatment,group,owner,format,placeholders
+  orders.csv,id,identifier,purchase,customer,,
+  orders.csv,customer,identifier,buyer,,,
+  orders.csv,placed,date,,customer,,
+  shipments.csv,order,identifier,purchase,,,
+  shipments.csv,arrived,date,,order,,
+  parcels.csv,customer,identifier,buyer,,,
+  parcels.csv,order,identifier,purchase,customer,,
+  parcels.csv,parcel,identifier,parcel,order,,
+  parcels.csv,packed,date,,order,,
+  parcels.csv,weighed,date,,parcel,,
+  invoices.csv,customer,identifier,buyer,,,
+  invoices.csv,order,identifier,purchase,customer,,
+  invoices.csv,invoice,identifier,invoice,customer,,
+  invoices.csv,billed,date,,customer,,
+  tills.csv,total,keep,,,,
+  tills.csv,id,identifier,till,,,
+  """
+
+fn deliver_parcels() {
+  write_file("plan.csv", parcel_plan)
+  write_file("jan/orders.csv", "id,customer,placed\n501,C-1,2026-01-05\n502,,2026-01-05\n")
+  write_file(
+    "jan/parcels.csv",
+    """
+      customer,order,parcel,packed,weighed
+      C-1,501,P-1,2026-01-05,2026-01-05
+      C-1,,,2026-01-05,2026-01-05
+      C-1,,P-2,2026-01-05,2026-01-05
+      ,,P-3,2026-01-05,2026-01-05
+      """,
+  )
+  expect run_command(converting("jan", "jan"))
+    == CommandResult { stdout: "converted orders.csv\nconverted parcels.csv\ndelivered jan\n" }
+}
+
+test "a parcel with no order moves with the customer that its row names" with scenarios {
+  with_example(() => {
+    deliver_parcels()
+    [customers, guests] = delivered_column("jan/orders.csv", 2) else panic("there are two orders")
+    for at in [3, 4] {
+      expect delivered_column("jan/parcels.csv", at) == [customers, customers, customers, guests]
+    }
+  })
+}
+
+test "a date is refused if a customer's order stands beside nobody's invoice" with scenarios {
+  with_example(() => {
+    deliver_parcels()
+    write_file(
+      "bills/invoices.csv",
+      "customer,order,invoice,billed\n,501,,2026-01-05\n,501,I-9,2026-01-05\n",
+    )
+    expect refusal_of(converting("bills", "bills"))
+      == "standin: invoices.csv, line 3: column billed: its owner's cell names nobody, and the row's "
+        + "other cells disagree about whose date this is\n"
+  })
+}
