@@ -1,5 +1,6 @@
 import time
 import ./declarations { Declarations }
+import ./ties
 
 const orders_plan = """
   file,column,treatment,group,owner,placeholders
@@ -152,4 +153,36 @@ test "only a date draws a shift, and only for the one whose date it is" {
 
   expect book.shift("customer", "78") is not none
   expect book.shift("customer", "77") is none and book.shift("customer", "") is none
+}
+
+test "whatever a row names, its date moves with the customer that a plain model says" {
+  owner = each(ties.Group.all)
+  ids = ties.Id.all
+  row = ties.Row { ids: [each(ids), each(ids), each(ids), each(ids)] }
+  if row.gives_a_second_owner() { return }
+
+  names = ties.Group.all.map(group => "{group}") + ["day"]
+  layout = Layout.of("a.csv", names, Plan.parse(ties.plan_with_date_of(owner)))
+  var book = Codebook.new()
+  for group in ties.Group.all {
+    if group is not :customer { book.declare_owner(group.name, group.owner) }
+  }
+
+  for id in [ties.Id.anns, ties.Id.bobs] {
+    layout.learn([id.cell, id.cell, id.cell, id.cell, ""], edit book, :refuse)
+  }
+
+  cells = row.cells() + ["2026-01-05"]
+  layout.learn(cells, edit book, :refuse)
+  customer = row.customer_of_date(owner) else {
+    expect layout.learn_shifts(cells, edit book) fails Refusal { .. }
+    return
+  }
+
+  layout.learn_shifts(cells, edit book)
+  expect day(layout.convert(cells, book)[4]) - day(cells[4])
+    == book.shift("customer", customer.cell)
+  for id in ids {
+    expect (book.shift("customer", id.cell) is not none) == (id == customer)
+  }
 }
