@@ -7,7 +7,7 @@ None.
 1. **The files still join.** Within a group, equal values get the same stand-in: in every file, in every month, and after any crash.
 2. **Two people never become one.** Within a group, different values never share a stand-in. Different whole numbers, written without needless zeros or signs, get new stand-ins that are different numbers.
 3. **Nothing real gets through.** A replaced value has the shape of the real one but isn't it, unless it's a placeholder or has nothing to replace. A column with no declared treatment stops the run.
-4. **A customer's dates all move, and stay the same distance apart.**
+4. **A customer's dates all move, and stay the same distance apart.** A date is never nobody's while one of its owners in its row leads to a customer.
 5. **No output uses a substitution that a crash could lose.**
 6. **The developers get a whole set or none of it.**
 7. **The substitution table stays private,** and never enters the delivery folder.
@@ -42,10 +42,11 @@ None.
 - `--keep-weekdays` is refused if a date's saved shift isn't whole weeks. So a client who was converted without it will in practice need a new vault.
 - Rule 4 covers the dates that are nobody's. They keep their one shift, and are refused in the same way, even for a new guest.
 - With `--keep-weekdays`, a set that was stopped without it starts over, and one that was delivered without it is refused. A set that was begun with it can be resumed or repeated without.
-- An empty cell never takes an order's owner away. A date whose owner's cell is empty follows the row's other cells that `owner` ties to that one, if they agree. Dates that are still nobody's all share one shift.
+- An empty cell never takes an order's owner away.
+- A row's cells disagree if they lead to two customers, even two with the same shift. So does a guest's order beside an address that a customer also has, if the plan gives addresses an owner.
 - An owner, a shift or a declaration counts from when the table is saved, even if that run is then stopped. So correcting an owner in a stopped set needs `--accept-new-owners`.
 - A run that exits with 1 after it has saved the table is stopped, not refused, and what it saved stays, as after a crash. That happens only if a file of the export or the staging folder changes under it, or the last rename finds the name taken or another mount.
-- A date whose order has no owner in any export so far stops the run.
+- A date whose order has no owner in any export so far stops the run, even if a cell further up its row names a customer.
 - An export that's refused for its plan or its cells adds nothing to the table. So if two exports each need an order from the other, convert them as one, or their orders first.
 - The vault remembers which group owns which, and a later plan can't change that, or give an owner to a group whose values have already been taken for customers, even if they had no dates.
 - Marks are asked of the whole plan, even for files that the export lacks, and of a resumed run, even one that an older version began. A set that's `already delivered` needs none.

@@ -54,12 +54,18 @@ The plan is a CSV file with a row for every column of every file, like [example/
 
 A file needn't name the customer. In the example, a shipment's date is owned by its order, and the orders file says that each order is owned by a customer, so the date moves with that customer's. Without that second `owner`, each order would get a shift of its own.
 
-So each date in the plan is followed through its owners, including those that the vault remembers, to a group that nothing owns. If they reach several groups, the run is refused unless this plan marks each one as independent. Either give the forgotten owner, or have one column of each group name itself:
+Each date in the plan is followed through its owners, including those that the vault remembers, to a group that nothing owns. If they reach several groups, the run is refused unless this plan marks each one as independent. Either give the forgotten owner, or have one column of each group name itself:
 
     customers*.csv,id,identifier,customer,id,,
     staff.csv,id,identifier,staff,id,,
 
 A mark changes no stand-in or shift, so an existing vault carries on once its plan is marked. A group that has an owner, in the plan or the vault, can't be marked. **If all the dates reach one group, a forgotten owner can't be noticed,** as when only orders have dates.
+
+### Empty owner cells
+
+If a date's `owner` cell is empty, or leads to nobody, the date follows the row's cell for that column's owner, and so on upwards, until one leads to a customer. So in the row `C-1,,P-2`, the dates of a parcel that has no order yet move with C-1's. That covers just that row: **a row that names only P-2 is still nobody's.** Dates that are nobody's all share one shift.
+
+If none leads to a customer, and the `owner` cell is empty, the row's other cells that `owner` ties to it decide. If they disagree, the run is refused. Nobody and a customer disagree, as with C-1's order beside a new invoice, in a row with no customer.
 
 ### Passing the client's own checks
 
@@ -99,10 +105,10 @@ Every rule relies on some reading and writing that's only tested: reading the pl
 
 **4. A customer's dates all move, and stay the same distance apart.**
 - Proved: a date gets its customer's one shift, in any file and any month, if the cell in its `owner` column names the customer, or something that the table says they own. Two dates moved by one shift stay the same distance apart, and neither stays where it was.
+- Proved: a date follows the nearest of its owners in its row that isn't empty or nobody's, so it's never nobody's while one of them leads to a customer. If it's left to the row's other tied cells, it goes with every one that isn't empty, or is refused. Finding which columns those are, beyond its own `owner`, is only tested.
 - Proved: each value in a row gets the owner that the row names, and no other value's owner changes. No later row of that export can change it. A later export can if you accept new owners, and that order's dates then follow the new owner. No export can leave an owned value with nobody.
 - Proved: no file is converted unless the plan's dates all lead to one group, or each to a marked one, by the owners in the table.
 - Only tested: that a placeholder's day is never moved, and that the plan's `owner` column decides which group owns which, with no circle.
-- **Not proved, and not always true:** that a date moves with its customer when a cell on the way to them is empty, as for a parcel that has no order number yet. It may then move apart from their other dates, even if its row names them. See bug 1 in [REVIEWS.md](REVIEWS.md).
 
 **5 and 6. A crash loses no substitution that's in use, and a set is whole or absent.**
 - Proved: rows are converted only with a table that the vault has loaded, or has saved with a sync. A run delivers its staging folder only after it has synced it, and found the export's file names in it and no others.

@@ -167,7 +167,7 @@ spec fn Owners.reaches(self, group: Str, value: Str, customer: Customer, steps: 
 
 // Follows a value's owners to the top. Returns none if no export has said who one of them is.
 pub fn Owners.customer_of(self, group: Str, value: Str) -> Customer? {
-  claim if not @is_owned(group) { result == Customer { group, id: value } }
+  claim if value.is_empty() or not @is_owned(group) { result == Customer { group, id: value } }
   claim every customer: Customer { (result == customer) == @belongs_to(group, value, customer) }
 
   var found = Customer { group, id: value }

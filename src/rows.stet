@@ -2,15 +2,19 @@
 // it, so the table can be saved in between.
 import ./codebook { Codebook }
 import ./dates { DateFormat, DatedCell, Shift }
-import ./owners { NewOwners }
+import ./owners { Customer, NewOwners }
 import ./plan { Owner, Plan, Treatment }
 import ./refusal { Refusal }
 
-// `owner_at` is the position of the column that the treatment names as its owner. A date's `clues`
-// say whose it is when that cell is empty or a placeholder.
-pub data Column { name: Text, treatment: Treatment, owner_at: Size?, clues: List<Clue> }
+pub data Column {
+  name: Text,
+  treatment: Treatment,
+  owner_at: Size?,    // the position of the column that the treatment names as its owner
+  chain: List<Clue>,  // that column, its own owner, and so on upwards
+  clues: List<Clue>,  // for a date, every column whose owners end where its own do
+}
 
-// A column whose owners lead to the same column of the row as a date's do.
+// A column whose cell may say whose a date is.
 pub data Clue { at: Size, group: Text }
 
 // One file's columns, in order.
@@ -29,8 +33,13 @@ pub fn Layout.of(file: Str, names: [Text], declared: Plan) -> Layout {
     every column in result.columns { is_owner_at(column.owner_at, column.treatment, names) }
   }
 
+  claim if succeeds {
+    every column in result.columns { is_owner(column.chain.get(0), column.treatment, names) }
+  }
+
   treatments = declared.treatments(file, names)
-  tops = List.filled_by(names.size, at => top_owner(at, treatments, names))
+  chains = treatments.map(treatment => find_chain(treatment, treatments, names))
+  tops: List<Size> = List.filled_by(names.size, at => chains[at].last()?.at else at)
   var columns = List<Column>()
   for at, treatment in treatments {
     owner_at = find_owner(treatment, names)
@@ -38,6 +47,7 @@ pub fn Layout.of(file: Str, names: [Text], declared: Plan) -> Layout {
       name: names[at],
       treatment,
       owner_at,
+      chain: chains[at],
       clues: find_clues(at, treatments, tops),
     })
   }
@@ -52,6 +62,12 @@ spec fn is_owner_at(position: Size?, treatment: Treatment, names: [Text]) -> Boo
     and names.count(name => name == owner.column) <= 1
 }
 
+spec fn is_owner(found: Clue?, treatment: Treatment, names: [Text]) -> Bool {
+  owner = treatment.owner() else return found is none
+  clue = found else return not names.has(owner.column)
+  names.get(clue.at) == owner.column and clue.group == owner.group
+}
+
 fn find_owner(treatment: Treatment, names: [Text]) -> Size? {
   owner = try treatment.owner()
   if names.count(name => name == owner.column) > 1 {
@@ -62,14 +78,42 @@ fn find_owner(treatment: Treatment, names: [Text]) -> Size? {
 }
 
 // Follows a column's owners as far as the header goes. A circle is refused by `Owners.declare`.
-fn top_owner(start: Size, treatments: [Treatment], names: [Text]) -> Size {
-  var at = start
-  for _ in names {
-    owner = treatments[at].owner() else break
-    at = names.find(owner.column) else break
+fn find_chain(start: Treatment, treatments: [Treatment], names: [Text]) -> List<Clue> {
+  require treatments.size == names.size
+
+  // Each step leads to the next owner, and it only ends when there's none.
+  claim every step in 0..min(result.size + 1, names.size) {
+    is_owner(result.get(step), treatment_before(step, result, start, treatments), names)
   }
 
-  at
+  var chain = List<Clue>(), next = start.owner()
+  for count in 0..names.size {
+    invariant chain.size == count
+      and next == treatment_before(count, chain, start, treatments).owner()
+    invariant every step, clue in chain {
+      is_owner(clue, treatment_before(step, chain, start, treatments), names)
+    }
+
+    owner = next else break
+    at = names.find(owner.column) else break
+    chain.push(Clue { at, group: owner.group })
+    next = treatments[at].owner()
+  }
+
+  chain
+}
+
+spec fn treatment_before(
+  step: Int,
+  chain: [Clue],
+  start: Treatment,
+  treatments: [Treatment],
+) -> Treatment {
+  if chain.get(step - 1) is some(clue) and treatments.get(clue.at) is some(found) {
+    found
+  } else {
+    start
+  }
 }
 
 fn find_clues(date_at: Size, treatments: [Treatment], tops: [Size]) -> List<Clue> {
@@ -225,20 +269,12 @@ pub fn Layout.learn_shifts(self, row: [Text], edit book: Codebook) {
 fn Column.learn_shift(self, cell: Str, row: [Text], edit book: Codebook) {
   claim book.adds_only_shifts(old book)
 
-  :shift(format, placeholders, owner) = @treatment else return
+  :shift(format, placeholders, _) = @treatment else return
   if read_date(cell, format, placeholders) is none { return }
 
-  id = @owner_id(owner, row, book)
-  if id.is_empty() {
-    for clue in @clues {
-      named = clue.id(row, book)
-      if not named.is_empty() { book.learn_shift(clue.group, named) }
-    }
-  }
-
-  follows_clues = id.is_empty() and @shift(owner.group, id, row, book) is not none
-  if not follows_clues { book.learn_shift(owner.group, id) }
-  _ = @checked_shift(owner, row, book)
+  leader = @leader(row, book) else fail disagreement()
+  book.learn_shift(leader.group, leader.id(row, book))
+  _ = leader.checked_shift(row, book)
 }
 
 pub fn Layout.convert(self, row: [Text], book: Codebook) -> List<Text> {
@@ -261,13 +297,13 @@ spec fn Column.is_converted(self, cell: Str, output: Str, row: [Text], book: Cod
     :keep => output == cell
     :blank => output == ""
     :replace(group, _, _) => book.stand_in(group, cell) == output
-    :shift(format, placeholders, owner) => if cell.is_empty() or placeholders.has(cell) {
+    :shift(format, placeholders, _) => if cell.is_empty() or placeholders.has(cell) {
       output == cell
     } else {
       format.read(cell) is some(dated)
-        and @owner_at is some(at)
-        and row.get(at) is some(owner_cell)
-        and @shift(owner.group, book.id_in(owner.group, owner_cell), row, book) is some(shift)
+        and @has_clues_in(row)
+        and @leader(row, book) is some(leader)
+        and leader.shift(row, book) is some(shift)
         and output == format.write_moved(dated, shift)
         and (book.unit is :day or dates.moved(dated.date, shift).weekday() == dated.date.weekday())
     }
@@ -282,20 +318,82 @@ fn Column.convert(self, cell: Str, row: [Text], book: Codebook) -> Text {
     :blank => ""
     :replace(group, _, _) =>
       book.stand_in(group, cell) else fail Refusal("the file changed during the run")
-    :shift(format, placeholders, owner) => {
+    :shift(format, placeholders, _) => {
       dated = read_date(cell, format, placeholders) else return cell
-      format.write_moved(dated, @checked_shift(owner, row, book))
+      leader = @leader(row, book) else fail disagreement()
+      format.write_moved(dated, leader.checked_shift(row, book))
     }
   }
 }
 
-fn Column.checked_shift(self, owner: Owner, row: [Text], book: Codebook) -> Shift {
-  claim succeeds
-    == (@shift(owner.group, @owner_id(owner, row, book), row, book) is some(days)
-      and (book.unit is :day or days % 7 == 0))
+// Returns the column whose cell this column's date moves with, or none if the cells disagree.
+fn Column.leader(self, row: [Text], book: Codebook) -> read Clue? {
+  from self
+  require @has_clues_in(row)
+  claim if result is some(leader) { @chain.has(leader) or @clues.has(leader) }
 
-  shift = @shift(owner.group, @owner_id(owner, row, book), row, book)
-    else fail Refusal("no export so far says whose {owner.group} this is")
+  // A date follows the nearest of its owners that isn't nobody's.
+  claim every at, owner in @chain {
+    owner.is_nobodys(row, book)
+      or result == owner
+      or any nearer in 0..at { not @chain[nearer].is_nobodys(row, book) }
+  }
+
+  // It's never nobody's while one of them leads to a customer.
+  claim every owner in @chain {
+    if owner.customer(row, book) is some(customer) and not customer.id.is_empty() {
+      result is some(leader) and leader.customer(row, book)?.id != ""
+    }
+  }
+
+  // The other cells count only if no owner decides, and then none of them is contradicted.
+  spec is_left_to_clues = @chain[0].id(row, book).is_empty()
+    and every owner in @chain { owner.is_nobodys(row, book) }
+  claim is_left_to_clues or (result is some(leader) and @chain.has(leader))
+  claim if is_left_to_clues and result is some(leader) {
+    every clue in @clues {
+      clue.id(row, book).is_empty() or clue.agrees_with(leader, row, book)
+    }
+  }
+
+  claim result is not none or any one in @clues {
+    any other in @clues {
+      not one.id(row, book).is_empty()
+        and not other.id(row, book).is_empty()
+        and not one.agrees_with(other, row, book)
+    }
+  }
+
+  if @chain.first_where(owner => not owner.is_nobodys(row, book)) is some(owner) { return owner }
+  if not @chain[0].id(row, book).is_empty() { return @chain[0] }
+
+  first = @clues.first_where(clue => not clue.is_nobodys(row, book)) else return @chain[0]
+
+  // Shifts aren't compared, since two customers may have the same one.
+  customer = first.customer(row, book)
+  for clue in @clues {
+    if not clue.id(row, book).is_empty() and clue.customer(row, book) != customer { return none }
+  }
+
+  first
+}
+
+fn Column.has_clues_in(self, row: [Text]) -> Bool {
+  not @chain.is_empty()
+    and @chain.all(clue => clue.at < row.size)
+    and @clues.all(clue => clue.at < row.size)
+}
+
+fn disagreement() -> Refusal {
+  Refusal(
+    "its owner's cell names nobody, and the row's other cells disagree about whose date this is"
+  )
+}
+
+fn Clue.checked_shift(self, row: [Text], book: Codebook) -> Shift {
+  claim succeeds == (@shift(row, book) is some(days) and (book.unit is :day or days % 7 == 0))
+
+  shift = @shift(row, book) else fail Refusal("no export so far says whose {@group} this is")
 
   // Any other shift would change this date's distance from its owner's dates in earlier sets.
   if not book.unit.divides(shift) {
@@ -308,36 +406,25 @@ fn Column.checked_shift(self, owner: Owner, row: [Text], book: Codebook) -> Shif
   shift
 }
 
-// Returns the shift of this column's date, whose owner's cell is `id`.
-fn Column.shift(self, group: Str, id: Str, row: [Text], book: Codebook) -> Shift? {
-  require every clue in @clues { clue.at < row.size }
-  claim result == book.shift(group, id)
-    or (id.is_empty() and any clue in @clues { result == clue.shift(row, book) })
-
-  // A date isn't taken for nobody's when a cell says whose it is, and no other contradicts that.
-  claim every clue in @clues {
-    if id.is_empty() and not clue.id(row, book).is_empty() {
-      result == clue.shift(row, book) or any other in @clues {
-        not other.id(row, book).is_empty() and other.shift(row, book) != clue.shift(row, book)
-      }
-    }
-  }
-
-  if id.is_empty()
-      and @clues.first_where(clue => not clue.id(row, book).is_empty()) is some(first) {
-    shift = first.shift(row, book)
-    if @clues.all(clue => clue.id(row, book).is_empty() or clue.shift(row, book) == shift) {
-      return shift
-    }
-  }
-
-  book.shift(group, id)
-}
-
 fn Clue.id(self, row: [Text], book: Codebook) -> Str {
   from row
 
   book.id_in(@group, row[@at])
+}
+
+// Returns none if no export so far says whose the cell is.
+fn Clue.customer(self, row: [Text], book: Codebook) -> Customer? {
+  book.owners.customer_of(@group, @id(row, book))
+}
+
+// The cell is empty, or is known to lead to nobody.
+fn Clue.is_nobodys(self, row: [Text], book: Codebook) -> Bool {
+  @customer(row, book) is some(customer) and customer.id.is_empty()
+}
+
+spec fn Clue.agrees_with(self, other: Clue, row: [Text], book: Codebook) -> Bool {
+  @customer(row, book) == other.customer(row, book)
+    or (@is_nobodys(row, book) and other.is_nobodys(row, book))
 }
 
 fn Clue.shift(self, row: [Text], book: Codebook) -> Shift? { book.shift(@group, @id(row, book)) }

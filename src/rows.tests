@@ -120,13 +120,33 @@ test "a date moves with the row's customer when its order has no number yet" {
   expect day(order[3]) - day(order[2]) == 3
 }
 
-test "a guest's order keeps one shift, even if it shares an address with a customer's" {
+test "a guest's order that shares a customer's address is refused, unless it owns the date" {
   var book = Codebook.new()
   book.declare_owner("address", "customer")
+  names: List<Text> = ["address", "id", "customer"]
+  _ = learn_and_convert(names + ["placed"], ["1 Mill Lane", "A-1", "77", "2026-02-27"], edit book)
+  guests: List<Text> = ["1 Mill Lane", "A-2", "", "2026-02-27"]
+  expect learn_and_convert(names + ["placed"], guests, edit book) fails Refusal { .. }
+
+  due = learn_and_convert(names + ["due"], guests, edit book)[3]
+  expect learn_and_convert(["sent", "order"], ["2026-02-27", "A-2"], edit book)[0] == due
+}
+
+test "two customers disagree even if they have the same shift" {
+  var book = Codebook.new(), by_shift = Map<Shift, List<Text>>()
+  for id in 0..729 {
+    book.learn_shift("customer", "{id}")
+    shift = book.shift("customer", "{id}") else panic("it was learned")
+    by_shift.get_or_insert(shift, []).push("{id}")
+  }
+
+  twins = by_shift.values().filter(ids => ids.size > 1)[0]
+  book.declare_owner("address", "customer")
   names: List<Text> = ["address", "id", "customer", "placed"]
-  _ = learn_and_convert(names, ["1 Mill Lane", "A-1", "77", "2026-02-27"], edit book)
-  placed = learn_and_convert(names, ["1 Mill Lane", "A-2", "", "2026-02-27"], edit book)[3]
-  expect learn_and_convert(["sent", "order"], ["2026-02-27", "A-2"], edit book)[0] == placed
+  _ = learn_and_convert(names, ["1 Mill Lane", "", twins[0], ""], edit book)
+  _ = learn_and_convert(names, ["", "A-1", twins[1], ""], edit book)
+  row: List<Text> = ["1 Mill Lane", "A-1", "", "2026-02-27"]
+  expect learn_and_convert(names, row, edit book) fails Refusal { .. }
 }
 
 test "a placeholder is no clue to whose a date is" {
