@@ -5,7 +5,7 @@ import printf
 import ./codebook { Codebook }
 import ./dates { ShiftUnit }
 import ./delivery { Dock, SetName }
-import ./ledger { Progress, Source }
+import ./ledger { Progress, Source, current_revision }
 import ./manifest { Entry, Manifest }
 import ./owners { NewOwners }
 import ./places { Places }
@@ -80,16 +80,26 @@ pub fn convert(
   if dock.has_name(set) { return confirm_delivery(set, earlier, unit, dock, safe) }
 
   var saved = safe.load()
-  if earlier?.run != saved.book.run or not saved.book.unit.satisfies(unit) {
+  can_resume = earlier?.run == saved.book.run
+    and earlier?.revision == current_revision
+    and saved.book.unit.satisfies(unit)
+  if not can_resume {
     dock.discard(saved.book.run)
     saved = learn_and_save(export, saved, safe, new_owners, unit)
   }
 
-  // A resumed run skips the learning, and may have been begun by a version that had no marks.
+  // A resumed run skips the learning, so its plan hasn't been checked yet.
   export.plan.check_independence(saved.book.owners)
 
   run = saved.book.run
-  begun = Progress { source, run, unit: saved.book.unit, stage: :writing }
+  begun = Progress {
+    source,
+    run,
+    unit: saved.book.unit,
+    revision: current_revision,
+    stage: :writing,
+  }
+
   safe.record(set, begun)
   stage_all(export, saved, dock)
   output = dock.seal(run, export.files)

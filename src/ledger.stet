@@ -8,7 +8,17 @@ pub data Ledger { sets: Map<Text, Progress> = Map() }
 
 pub Ledger is Bytes { is_saved = true }
 
-pub data Progress { source: Source, run: RunId, unit: ShiftUnit = :day, stage: Stage }
+// A resumed run doesn't read its export again before it writes. So raise this whenever that reading
+// would now save more, or refuse more, and runs that were begun before then will start over.
+pub const current_revision = 1
+
+pub data Progress {
+  source: Source,
+  run: RunId,
+  unit: ShiftUnit = :day,
+  revision: Int = 0,
+  stage: Stage,
+}
 
 // All that a set is made from, apart from the table.
 pub data Source { plan: Digest, files: Manifest }

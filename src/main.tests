@@ -1063,3 +1063,47 @@ test "a date is refused if a customer's order stands beside nobody's invoice" wi
         + "other cells disagree about whose date this is\n"
   })
 }
+
+// An older version saved these, as it took the date below for nobody's. So C-1 has no shift.
+const parted_table: [Str] = [
+  "8800008f4f785206640764a6c86fecb2f202611fa08bf0c3ebe1b57681182664456f72646572821a512473486375",
+  "73746f6d6572604670617263656c821a512473456f726465726243502d32820764b3b91f022765e95acdb5504066",
+  "48637573746f6d657283bd32694b1882834412a71f36af6060e06243432d3143442d306243442d3043432d31456f",
+  "7264657283bd32694b1882834412a71f36af6060e06240406240404670617263656c83bd32694b1882834412a71f",
+  "36af6060e06243502d3243482d316243482d3143502d321f022765e95acdb5506248637573746f6d657260393301",
+  "c0b2c58401efffdfd66f1fda58e121982fc68759fa3d7a75b26a973de39d8dca839c63",
+]
+
+const parted_ledger: [Str] = [
+  "8120ea62436a616e84771217320764b2f2c153e481abeda102df30f9ac45612e63737658203f724497e9b1a4aab5",
+  "ea33cd6299901e9cecb7be461729bee02d231b7ae463a582d970777e5820841acedee15c800f1847f30d618c6cb9",
+  "49587f5cb5a55d1228559d686fbe8e6381abeda102df30f9ac45612e6373765820f6d1e9b641770a5efa95c30d74",
+  "f06c17315ada3b2f6c1f1ff2d4165902e4adb11f022765e95acdb550c0b2c5aec847dd039b0eae33002ce8340568",
+  "2ed7fdce5b0ff0042bcaf51378ea289d3d",
+]
+
+test "a set that an older version got wrong is made by today's rules once it's removed"
+    with scenarios {
+  with_example(() => {
+    write_hex("vault/table", parted_table)
+    write_hex("vault/sets", parted_ledger)
+    write_file(
+      "plan.csv",
+      """
+        file,column,treatment,group,owner
+        *,customer,identifier,customer,
+        *,order,identifier,order,customer
+        *,parcel,identifier,parcel,order
+        *,day,date,,parcel
+        """,
+    )
+    write_file("jan/a.csv", "customer,order,parcel,day\nC-1,,P-2,2026-01-05\n")
+    write_file("feb/a.csv", "customer,order,parcel,day\nC-1,501,P-1,2026-01-05\n")
+    for set in ["jan", "feb"] {
+      expect run_command(converting(set, set))
+        == CommandResult { stdout: "converted a.csv\ndelivered {set}\n" }
+    }
+
+    expect delivered_column("jan/a.csv", 3) == delivered_column("feb/a.csv", 3)
+  })
+}
