@@ -1107,3 +1107,33 @@ test "a set that an older version got wrong is made by today's rules once it's r
     expect delivered_column("jan/a.csv", 3) == delivered_column("feb/a.csv", 3)
   })
 }
+
+// Converts these ids, and counts the different numbers that their stand-ins load as.
+fn count_delivered_numbers(ids: [Text]) -> Int {
+  write_file("plan.csv", parcel_plan)
+  write_file("jan/tills.csv", "total, id\n" + ids.map(id => "5,{id}\n").join(""))
+  expect run_command(converting("jan", "jan"))
+    == CommandResult { stdout: "converted tills.csv\ndelivered jan\n" }
+  given = delivered_column("jan/tills.csv", 1)
+  Set.of(given.filter_map(id => id.replace(",", "").trim().to_int())).size
+}
+
+test "ids after a space are as many numbers, each after a space" with scenarios {
+  with_example(() => {
+    expect count_delivered_numbers(List.filled_by(99, at => " {at + 1}")) == 99
+    expect delivered_column("jan/tills.csv", 1).all(id => id.starts_with(" "))
+  })
+}
+
+test "right-aligned ids are as many numbers" with scenarios {
+  with_example(() => {
+    expect count_delivered_numbers(List.filled_by(999, at => "{at + 1}".pad_start(3))) == 999
+  })
+}
+
+test "ids with thousands separators are as many numbers" with scenarios {
+  with_example(() => {
+    ids = List.filled_by(5000, at => "\"{(at + 1).with_commas()}\"")
+    expect count_delivered_numbers(ids) == 5000
+  })
+}
