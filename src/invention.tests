@@ -113,3 +113,46 @@ test "there's no stand-in if a pattern leaves only the check digits" {
   expect pairs.declare(Declarations { ..with_format(format), check })
   expect invent(value, :identifier, pairs) is none
 }
+
+// A way to write whole numbers, which gives each just one spelling.
+data Notation { plus: Text, separator: Text, space: Char, padding: Padding }
+type Padding = bare | before | after | both | right_aligned | left_aligned
+
+fn Notation.write(self, number: Int) -> Text {
+  sign: Text = if number < 0 { "-" } else if number > 0 { @plus } else { "" }
+  text = sign + number.abs().with_commas().replace(",", @separator)
+  match @padding {
+    :bare => text
+    :before => "{@space}{text}"
+    :after => "{text}{@space}"
+    :both => "{@space}{text}{@space}"
+    :right_aligned => "{@space}".repeat(16 - text.char_count()) + text
+    :left_aligned => text + "{@space}".repeat(16 - text.char_count())
+  }
+}
+
+fn number_in(text: Str) -> Int {
+  text.bytes.filter(byte => byte.is_digit() or byte == '-').to_int() else panic("that's a number")
+}
+
+// So stand-ins that differ are different numbers.
+test "a whole number's stand-in is a number that's written the same way" (
+  drawn: i32,
+  padding: Padding,
+  style: Style,
+) {
+  for plus in ["", "+"] {
+    for separator in ["", ",", ".", " ", "'", "’", "\u{a0}", "\u{202f}"] {
+      for space in " \t\u{a0}".chars {
+        notation = Notation { plus, separator, space, padding }
+        for number in [Int(drawn), 7, -7, 42, 1234, -1_234_567] {
+          value = notation.write(number)
+          lowest = Shape.of(value, style).nth(0)
+          for given in [substitute_all([value], style).stand_ins[value], lowest] {
+            expect given == notation.write(number_in(given))
+          }
+        }
+      }
+    }
+  }
+}
