@@ -5,7 +5,7 @@ None.
 
 ## Rules that must always hold
 1. **The files still join.** Within a group, equal values get the same stand-in: in every file, in every month, and after any crash.
-2. **Two people never become one.** Within a group, different values never share a stand-in. Different whole numbers, written without needless zeros or signs, get new stand-ins that are different numbers.
+2. **Two people never become one.** Within a group, different values never share a stand-in. Different whole numbers, written the same way without needless zeros or signs, get new stand-ins that are different numbers.
 3. **Nothing real gets through.** A replaced value has the shape of the real one but isn't it, unless it's a placeholder or has nothing to replace. A column with no declared treatment stops the run.
 4. **A customer's dates all move, and stay the same distance apart.** A date is never nobody's while one of its owners in its row leads to a customer.
 5. **No output uses a substitution that a crash could lose.**
@@ -23,7 +23,8 @@ None.
 - An export may lack files of the plan, so a file that was never uploaded, or arrives during the run, isn't noticed. A stalled upload may go unnoticed too, if the file is another user's or on a network disk.
 - Values are compared exactly, so `Ann`, `ANN` and `Ann ` are three values, and `NULL` in a replaced column is a value like any other, unless it's a placeholder of the group.
 - A value with nothing to replace, such as an empty cell or `-`, stays as it is.
-- A value that starts with two digits, or with `-` or `+` and then two, neither gains nor loses a leading zero.
+- A value that starts with two digits, or with `-` or `+` and then two, neither gains nor loses a leading zero. Nor does a whole number with a comma, point, space or apostrophe (`'` or `’`) between its groups of three digits, so `0.125` keeps its zero too.
+- The rules on zeros and signs ignore spaces around a value. For them, tabs and no-break, thin and wide spaces count as spaces.
 - A value that's just a sign and a digit gets a digit from 1 to 9, even if it's `-0` or `+0`. If that, or an older vault, leaves a value no stand-in, the run is refused. With `-0` and just eight others that depends on the draw, so another try may pass.
 - Saved stand-ins stay, even the `-04` that an older version may have given to `-12`. No new value then gets `-4`, so new ids -1 to -9 are one stand-in short, and are refused.
 - The rules on zeros look at the whole value, and not at what a `*` covers. So under `C-*`, `C-1001` may become `C-0942`.

@@ -81,6 +81,10 @@ Placeholders and patterns on any column hold for its whole group. If one column 
 - If no stand-in can obey every rule, the run is refused. With `luhn` and `1*`, the only valid number like 18 is 18.
 - **Declare them before the first set.** The vault remembers them, and refuses a plan that has the group but drops one. One can be added later only if the group's saved stand-ins all obey it, and no new placeholder is a saved value. Otherwise it takes a new vault, whose sets won't join the earlier ones.
 
+### Ids that load as numbers
+
+Different whole numbers get stand-ins that are different numbers, if they're written the same way without needless zeros or signs. They may have spaces around them, and a comma, point, space or apostrophe between their groups of three digits. **Ids that are written in different ways may still clash,** as `1,234` and `5678` may. **So may stand-ins that an older version saved,** such as `0,007` for `3,064`, since those stay.
+
 ### What gets through
 
 This doesn't make the data anonymous. **Fixed parts, countries and placeholders are real text that gets through.** File names, headers, row order, shapes, intervals, kept columns and whether a number is valid all remain too, and may be enough to recognize someone. With `--keep-weekdays`, each date's weekday remains as well.
@@ -93,7 +97,7 @@ Every rule relies on some reading and writing that's only tested: reading the pl
 
 **1 and 2. The files join, and two people never become one.**
 - Proved: the table that a run saves has every stand-in and shift of the one that it loaded, unchanged, and the vault's list of sets is never saved over it. In a table, and in any that grows from it, two values of a group have the same stand-in exactly if they're equal.
-- Proved: a whole number that's written without needless zeros or signs gets a new stand-in that's written so too. So two such stand-ins that differ are different numbers.
+- Proved: a whole number that's written without needless zeros or signs gets a new stand-in that's written so too, with the same spaces around it and the same thousands separators. So two such stand-ins that differ in their digits are different numbers. For tabs, and spaces and apostrophes outside ASCII, that's only tested.
 - Only tested: that a new stand-in avoids a number that an older version saved as `-04` or `-0`, that a saved table reads back, that `init` never replaces one, and that two runs can't use a vault at once.
 
 **3. Nothing real gets through.**
@@ -124,7 +128,7 @@ Every rule relies on some reading and writing that's only tested: reading the pl
 - Only tested: that a run that's refused for its plan or its cells leaves the table as it was, and delivers nothing.
 
 **10 and 11. Stand-ins pass the client's checks, and declarations only grow.**
-- Proved, since each pair is checked before it's saved: a stand-in is a placeholder, falls under a pattern, or is valid exactly if its value is, in that table and any that grows from it. That's as this program judges them. Whether a pattern matches, the Luhn and IBAN arithmetic, and keeping the country are only tested, against separate versions in src/client.tests and test/checks.py.
+- Proved, since each pair is checked before it's saved: a stand-in is a placeholder, falls under a pattern, or is valid exactly if its value is, in that table and any that grows from it. That's as this program judges them. But for patterns, a saved pair may instead be judged as by older versions, for which a `*` could cover just the zero of ` 07` or `0,007`. Whether a pattern matches, the Luhn and IBAN arithmetic, and keeping the country are only tested, against separate versions in src/client.tests and test/checks.py.
 - Proved: a value that matches any pattern falls under its best match. Which of two matches is better is only tested.
 - Proved: a placeholder is copied. For owners and dates, it counts as an empty cell.
 - Proved: the table that a run saves has the plan's declarations for each of its groups, and every earlier one. A group's declarations are accepted exactly if they drop none, and every saved pair obeys them. No saved value becomes a placeholder.

@@ -42,6 +42,7 @@ const values: [Str] = [
   "1008",
   "1009",
   "0018",
+  " 08",
   "-1008",
   "A8",
   "DE89",
@@ -52,7 +53,7 @@ const values: [Str] = [
 // Those with a * are patterns, and the others are placeholders.
 const declarations: [Str] = ["NULL", "0", "3", "-", "C-*", "C*", "1*", "*8", "1*8", "*89", "DE8*"]
 
-type Value = Int where 0 <= it < 16
+type Value = Int where 0 <= it < 17
 type Values = List<Value> where it.size <= 8
 type Declaration = Int where 0 <= it < 11
 type Additions = List<Declaration> where it.size <= 4
@@ -94,7 +95,10 @@ fn Model.pattern_of(self, value: Str) -> Text? {
     replaced = "  " + value.last_bytes(value.size - 2)
   }
 
-  if value.bytes is ['0', '0'..='9', ..] { replaced = " " + value.last_bytes(value.size - 1) }
+  number = value.trim_start()
+  if number.bytes is ['0', '0'..='9', ..] {
+    replaced = number.last_bytes(number.size - 1).pad_start(value.size)
+  }
 
   matching = @declared.filter(item => {
     (start, some(end)) = item.cut('*') else return false

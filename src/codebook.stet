@@ -179,7 +179,7 @@ pub fn Codebook.learn_value(edit self, group: Str, value: Str, style: Style) {
   }
 
   claim if (old self).stand_in(group, value) is none and @stand_in(group, value) is some(given) {
-    shapes.looks_like(given, value, style)
+    shapes.looks_like(given, value, style) and @declared_for(group).allows_new(value, given)
   }
 
   edit pairs = @groups.get_or_insert_by(group, Substitutions.new)
@@ -231,8 +231,13 @@ pub proof fn cells_pass_the_same_checks(
 
   spec declared = later.declared_for(group)
   claim declared.placeholders.has(given) == declared.placeholders.has(real)
-  claim declared.find_pattern(given) == declared.find_pattern(real)
   claim if declared.check is some(check) { check.passes(given) == check.passes(real) }
+
+  // An older version may have saved a stand-in that gained or lost a leading zero.
+  claim declared.find_pattern(given) == declared.find_pattern(real)
+    or declared.find_older_pattern(given) == declared.find_older_pattern(real)
+
+  prove given == real or declared.allows(real, given)
 }
 
 pub proof fn no_declaration_is_dropped(earlier: Codebook, later: Codebook, group: Text) {

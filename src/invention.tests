@@ -101,6 +101,11 @@ test "an IBAN keeps its country and its validity, whatever a pattern fixes" {
   expect given.starts_with("GB") and Check.iban.passes(given) == is_valid
 }
 
+test "a star that covers only a leading zero doesn't match" {
+  (value, format) = each((" 07", "*7"), ("\u{a0}07", "*7"), ("0,007", "*,007"))
+  _ = substitute_all([value], :identifier, with_format(format))
+}
+
 test "a star that covers only an IBAN's country doesn't match" {
   declared = Declarations { ..with_format("*89"), check: :iban }
   expect substitute_all(["DE89"], :identifier, declared).stand_ins["DE89"].starts_with("DE")
@@ -119,7 +124,7 @@ data Notation { plus: Text, separator: Text, space: Char, padding: Padding }
 type Padding = bare | before | after | both | right_aligned | left_aligned
 
 fn Notation.write(self, number: Int) -> Text {
-  sign: Text = if number < 0 { "-" } else if number > 0 { @plus } else { "" }
+  sign: Text = if number < 0 { "-" } else { @plus }
   text = sign + number.abs().with_commas().replace(",", @separator)
   match @padding {
     :bare => text

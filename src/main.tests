@@ -1137,3 +1137,22 @@ test "ids with thousands separators are as many numbers" with scenarios {
     expect count_delivered_numbers(ids) == 5000
   })
 }
+
+// An older version saved this under the pattern *7, when it replaced a zero that follows a space.
+const padded_table: [Str] = [
+  "8800008f4f785206640764a6c86fecb2f202611f06ed2ea46c62544581182660624474696c6c83bd32694b188283",
+  "4412a71f36af60a102241ff461413740e06643203037432033374320313743203737432033314320303966432033",
+  "3743203037432037374320313743203039432033311f48d1e8cd6ee5792160e0c0b2c5a65fd32a0e5483ca0869d5",
+  "9627c3823113c9a84d3a33640622c7ad2b79370ec7",
+]
+
+test "an older vault keeps stand-ins that gained or lost a zero after a space" with scenarios {
+  with_example(() => {
+    write_hex("vault/table", padded_table)
+    format = each("*7", "C-*|*7")
+    write_file("plan.csv", "file,column,treatment,group,format\n*,id,identifier,till,{format}\n")
+    write_file("jan/a.csv", "id\n 07\n 17\n 31\n")
+    expect run_command(converting("jan", "jan")).exit_code == 0
+    expect read_file("delivery/jan/a.csv") == "id\n 37\n 77\n 09\n"
+  })
+}

@@ -28,6 +28,27 @@ test "a number neither gains nor loses a zero after its sign" {
   expect shape.nth(0) == "{sign}{first}" and shape.count() == count
 }
 
+test "the rules on zeros and signs ignore spaces around a value" {
+  (before, after) = (each("", " ", "\t ", "\u{a0}"), each("", "  ", "\u{3000}"))
+  value = each("0", "7", "42", "04", "-7", "+0", "-04", "42a", "1,234", "-0.125", "7.5", "-")
+  shape = Shape.of("{before}{value}{after}", :identifier)
+  expect shape.nth(0) == "{before}{lowest(value)}{after}"
+  expect shape.count() == Shape.of(value, :identifier).count()
+}
+
+test "only groups of three digits make a digit the start of a longer number" {
+  (value, first, count) = each(
+    ("7,234", "1,000", 9000),
+    ("0'234", "0'000", 1000),
+    ("-7 234 567", "-1 000 000", 9_000_000),
+    ("7.23", "0.00", 1000),
+    ("7.2345", "0.0000", 100_000),
+    ("7,234.5", "0,000.0", 100_000),
+    ("7-234", "0-000", 10_000),
+  )
+  expect lowest(value) == first and Shape.of(value, :identifier).count() == count
+}
+
 test "a value with nothing to replace is alone in its shape" {
   expect Shape.of(each("", "-", " ?"), each(Style.all)).count() == 1
 }
@@ -61,10 +82,10 @@ test "the characters that count as replaced are those that a shape varies" (
   rest: Text,
   style: Style,
 ) {
-  value = each("", "0", "07", "-0", "+07", "-17") + rest
+  value = each("", "0", "07", "-0", "+07", "-17", " 07", "\u{a0}-07", " -0", "0,007") + rest
+  kept = value.first_bytes(kept_zero_size(value)).char_count()
   shape = Shape.of(value, style)
   for at, character in value.char_list() {
-    expect (shape.alphabets[at].size() > 1)
-      == (at >= kept_zero_size(value) and is_replaced(character))
+    expect (shape.alphabets[at].size() > 1) == (at >= kept and is_replaced(character))
   }
 }
