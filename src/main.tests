@@ -1156,3 +1156,44 @@ test "an older vault keeps stand-ins that gained or lost a zero after a space" w
     expect read_file("delivery/jan/a.csv") == "id\n 37\n 77\n 09\n"
   })
 }
+
+test "a plan that drops an owner can't hide a change of hands" with scenarios {
+  with_example(() => {
+    deliver_parcels()
+    write_file(
+      "plan.csv",
+      """
+        file,column,treatment,group,owner,format,placeholders
+        orders.csv,id,identifier,purchase,,,
+        orders.csv,customer,identifier,buyer,,,
+        orders.csv,placed,date,,customer,,
+        shipments.csv,order,identifier,purchase,,,
+        shipments.csv,arrived,date,,order,,
+        """,
+    )
+    write_file("feb/orders.csv", "id,customer,placed\n501,C-2,2026-01-05\n")
+    write_file("feb/shipments.csv", "order,arrived\n501,2026-01-08\n")
+    expect refusal_of(converting("feb", "feb") + each("", " --accept-new-owners"))
+      == "standin: an earlier plan said that the group buyer owns the group purchase. "
+        + "This one has both under orders.csv, so it has to give that owner too\n"
+  })
+}
+
+test "a plan for shipments alone needn't give the orders' owner" with scenarios {
+  with_example(() => {
+    deliver_parcels()
+    write_file(
+      "plan.csv",
+      """
+        file,column,treatment,group,owner,format,
+        shipments.csv,order,identifier,purchase,,,
+        shipments.csv,arrived,date,,order,,
+        """,
+    )
+    write_file("ships/shipments.csv", "order,arrived\n501,2026-01-08\n")
+    expect run_command(converting("ships", "ships"))
+      == CommandResult { stdout: "converted shipments.csv\ndelivered ships\n" }
+    expect example.day_of(delivered_column("ships/shipments.csv", 1)[0])
+      == example.day_of(delivered_column("jan/orders.csv", 2)[0]) + 3
+  })
+}
