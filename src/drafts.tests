@@ -12,27 +12,47 @@ table real_owner(group: Group) -> Group? {
   else    => none
 }
 
-// What one plan says: the groups whose owner it leaves out, that it marks, and that have no date.
-pub data Draft { forgotten: Groups, marked: Groups, undated: Groups }
+// What one plan says: the groups whose owner it leaves out, that it marks, that have no date, and
+// whose columns are in a file of their own.
+pub data Draft { forgotten: Groups, marked: Groups, undated: Groups, apart: Groups = [] }
 type Groups = List<Group> where it.size <= 4
 pub type Drafts = List<Draft> where it.size <= 3
 
-// The export has one row, with a value of each group and the same day for each of them.
+fn Draft.file_of(self, group: Group) -> Text {
+  if @apart.has(group) { "{group}.csv" } else { "row.csv" }
+}
+
+fn Draft.is_beside_owner(self, group: Group) -> Bool {
+  real_owner(group) is some(owner) and @file_of(owner) == @file_of(group)
+}
+
+fn Draft.gives_owner(self, group: Group) -> Bool {
+  @is_beside_owner(group) and not @forgotten.has(group)
+}
+
+fn Draft.groups_beside(self, group: Group) -> List<Group> {
+  Group.all.filter(other => @file_of(other) == @file_of(group))
+}
+
+// Each file has one row, with a value of each of its groups and the same day for each of them.
 pub fn Draft.write(self, folder: Str) {
   var plan = "file,column,treatment,group,owner\n"
   for group in Group.all {
     // This file is never in the export.
     if @marked.has(group) { plan.add("marks.csv,{group},name,{group},{group}\n") }
 
-    owner = if @forgotten.has(group) { "" } else { real_owner(group)?.name else "" }
-    plan.add("row.csv,{group},identifier,{group},{owner}\n")
+    file = @file_of(group)
+    owner = if @gives_owner(group) { real_owner(group)?.name else "" } else { "" }
+    plan.add("{file},{group},identifier,{group},{owner}\n")
     treatment = if @undated.has(group) { "blank,," } else { "date,,{group}" }
-    plan.add("row.csv,day of {group},{treatment}\n")
+    plan.add("{file},day of {group},{treatment}\n")
+
+    columns = @groups_beside(group)
+    header = columns.map(column => "{column},day of {column}").join(",")
+    write_file("{folder}/{file}", "{header}\n{columns.map(_ => "17,2026-01-05").join(",")}\n")
   }
 
   write_file("plan.csv", plan)
-  header = Group.all.map(group => "{group},day of {group}").join(",")
-  write_file("{folder}/row.csv", "{header}\n{Group.all.map(_ => "17,2026-01-05").join(",")}\n")
 }
 
 // What the accepted plans have said, and the day that each group without an owner has come out as.
@@ -48,8 +68,9 @@ fn top_of(group: Group, owned: [Group]) -> Group {
 
 // Returns whether the plan has to be accepted, or else refused and forgotten.
 pub fn Model.learn(edit self, draft: Draft) -> Bool {
-  given =
-    Group.all.filter(group => real_owner(group) is not none and not draft.forgotten.has(group))
+  given = Group.all.filter(group => draft.gives_owner(group))
+  if @owned.any(group => draft.is_beside_owner(group) and not given.has(group)) { return false }
+
   owned: List<Group> = @owned + given
   if given.any(group => @shifted.has(group)) { return false }
   if draft.marked.any(group => owned.has(group)) { return false }
@@ -63,10 +84,12 @@ pub fn Model.learn(edit self, draft: Draft) -> Bool {
 }
 
 pub fn Model.check_delivered(edit self, draft: Draft, set: Str) {
-  row = csv.rows(read_file("delivery/{set}/row.csv") else panic("the file is missing"), ',')[1]
-  for at, group in Group.all {
+  for group in Group.all {
     if draft.undated.has(group) { continue }
-    day = row[2 * at + 1]
+    file = read_file("delivery/{set}/{draft.file_of(group)}") else panic("the file is missing")
+    var reader = csv.named_reader(file, ',')
+    expect reader.next()
+    day = reader.get("day of {group}") else panic("the column is missing")
     expect day != "2026-01-05" and @days.get_or_insert(top_of(group, @owned), day) == day
   }
 }

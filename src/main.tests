@@ -305,9 +305,10 @@ test "dates move apart only where a plan says so, whatever it forgets" (plans: d
 
 test "the vault remembers owners from plan to plan, but not marks" with scenarios {
   second = drafts.Draft {
-    forgotten: each([], [:order]),
+    forgotten: each([], [:order], [:parcel]),
     marked: each([], [:staff], [:staff, :customer], [:staff, :customer, :order]),
     undated: each([], [:staff]),
+    apart: each([], [:customer], [:order]),
   }
 
   expect_plans_as_modeled([
