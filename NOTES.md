@@ -50,7 +50,8 @@ None.
 - A date whose order has no owner in any export so far stops the run, even if a cell further up its row names a customer.
 - An export that's refused for its plan or its cells adds nothing to the table. So if two exports each need an order from the other, convert them as one, or their orders first.
 - The vault remembers which group owns which, and a later plan can't change that, or give an owner to a group whose values have already been taken for customers, even if they had no dates.
-- Marks are asked of the whole plan, even for files that the export lacks, and of a resumed run, even one that an older version began. A set that's `already delivered` needs none.
+- A remembered owner is asked of a plan only for the group that it owns directly, and only if their `file` is the same text, so `*` and `orders.csv` are two.
+- Marks and remembered owners are asked of the whole plan, even for files that the export lacks, and of a resumed run, even one that an older version began. A set that's `already delivered` needs none.
 - Anything in the export folder that isn't a regular file, is known to be still being written, or has no header stops the run. So does a column with two treatments.
 - A plan may leave out headings that it doesn't need, or have others for remarks, but not both.
 - Spaces around a column's name are ignored. Two columns that then both have an owner's name stop the run.

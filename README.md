@@ -61,6 +61,8 @@ Each date in the plan is followed through its owners, including those that the v
 
 A mark changes no stand-in or shift, so an existing vault carries on once its plan is marked. A group that has an owner, in the plan or the vault, can't be marked. **If all the dates reach one group, a forgotten owner can't be noticed,** as when only orders have dates.
 
+**Once a plan has given an owner, later plans have to as well.** If the vault remembers that one group owns another, a plan that has columns of both under one `file`, and gives that owner nowhere, is refused, even with `--accept-new-owners`. A plan for shipments alone, with no customer column, needn't give it. Give it in every file that has both, since only a column with an `owner` is compared with the vault.
+
 ### Empty owner cells
 
 If a date's `owner` cell is empty, or leads to nobody, the date follows the row's cell for that column's owner, and so on upwards, until one leads to a customer. So in the row `C-1,,P-2`, the dates of a parcel that has no order yet move with C-1's. That covers just that row: **a row that names only P-2 is still nobody's.** Dates that are nobody's all share one shift.
@@ -124,7 +126,8 @@ Every rule relies on some reading and writing that's only tested: reading the pl
 - Proved: no table is made or read until the limit on core dumps is 0. test/core-dumps.py checks that on the real program. A machine that pipes its dumps to a crash reporter may ignore the limit, and memory may still be swapped to the disk.
 
 **8 and 9. No order changes hands unasked, and a refused run changes nothing.**
-- Proved: without `--accept-new-owners`, the table that a run saves gives each value the owner that it had in the one that it loaded. What an earlier run left as nobody's stays nobody's, unless two runs draw the same random id, which is all but impossible. Only a column with an `owner` is compared, so a plan that leaves that out can hide a change.
+- Proved: without `--accept-new-owners`, the table that a run saves gives each value the owner that it had in the one that it loaded. What an earlier run left as nobody's stays nobody's, unless two runs draw the same random id, which is all but impossible.
+- Proved: no table is saved for a plan that has a group and its remembered owner under one `file`, and gives that owner nowhere. Only a column with an `owner` is compared, so a plan that gives it in just one file can still hide a change in another.
 - Only tested: that a run that's refused for its plan or its cells leaves the table as it was, and delivers nothing.
 
 **10 and 11. Stand-ins pass the client's checks, and declarations only grow.**

@@ -135,6 +135,7 @@ fn learn_and_save(
 ) -> SavedCodebook {
   claim before Vault.save(_, grown) { grown.extends(loaded.book) }
   claim before Vault.save(_, grown) { new_owners is :accept or grown.keeps_owners(loaded.book) }
+  claim before Vault.save { export.plan.drops_no_owner(loaded.book.owners) }
   claim Vault.save.calls.size <= 1
   claim if succeeds { result.book.unit == unit }
 
@@ -145,6 +146,7 @@ fn learn_and_save(
   // The whole export is one run, so two of its files can't disagree about an owner.
   claim before Sheet.learn { Codebook.begin_run.calls.size == 1 }
 
+  export.plan.check_remembered_owners(loaded.book.owners)
   var book = loaded.into_unsaved()
   book.begin_run(unit)
   for group, declared in export.plan.groups { book.declare(group, declared) }

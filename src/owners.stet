@@ -21,6 +21,12 @@ pub fn Owners.is_owned(self, group: Str) -> Bool { @by_group.has(group) }
 
 pub spec fn Owners.group_above(self, group: Str) -> Text? { (try @by_group.get(group)).owner_group }
 
+pub fn Owners.owner_group(self, group: Str) -> Str? {
+  claim result == @group_above(group)
+
+  (try @by_group.get(group)).owner_group
+}
+
 pub spec fn Owners.owner_of(self, group: Str, value: Str) -> Text? {
   (try (try @by_group.get(group)).links.get(value)).owner
 }

@@ -171,6 +171,45 @@ fn Row.find_owner(self, rows: [Row]) -> Owner? {
   Owner { column, group }
 }
 
+// Only a column with an owner is compared with the vault, so a plan that dropped one could hide a
+// change of hands.
+pub fn Plan.check_remembered_owners(self, known: Owners) {
+  claim succeeds == @drops_no_owner(known)
+
+  for rule in @rules {
+    :replace(group, _, _) = rule.treatment else continue
+    above = known.owner_group(group) else continue
+    if not @gives_owner(group, above) and @has_column_of(above, rule.file) {
+      fail Refusal(
+        "an earlier plan said that the group {above} owns the group {group}. "
+          + "This one has both under {rule.file}, so it has to give that owner too"
+      )
+    }
+  }
+}
+
+pub spec fn Plan.drops_no_owner(self, known: Owners) -> Bool {
+  every rule in @rules {
+    if rule.treatment is :replace(group, _, _) and known.owner_group(group) is some(above) {
+      @gives_owner(group, above) or not @has_column_of(above, rule.file)
+    }
+  }
+}
+
+fn Plan.gives_owner(self, group: Str, owner_group: Str) -> Bool {
+  @rules.any(
+    rule => rule.treatment is :replace(owned, _, some(owner))
+      and owned == group
+      and owner.group == owner_group
+  )
+}
+
+fn Plan.has_column_of(self, group: Str, file: Str) -> Bool {
+  @rules.any(
+    rule => rule.file == file and rule.treatment is :replace(found, _, _) and found == group
+  )
+}
+
 // Dates that lead to different groups move apart. That suits staff and customers, but it's also how
 // a forgotten owner looks, so the plan has to say that it's meant. `known` has to hold this plan's
 // owners, as well as those of earlier plans.
