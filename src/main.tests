@@ -1198,3 +1198,25 @@ test "a plan for shipments alone needn't give the orders' owner" with scenarios 
       == example.day_of(delivered_column("jan/orders.csv", 2)[0]) + 3
   })
 }
+
+test "a placeholder's day stops the run, if the plan has it in another format" with scenarios {
+  (format, placeholder, cell) = each(
+    ("MM/DD/YYYY", "1/1/1900", "01/01/1900"),
+    ("", "1/1/1900", "1900-01-01"),
+    ("DD/MM/YYYY", "1900-01-01 00:00:00", "01/01/1900 00:00:00"),
+  )
+  with_example(() => {
+    write_file(
+      "plan.csv",
+      """
+        file,column,treatment,group,owner,format,placeholders
+        customers.csv,id,identifier,buyer,,,
+        customers.csv,born,date,,id,{format},{placeholder}
+        """,
+    )
+    write_file("people/customers.csv", "id,born\nC-1,{cell}\nC-2,02/29/1984\n")
+    expect refusal_of(converting("people", "people"))
+      == "standin: customers.csv, line 2: column born: this is a placeholder's day, written another "
+        + "way. Declare it as it's written\n"
+  })
+}
