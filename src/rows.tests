@@ -206,3 +206,54 @@ test "whatever a row names, its date moves with the customer that a plain model 
     expect (book.shift("customer", id.cell) is not none) == (id == customer)
   }
 }
+
+fn format_names() -> List<Text> {
+  padded: List<Text> = ["YYYY-MM-DD", "DD-MM-YYYY", "MM-DD-YYYY"]
+  dashed: List<Text> = padded + ["YYYY-M-D", "D-M-YYYY", "M-D-YYYY"]
+  ["-", "/", "."].flat_map(separator => dashed.map(name => name.replace("-", separator)))
+    + padded.map(name => name.replace("-", ""))
+}
+
+fn written(date: time.Date, format_name: Str) -> Text {
+  format_name
+    .replace("YYYY", date.year.zero_pad(4))
+    .replace("MM", date.month.zero_pad(2))
+    .replace("DD", date.day.zero_pad(2))
+    .replace("M", "{date.month}")
+    .replace("D", "{date.day}")
+}
+
+type FormatAt = Int where 0 <= it < 21
+
+test "in any two formats, just the days that a placeholder may mean are refused" (
+  number: u16,
+  column_at: FormatAt,
+  has_time: Bool,
+) {
+  date = time.Date.from_day_number(Int(number))
+  swapped = time.Date.of(date.year, date.day, date.month) else date
+  names = format_names()
+  format = DateFormat.named(names[column_at]) else panic("that's a format")
+  for name in names {
+    declared = written(date, name) + if has_time { " 00:00:00" } else { "" }
+    rules = "*,id,name,person,,,\n*,born,date,,id,{format.name()},NULL|{declared}"
+    parsed = Plan.parse("file,column,treatment,group,owner,format,placeholders\n{rules}")
+    layout = Layout.of("a.csv", ["id", "born"], parsed)
+    var book = Codebook.new()
+    for tried in [date, swapped, time.Date.from_day_number(Int(number) + 1)] {
+      is_meant = if format.read(declared) is some(own) {
+        own.date == tried
+      } else {
+        names.any(other => written(tried, other) == written(date, name))
+      }
+
+      cell = written(tried, format.name())
+      if is_meant and cell != declared {
+        expect layout.learn(["", cell], edit book, :refuse) fails Refusal { .. }
+      } else {
+        layout.learn(["", cell], edit book, :refuse)
+        expect (layout.convert(["", cell], book)[1] == cell) == (cell == declared)
+      }
+    }
+  }
+}
