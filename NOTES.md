@@ -37,7 +37,7 @@ None.
 - A stand-in may be someone else's real value, since ids such as 1 to 9999 leave no choice. One that isn't yet known to be real is preferred.
 - Letters outside ASCII stay in their script if it's a common one, and otherwise become accented Latin letters. Emoji and other symbols outside ASCII are replaced too.
 - A group that mixes `hex` with another treatment stops the run if a `hex` cell already has a stand-in that isn't hex, or if very short stand-ins run out.
-- A date cell has to be empty, a declared placeholder, or a date in the years 2 to 9998. So an undeclared 9999-12-31 stops the run. So does a placeholder's day that's written another way than the plan has it, as with a time.
+- A date cell has to be empty, a declared placeholder, or a date in the years 2 to 9998. So an undeclared 9999-12-31 stops the run.
 - Rule 10 covers only replaced columns. A moved date may land on a placeholder that's within a year of it, and then looks like no date.
 - A shift, a customer's or nobody's, is drawn by the first run that has a date that needs it. Older versions drew one for every customer who was named as an owner, and nobody's counts as drawn in any vault where they saved a run.
 - `--keep-weekdays` is refused if a date's saved shift isn't whole weeks. So a client who was converted without it will in practice need a new vault.

@@ -69,6 +69,10 @@ If a date's `owner` cell is empty, or leads to nobody, the date follows the row'
 
 If none leads to a customer, and the `owner` cell is empty, the row's other cells that `owner` ties to it decide. If they disagree, the run is refused. Nobody and a customer disagree, as with C-1's order beside a new invoice, in a row with no customer.
 
+### A date's placeholders
+
+A cell on a placeholder's day stops the run, unless it's exactly one of its column's placeholders. A placeholder that the column's format can't read stands for every day that any of the date formats reads in it, with or without a time. So under `YYYY-MM-DD`, `1/2/1900` stands for both 2 January and 1 February. **Other spellings, such as `1/1/00`, aren't recognized,** so that day is moved and gives the shift away. Check that a spreadsheet hasn't rewritten the plan's.
+
 ### Passing the client's own checks
 
 Placeholders and patterns on any column hold for its whole group. If one column of a group is `luhn` or `iban`, all have to be. The example has all three:

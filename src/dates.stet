@@ -57,16 +57,25 @@ table Order   | year_at: Size | month_at: Size | day_at: Size {
 
 pub type DateFormat { order: Order, separator: Text, is_padded: Bool }
 
-// Finds a format by a name such as YYYY-MM-DD, D.M.YYYY or YYYYMMDD.
-pub fn DateFormat.named(name: Str) -> DateFormat? {
+const formats = all_formats()
+
+fn all_formats() -> List<DateFormat> {
+  var found = List<DateFormat>()
   for order in Order.all {
     for separator in ["-", "/", ".", ""] {
-      format = DateFormat { order, separator, is_padded: separator == "" or name.contains("MM") }
-      if format.name() == name { return format }
+      found.push(DateFormat { order, separator, is_padded: true })
+      if separator != "" {
+        found.push(DateFormat { order, separator, is_padded: false })
+      }
     }
   }
 
-  none
+  found
+}
+
+// Finds a format by a name such as YYYY-MM-DD, D.M.YYYY or YYYYMMDD.
+pub fn DateFormat.named(name: Str) -> DateFormat? {
+  formats.first_where(format => format.name() == name)
 }
 
 pub fn DateFormat.name(self) -> Text {
@@ -105,9 +114,17 @@ pub fn DateFormat.read(self, cell: Str) -> DatedCell? {
   DatedCell { date: try MovableDate.of(date), time_of_day: rest }
 }
 
-// A plan may give a day in this format, or as YYYY-MM-DD.
-pub fn DateFormat.day_meant_by(self, text: Str) -> Date? {
-  if @read(text) is some(dated) { dated.date } else { Date.parse(text) }
+// The cells that stand for "no date" in a column, and the days that they may mean.
+pub data Placeholders { cells: List<Text>, days: List<Date> }
+
+pub fn Placeholders.of(cells: [Text], format: DateFormat) -> Placeholders {
+  Placeholders { cells, days: cells.flat_map(cell => format.days_meant_by(cell)) }
+}
+
+// A spreadsheet may have rewritten a plan's day in another format, and there's no telling which.
+fn DateFormat.days_meant_by(self, text: Str) -> List<Date> {
+  if @read(text) is some(dated) { return [dated.date] }
+  formats.filter_map(format => format.read(text)?.date)
 }
 
 pub fn DateFormat.write_moved(self, cell: DatedCell, shift: Shift) -> Text {

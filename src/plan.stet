@@ -3,7 +3,7 @@ import csv
 import glob
 import sha256
 import ./check_digits { Check }
-import ./dates { DateFormat }
+import ./dates { DateFormat, Placeholders }
 import ./declarations { Declarations }
 import ./manifest { Digest }
 import ./owners { Owners }
@@ -15,7 +15,7 @@ pub type Treatment =
   | keep
   | blank
   | replace(group: Text, style: Style, owner: Owner?)
-  | shift(format: DateFormat, placeholders: List<Text>, owner: Owner)
+  | shift(format: DateFormat, placeholders: Placeholders, owner: Owner)
 
 // The column of the same row that says whose value or date this is, and that column's group.
 pub data Owner { column: Text, group: Text }
@@ -131,7 +131,7 @@ fn Row.style(self) -> Style? {
 fn Row.parse_date(self, take owner: Owner) -> Treatment {
   format = DateFormat.named(@format else "YYYY-MM-DD")
     else fail Refusal("the format has to be like YYYY-MM-DD, DD.MM.YYYY, M/D/YYYY or YYYYMMDD")
-  :shift(format, items_of(@placeholders), owner)
+  :shift(format, Placeholders.of(items_of(@placeholders), format), owner)
 }
 
 // Splits a cell such as `NULL | n/a`.

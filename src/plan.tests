@@ -20,7 +20,10 @@ test "treatments follow the header's order, in any file that the pattern matches
   format = DateFormat.named("M/D/YYYY") else panic("that's a format")
   expect plan.treatments("orders-02.csv", ["notes", "sent", "id"]) == [
     :blank,
-    :shift(format, ["NULL", "1/1/1900"], Owner { column: "id", group: "order" }),
+    :shift(format, Placeholders.of(["NULL", "1/1/1900"], format), Owner {
+      column: "id",
+      group: "order",
+    }),
     :replace("order", :hex, Owner { column: "customer", group: "customer" }),
   ]
 }

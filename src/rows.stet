@@ -1,7 +1,7 @@
 // Applies the plan to a row. Learning from a row adds to the table, and converting one only reads
 // it, so the table can be saved in between.
 import ./codebook { Codebook }
-import ./dates { DateFormat, DatedCell, Shift }
+import ./dates { DateFormat, DatedCell, Placeholders, Shift }
 import ./owners { Customer, NewOwners }
 import ./plan { Owner, Plan, Treatment }
 import ./refusal { Refusal }
@@ -232,14 +232,14 @@ fn Column.learn(self, cell: Str, row: [Text], edit book: Codebook, new_owners: N
 }
 
 // Returns none for a cell that stands for "no date".
-fn read_date(cell: Str, format: DateFormat, placeholders: [Text]) -> DatedCell? {
-  if cell.is_empty() or placeholders.has(cell) { return none }
+fn read_date(cell: Str, format: DateFormat, placeholders: Placeholders) -> DatedCell? {
+  if cell.is_empty() or placeholders.cells.has(cell) { return none }
   dated = format.read(cell) else fail Refusal(
     "expected a date as {format.name()} in the years 2 to 9998, or a declared placeholder"
   )
 
   // Moving it might give the shift away, and leaving it might show a real date.
-  if placeholders.any(placeholder => format.day_meant_by(placeholder) == dated.date) {
+  if placeholders.days.has(dated.date) {
     fail Refusal("this is a placeholder's day, written another way. Declare it as it's written")
   }
 
@@ -297,7 +297,7 @@ spec fn Column.is_converted(self, cell: Str, output: Str, row: [Text], book: Cod
     :keep => output == cell
     :blank => output == ""
     :replace(group, _, _) => book.stand_in(group, cell) == output
-    :shift(format, placeholders, _) => if cell.is_empty() or placeholders.has(cell) {
+    :shift(format, placeholders, _) => if cell.is_empty() or placeholders.cells.has(cell) {
       output == cell
     } else {
       format.read(cell) is some(dated)

@@ -67,14 +67,15 @@ test "a placeholder's day is never moved, however either is written" (number: u1
   declared = each(short, padded, "{padded} 00:00", "{date}")
   cell = each(short, padded) + each("", " 00:00", "T00:00:00.000Z", " 12:00 AM")
   format = DateFormat.named("M/D/YYYY") else panic("that's a format")
+  placeholders = Placeholders.of(["NULL", declared], format)
 
   if cell == declared {
-    expect read_date(cell, format, ["NULL", declared]) is none
+    expect read_date(cell, format, placeholders) is none
   } else {
-    expect read_date(cell, format, ["NULL", declared]) fails Refusal { .. }
+    expect read_date(cell, format, placeholders) fails Refusal { .. }
   }
 
-  expect read_date("12/31/1969", format, ["NULL", declared]) is not none
+  expect read_date("12/31/1969", format, placeholders) is not none
 }
 
 test "a date with no customer still moves" {
