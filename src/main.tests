@@ -1220,3 +1220,24 @@ test "a placeholder's day stops the run, if the plan has it in another format" w
         + "way. Declare it as it's written\n"
   })
 }
+
+test "placeholders aren't ignored if their heading is empty or ends in a line break"
+    with scenarios {
+  (heading, mistake) = each(
+    ("", "column 7 has no heading"),
+    ("\"placeholders\n\"", "\"placeholders\\n\" isn't a heading of a plan"),
+  )
+  with_example(() => {
+    write_file(
+      "plan.csv",
+      """
+        file,column,treatment,group,owner,format,{heading}
+        customers.csv,id,identifier,buyer,,,
+        customers.csv,born,date,,id,MM/DD/YYYY,01/01/1900
+        """,
+    )
+    write_file("people/customers.csv", "id,born\nC-1,01/01/1900\nC-2,02/29/1984\n")
+    expect refusal_of(converting("people", "people"))
+      == "standin: plan.csv: {mistake}. Correct it, or add the missing headings: placeholders\n"
+  })
+}
