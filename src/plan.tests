@@ -2,6 +2,11 @@ fn plan_of(rows: Str) -> Plan {
   Plan.parse("file,column,treatment,group,owner,format,placeholders\n{rows}")
 }
 
+fn refusal_of(text: Str) -> Text {
+  _ = Plan.parse(text) catch e { return e.message }
+  "accepted"
+}
+
 fn mistake_in(row: Str) -> Text {
   _ = plan_of("a.csv,id,identifier,customer,,,\na.csv,city,keep,,,,\n{row}") catch e {
     return e.message.trim_prefix("a.csv, column x: ")
@@ -76,6 +81,54 @@ test "no slip in a heading changes what a plan means" (letter: Ascii) {
     parsed = Plan.parse("{slipped}\n{rows}") catch Refusal(_) { continue }
     expect parsed.rules == plan_of(rows).rules
   }
+}
+
+// Mostly what's hard to see in a spreadsheet's cell.
+table Stray | text: Str {
+  space     | " "
+  tab       | "\t"
+  line_feed | "\n"
+  carriage  | "\r"
+  form_feed | "\u{c}"
+  no_break  | "\u{a0}"
+  letter    | "s"
+}
+
+type Strays = List<Stray> where it.size <= 2
+
+test "whatever befalls a heading, its column is read or the refusal names it" (
+  before: Strays,
+  after: Strays,
+  is_erased: Bool,
+) {
+  rows = "*,c,name,person,,,\n*,o,hex,order,c,,\n*,d,date,,o,YYYYMMDD,NULL"
+  header = "file,column,treatment,group,owner,format,placeholders"
+  for heading in header.split(',') {
+    parts = before.map(stray => stray.text)
+      + [if is_erased { "" } else { heading }]
+      + after.map(stray => stray.text)
+    text = header.replace(heading, "\"{parts.join("")}\"") + "\n{rows}"
+    if is_erased or (before + after).any(stray => stray is not (:space | :tab)) {
+      expect refusal_of(text).ends_with("the missing headings: {heading}")
+    } else {
+      expect Plan.parse(text).rules == plan_of(rows).rules
+    }
+  }
+}
+
+test "every missing heading is named" {
+  expect refusal_of(",,treatment,group,owner,format\na.csv,city,keep,,,")
+    == "column 1 has no heading. Correct it, or add the missing headings: file, column, placeholders"
+}
+
+test "a wholly empty column is allowed, and so is any column beside all seven" {
+  text = each(
+    "file,,column,treatment,\n*,,a,keep,",
+    "file,column,treatment, \n*,a,keep, ",
+    "file,column,treatment,group,owner,format,placeholders,\n*,a,keep,,,,,public",
+    "file,column,treatment,group,owner,format,placeholders,\"owner\n\"\n*,a,keep,,,,,Ann",
+  )
+  expect Plan.parse(text).treatments("a.csv", ["a"]) == [:keep]
 }
 
 test "a plan that has every heading may have others, for remarks" {
