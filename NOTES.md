@@ -17,6 +17,7 @@ None.
 11. **A group's declarations only grow, and saved stand-ins never change.** A plan that has the group is refused if it drops one, adds one that a saved stand-in breaks, or makes a saved value a placeholder.
 12. **With `--keep-weekdays`, a moved date falls on the same day of the week as the real one.** A run that can't keep both this and rule 4 is refused.
 13. **No shift is printed or delivered,** with that option or without it.
+14. **No column of a plan is ignored while a heading is missing,** unless it's empty.
 
 ## Other rules
 - An export is one folder of UTF-8 CSV files with headers, separated by commas, semicolons, tabs or bars.
@@ -53,7 +54,7 @@ None.
 - A remembered owner is asked of a plan only for the group that it owns directly, and only if their `file` is the same text, so `*` and `orders.csv` are two.
 - Marks and remembered owners are asked of the whole plan, even for files that the export lacks, and of a resumed run, even one that an older version began. A set that's `already delivered` needs none.
 - Anything in the export folder that isn't a regular file, is known to be still being written, or has no header stops the run. So does a column with two treatments.
-- A plan may leave out headings that it doesn't need, or have others for remarks, but not both.
+- A plan may leave out headings that it doesn't need, or have others for remarks, but not both. A column with nothing but spaces in it, heading included, doesn't count. Spaces and tabs around a heading are ignored, but a line break makes it another heading.
 - Spaces around a column's name are ignored. Two columns that then both have an owner's name stop the run.
 - A converted file keeps its separator, its first line's ending, its byte-order mark, and the difference between an empty cell and `""`. Needless quotes are dropped, and so are blank lines unless the file has one column.
 - Messages name the file, the line and the column, and quote no cell except a header's. A first row counts as a header only if the plan has one of its columns.

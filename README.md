@@ -147,4 +147,7 @@ Every rule relies on some reading and writing that's only tested: reading the pl
 - Only tested: that all 104 shifts are drawn, that none is drawn until a date needs it (but see bug 4 in REVIEWS.md), that a run without the option draws days and accepts any saved shift, that a set delivered without the option doesn't pass for one with it, and that an older vault keeps the shifts that it has used.
 - Only tested: that no shift is printed, by comparing whole outputs and messages. What a delivered file holds is under rule 3.
 
+**14. No column of a plan is ignored while a heading is missing.**
+- Only tested, with each heading erased, misspelled or among stray characters.
+
 Checked on every run: that a plan has the marks that it needs, that the loaded table's stand-ins obey its declarations, that the folders are apart, that the staged files have the right names, that a stopped run's files are intact, that the vault is private and undamaged, that no stand-in in the loaded table is shared or is a real value standing for itself, and that no file changed while it was read.

@@ -1225,7 +1225,7 @@ test "placeholders aren't ignored if their heading is empty or ends in a line br
     with scenarios {
   (heading, mistake) = each(
     ("", "column 7 has no heading"),
-    ("\"placeholders\n\"", "\"placeholders\\n\" isn't a heading of a plan"),
+    ("\"placeholders\n\"", "\"placeholders\\x0a\" isn't a heading of a plan"),
   )
   with_example(() => {
     write_file(

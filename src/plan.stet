@@ -63,9 +63,8 @@ const optional_headings: [Str] = ["group", "owner", "format", "placeholders"]
 pub fn Plan.parse(text: Str) -> Plan {
   options = csv.RecordOptions { allow_missing: optional_headings, trim_cells: true }
   separator = csv.guess_separator(text)
+  check_headings(text, separator) catch csv.ParseError(e) { fail Refusal("{e}") }
   rows = csv.decode<Row>(text, separator, options) catch e { fail Refusal("{e}") }
-  header = csv.named_reader(text, separator) catch _ { panic("the header has just been decoded") }
-  check_headings(header.names.map(name => name.trim()))
 
   var rules = List<Rule>(), groups = Map<Text, Declarations>()
   for row in rows {
@@ -82,18 +81,28 @@ pub fn Plan.parse(text: Str) -> Plan {
   Plan { rules, groups, independent_groups, digest: sha256.sha256(text) }
 }
 
-// An unknown heading may be a missing one that's misspelled, whose cells would then be ignored.
-fn check_headings(headings: [Str]) {
-  missing = optional_headings.filter(heading => not headings.has(heading)).join(", ")
+// This is all that `csv.decode` trims. Trimming more would pass a heading that it doesn't read.
+const padding = ascii_set(" \t")
+
+// An unknown or empty heading may stand for a missing one, whose cells would then be ignored.
+fn check_headings(text: Str, separator: csv.Separator) {
+  var reader = csv.named_reader(text, separator)
+  rows = reader.read_all()
+  headings = reader.names.map(name => name.trim_chars(padding))
+  known = required_headings + optional_headings
+  missing = known.filter(heading => not headings.has(heading)).join(", ")
   if missing.is_empty() { return }
-  for heading in headings {
-    if heading.is_empty() or required_headings.has(heading) or optional_headings.has(heading) {
-      continue
+
+  remedy = "Correct it, or add the missing headings: {missing}"
+  for at, heading in headings {
+    if known.has(heading) { continue }
+    if not heading.trim().is_empty() {
+      fail Refusal("\"{heading}\" isn't a heading of a plan. {remedy}")
     }
 
-    fail Refusal(
-      "\"{heading}\" isn't a heading of a plan. Correct it, or add the missing headings: {missing}"
-    )
+    if rows.any(row => not row[at].trim().is_empty()) {
+      fail Refusal("column {at + 1} has no heading. {remedy}")
+    }
   }
 }
 
