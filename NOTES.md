@@ -59,7 +59,7 @@ None.
 - A converted file keeps its separator, its first line's ending, its byte-order mark, and the difference between an empty cell and `""`. Needless quotes are dropped, and so are blank lines unless the file has one column.
 - Messages name the file, the line and the column, and quote no cell except a header's. A first row counts as a header only if the plan has one of its columns.
 - A resumed run replaces a staged file that has been damaged.
-- A stopped set starts over, with the same stand-ins, if its plan or any of its files has changed, an older version began it, or another set was tried meanwhile.
+- A stopped set starts over, with the same stand-ins, if its plan or any of its files has changed, an older version began it, or another set has been begun meanwhile.
 - The delivery folder has to exist, and nothing in it is ever replaced. Repeating a finished run succeeds if the set is as it was delivered, and delivers it again if it's gone.
 - A `--staging` folder that's open to others gets a warning, and is used. They can then see a set early, or change it as it's delivered.
 - Delivered files follow the umask, and don't inherit the delivery folder's group or ACL.

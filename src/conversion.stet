@@ -84,8 +84,7 @@ pub fn convert(
     and earlier?.revision == current_revision
     and saved.book.unit.satisfies(unit)
   if not can_resume {
-    dock.discard(saved.book.run)
-    saved = learn_and_save(export, saved, safe, new_owners, unit)
+    saved = learn_and_save(export, saved, safe, dock, new_owners, unit)
   }
 
   // A resumed run skips the learning, so its plan hasn't been checked yet.
@@ -130,6 +129,7 @@ fn learn_and_save(
   export: Export,
   take loaded: SavedCodebook,
   safe: Vault,
+  dock: Dock,
   new_owners: NewOwners,
   unit: ShiftUnit,
 ) -> SavedCodebook {
@@ -148,6 +148,7 @@ fn learn_and_save(
 
   export.plan.check_remembered_owners(loaded.book.owners)
   var book = loaded.into_unsaved()
+  last_run = book.run
   book.begin_run(unit)
   for group, declared in export.plan.groups { book.declare(group, declared) }
   for rule in export.plan.rules {
@@ -157,6 +158,9 @@ fn learn_and_save(
   export.plan.check_independence(book.owners)
   for entry in export.files.entries { export.sheet(entry).learn(edit book, new_owners) }
   for entry in export.files.entries { export.sheet(entry).learn_shifts(edit book) }
+
+  // A refused run leaves these files alone, and after the save no run would look for them.
+  dock.discard(last_run)
   safe.save(book)
 }
 

@@ -630,6 +630,19 @@ test "a run carries on after the files that were finished" with scenarios {
   })
 }
 
+test "a refused run leaves a stopped set's files as they are" with scenarios {
+  with_example(() => {
+    interrupt_january()
+    plan_before = example_plan()
+    write_file("plan.csv", plan_before.replace("order,customer,", "order,,"))
+    expect refusal_of(converting("february", "feb")).contains("has to give that owner")
+
+    write_file("plan.csv", plan_before)
+    expect run_command(converting("january", "jan")).stdout.starts_with("already converted")
+    expect_faithful([("january", "jan")])
+  })
+}
+
 test "nothing is carried over once the plan or a file has been corrected" with scenarios {
   (path, right, wrong) =
     each(("plan.csv", "notes,blank", "notes,keep"), ("january/orders-01.csv", "19.90", "91.90"))
