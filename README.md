@@ -95,6 +95,8 @@ Different whole numbers get stand-ins that are different numbers, if they're wri
 
 This doesn't make the data anonymous. **Fixed parts, countries and placeholders are real text that gets through.** File names, headers, row order, shapes, intervals, kept columns and whether a number is valid all remain too, and may be enough to recognize someone. With `--keep-weekdays`, each date's weekday remains as well.
 
+**Knowing a set's month gives shifts away, above all in a file that's sorted by date,** since rows keep their order. In one trial, the shifts of 955 of 1,000 customers were recovered, and all of them with `--keep-weekdays`. A shift shows the customer's other real dates, such as their birthday. A set's name, such as `2026-01`, or a file's may tell the month.
+
 ## What's proved, and what isn't
 
 The numbers are those of the rules in NOTES.md. A proof covers every input, but it says what a run may do, and not that it finishes. That a good export is delivered is only tested, on examples and against a plain model of generated months.
@@ -144,7 +146,7 @@ Every rule relies on some reading and writing that's only tested: reading the pl
 **12 and 13. Weekdays are kept on request, and no shift gets out.**
 - Proved, since each date's shift is checked as it's used: with `--keep-weekdays`, a moved date falls on the real one's day of the week, even in a run that was begun without the option. That check never refuses a shift of whole weeks.
 - Proved: a shift that's drawn in weeks is 1 to 52 of them, either way.
-- Only tested: that all 104 shifts are drawn, that none is drawn until a date needs it (but see bug 4 in REVIEWS.md), that a run without the option draws days and accepts any saved shift, that a set delivered without the option doesn't pass for one with it, and that an older vault keeps the shifts that it has used.
+- Only tested: that all 104 shifts are drawn, that none is drawn until a date needs it, that a run without the option draws days and accepts any saved shift, that a set delivered without the option doesn't pass for one with it, and that an older vault keeps the shifts that it has used.
 - Only tested: that no shift is printed, by comparing whole outputs and messages. What a delivered file holds is under rule 3.
 
 **14. No column of a plan is ignored while a heading is missing.**

@@ -1,5 +1,7 @@
 # Reviews
 
+Each review is as it was written. Bugs 1, 2, 7, 8 and 10 have since been fixed, and bug 4's January is now refused, since its cells disagree. Bugs 3, 5, 6, 9, 11 and 12 are open. The owner has answered the questions: a plan that drops an owner is refused, README.md warns about a set's month, and the rest stays.
+
 ## 2027-01-08, of 9a5425f
 
 Six bugs, each seen in the built program. None is fixed yet.
