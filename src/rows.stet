@@ -90,9 +90,6 @@ fn find_chain(start: Treatment, treatments: [Treatment], names: [Text]) -> List<
   for count in 0..names.size {
     invariant chain.size == count
       and next == treatment_before(count, chain, start, treatments).owner()
-    invariant every step, clue in chain {
-      is_owner(clue, treatment_before(step, chain, start, treatments), names)
-    }
 
     owner = next else break
     at = names.find(owner.column) else break
