@@ -60,7 +60,7 @@ None.
 - Messages name the file, the line and the column, and quote no cell except a header's. A first row counts as a header only if the plan has one of its columns.
 - A resumed run replaces a staged file that has been damaged.
 - A stopped set starts over, with the same stand-ins, if its plan or any of its files has changed, an older version began it, or another set has been begun meanwhile.
-- The delivery folder has to exist, and nothing in it is ever replaced. Repeating a finished run succeeds if the set is as it was delivered, and delivers it again if it's gone.
+- The delivery folder has to exist, and nothing in it is ever replaced. Repeating a finished run succeeds if the set is as it was delivered, and delivers it again if it's gone, by today's rules.
 - A `--staging` folder that's open to others gets a warning, and is used. They can then see a set early, or change it as it's delivered.
 - Delivered files follow the umask, and don't inherit the delivery folder's group or ACL.
 - The export, vault and delivery folders can't be inside one another. Links are resolved for that check, but a folder that's mounted in two places counts as two.
