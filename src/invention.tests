@@ -140,23 +140,24 @@ fn number_in(text: Str) -> Int {
   text.bytes.filter(byte => byte.is_digit() or byte == '-').to_int() else panic("that's a number")
 }
 
+type SpaceAt = Int where 0 <= it < 3
+
 // So stand-ins that differ are different numbers.
 test "a whole number's stand-in is a number that's written the same way" (
   drawn: i32,
+  has_plus: Bool,
+  space_at: SpaceAt,
   padding: Padding,
   style: Style,
 ) {
-  for plus in ["", "+"] {
-    for separator in ["", ",", ".", " ", "'", "’", "\u{a0}", "\u{202f}"] {
-      for space in " \t\u{a0}".chars {
-        notation = Notation { plus, separator, space, padding }
-        for number in [Int(drawn), 7, -7, 42, 1234, -1_234_567] {
-          value = notation.write(number)
-          lowest = Shape.of(value, style).nth(0)
-          for given in [substitute_all([value], style).stand_ins[value], lowest] {
-            expect given == notation.write(number_in(given))
-          }
-        }
+  space = " \t\u{a0}".char_list()[space_at]
+  for separator in ["", ",", ".", " ", "'", "’", "\u{a0}", "\u{202f}"] {
+    notation = Notation { plus: if has_plus { "+" } else { "" }, separator, space, padding }
+    for number in [Int(drawn), 7, -7, 42, 1234, -1_234_567] {
+      value = notation.write(number)
+      lowest = Shape.of(value, style).nth(0)
+      for given in [substitute_all([value], style).stand_ins[value], lowest] {
+        expect given == notation.write(number_in(given))
       }
     }
   }
