@@ -43,7 +43,7 @@ None.
 - A shift, a customer's or nobody's, is drawn by the first run that has a date that needs it. Older versions drew one for every customer who was named as an owner, and nobody's counts as drawn in any vault where they saved a run.
 - `--keep-weekdays` is refused if a date's saved shift isn't whole weeks. So a client who was converted without it will in practice need a new vault.
 - Rule 4 covers the dates that are nobody's. They keep their one shift, and are refused in the same way, even for a new guest.
-- With `--keep-weekdays`, a set that was stopped without it starts over, and one that was delivered without it is refused. A set that was begun with it can be resumed or repeated without.
+- With `--keep-weekdays`, a set that was stopped without it is usually refused, since the shifts that it saved stand. One that was delivered without it is always refused. A set that was begun with it can be resumed or repeated without.
 - An empty cell never takes an order's owner away.
 - A row's cells disagree if they lead to two customers, even two with the same shift. So does a guest's order beside an address that a customer also has, if the plan gives addresses an owner.
 - An owner, a shift or a declaration counts from when the table is saved, even if that run is then stopped. So correcting an owner in a stopped set needs `--accept-new-owners`.
