@@ -137,7 +137,7 @@ Every rule relies on some reading and writing that's only tested: reading the pl
 - Only tested: that a run that's refused for its plan or its cells leaves the table as it was, and delivers nothing.
 
 **10 and 11. Stand-ins pass the client's checks, and declarations only grow.**
-- Proved, since each pair is checked before it's saved: a stand-in is a placeholder, falls under a pattern, or is valid exactly if its value is, in that table and any that grows from it. That's as this program judges them. But for patterns, a saved pair may instead be judged as by older versions, for which a `*` could cover just the zero of ` 07` or `0,007`. Whether a pattern matches, the Luhn and IBAN arithmetic, and keeping the country are only tested, against separate versions in src/client.tests and test/checks.py.
+- Proved, since each pair is checked before it's saved: a stand-in is a placeholder, falls under a pattern, or is valid exactly if its value is, in that table and any that grows from it. That's as this program judges them. But for patterns, a saved pair may instead be judged as by older versions, for which a `*` could cover just the zero of ` 07` or `0,007`. Whether a pattern matches, the Luhn and IBAN arithmetic, and keeping the country are only tested, against separate versions in src/models/client.tests and test/checks.py.
 - Proved: a value that matches any pattern falls under its best match. Which of two matches is better is only tested.
 - Proved: a placeholder is copied. For owners and dates, it counts as an empty cell.
 - Proved: the table that a run saves has the plan's declarations for each of its groups, and every earlier one. A group's declarations are accepted exactly if they drop none, and every saved pair obeys them. No saved value becomes a placeholder.

@@ -9,10 +9,10 @@ import server/scenarios {
   CommandResult, check_all_or_nothing, check_concurrent, power_loss, main_host, read_file,
   read_file_bytes, run_command, write_file,
 }
-import ./client
-import ./drafts
-import ./example { expect_faithful }
-import ./shop
+import ./models/client
+import ./models/drafts
+import ./models/example { expect_faithful }
+import ./models/shop
 
 // The machine starts with the example's files, a new vault and an empty delivery folder.
 fn with_example(scene: fn()) {

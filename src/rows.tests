@@ -1,6 +1,6 @@
 import time
 import ./declarations { Declarations }
-import ./ties
+import ./models/ties
 
 const orders_plan = """
   file,column,treatment,group,owner,placeholders

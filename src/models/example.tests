@@ -5,7 +5,7 @@ import time
 import server/scenarios { read_file }
 import ./client
 
-pub const files: [(Str, [u8])] = embed "../example/"
+pub const files: [(Str, [u8])] = embed "../../example/"
 
 // What each column of a file is. Any other word is a group.
 fn roles_in(file: Str) -> List<Text> {
