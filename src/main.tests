@@ -10,6 +10,7 @@ import server/scenarios {
   read_file_bytes, run_command, write_file,
 }
 import ./models/client
+import ./models/delivered
 import ./models/drafts
 import ./models/example { expect_faithful }
 import ./models/shop
@@ -351,8 +352,7 @@ test "the ids -1 to -60 load as 60 integers" with scenarios {
     expect run_command(converting("apr", "apr"))
       == CommandResult { stdout: "converted customers.csv\ndelivered apr\n" }
 
-    delivered = read_file("delivery/apr/customers.csv") else panic("it was delivered")
-    ids = delivered.lines()[1..]
+    ids = delivered.text("apr/customers.csv").lines()[1..]
     expect Set.of(ids.filter_map(id => id.to_int())).size == 60
     for id in ids {
       expect id.to_int() is some(number) and -99 <= number <= -1 and id == "{number}"
@@ -407,19 +407,15 @@ fn write_checked_january() {
   )
 }
 
-fn delivered_column(path: Str, at: Size) -> List<Text> {
-  rows = csv.rows(read_file("delivery/{path}") else panic("it was delivered"), ',')
-  rows[1..].map(row => row[at])
-}
-
 test "placeholders, fixed parts and check digits reach the delivered files" with scenarios {
   with_example(() => {
     write_checked_january()
     expect run_command(converting("jan", "jan"))
       == CommandResult { stdout: "converted customers.csv\nconverted orders.csv\ndelivered jan\n" }
 
-    [ids, emails, cards, ibans] = List.filled_by(4, at => delivered_column("jan/customers.csv", at))
-      else panic("there are four")
+    [ids, emails, cards, ibans] = ["id", "email", "card", "iban"].map(
+      name => delivered.column("jan/customers.csv", name)
+    ) else panic("there are four")
     expect ids.all(id => id.starts_with("C-"))
     expect emails[0].ends_with(".com") and emails[1].ends_with(".co.uk")
     expect cards[0].starts_with("4") and cards[1].starts_with("4") and cards[2] == "NULL"
@@ -427,9 +423,9 @@ test "placeholders, fixed parts and check digits reach the delivered files" with
     expect ibans[0].starts_with("DE") and ibans[1].starts_with("GB") and ibans[2] == "NULL"
     expect client.is_iban(ibans[0]) and not client.is_iban(ibans[1])
 
-    expect delivered_column("jan/orders.csv", 1) == [ids[0], "NULL", ids[0], "NULL", ""]
-    days =
-      delivered_column("jan/orders.csv", 2).filter_map(cell => time.Date.parse(cell)?.day_number())
+    expect delivered.column("jan/orders.csv", "customer") == [ids[0], "NULL", ids[0], "NULL", ""]
+    days = delivered.column("jan/orders.csv", "placed")
+      .filter_map(cell => time.Date.parse(cell)?.day_number())
     expect days == [days[0], days[0] + 1, days[0] + 2, days[3], days[3] + 1]
 
     write_file("feb/orders.csv", "id,customer,placed\nORD-3,C-1002,2026-01-08\n")
@@ -465,8 +461,8 @@ test "a later plan may add what the vault's stand-ins obey, and drop nothing" wi
     write_file("plan.csv", checked_plan.replace("C-*,", "C-*|VIP-*,n/a"))
     expect run_command(converting("mar", "mar"))
       == CommandResult { stdout: "converted orders.csv\ndelivered mar\n" }
-    buyers = delivered_column("mar/orders.csv", 1)
-    expect buyers[0] == delivered_column("jan/customers.csv", 0)[0]
+    buyers = delivered.column("mar/orders.csv", "customer")
+    expect buyers[0] == delivered.column("jan/customers.csv", "id")[0]
     expect buyers[1].starts_with("VIP-")
       and buyers[1] != "VIP-77"
       and buyers[2..] == ["n/a", "NULL"]
@@ -488,7 +484,7 @@ test "codes that fill their shape convert, and one that has no stand-in is refus
     expect run_command(converting("full", "full"))
       == CommandResult { stdout: "converted codes.csv\ndelivered full\n" }
 
-    given = delivered_column("full/codes.csv", 0)
+    given = delivered.column("full/codes.csv", "code")
     expect given.sorted() == codes
     for at, code in codes {
       expect (given[at] == code) == (code == "999")
@@ -687,7 +683,7 @@ test "no damage to a staged file is delivered" (position: u16, is_cut: Bool) wit
     write_file(path, contents)
 
     expect run_command(converting("january", "jan")).exit_code == 0
-    for name, whole in written { expect read_file("delivery/jan/{name}") == whole }
+    for name, whole in written { expect delivered.text("jan/{name}") == whole }
   })
 }
 
@@ -748,7 +744,7 @@ test "whatever fails, a set is whole or absent, and its substitutions were saved
     power_loss()
     if result.exit_code == 0 { expect files_in("delivery") == january_files }
     expect run_command(converting("january", "again")).exit_code == 0
-    for name, contents in written { expect read_file("delivery/again/{name}") == contents }
+    for name, contents in written { expect delivered.text("again/{name}") == contents }
   })
 }
 
@@ -837,7 +833,7 @@ test "an older vault keeps the shifts that it has used" with scenarios {
   with_example(() => {
     write_older_vault()
     expect run_command(converting("jan", "again")).exit_code == 0
-    expect read_file("delivery/again/a.csv") == older_delivery
+    expect delivered.text("again/a.csv") == older_delivery
   })
 }
 
@@ -871,11 +867,11 @@ const weekday_files: [(Str, Str)] = [
 
 // The last column of a delivered file, with the day of the week in place of each date that moved.
 fn delivered_weekdays(path: Str) -> List<Text> {
-  real = csv.rows(read_file(path) else panic("the export has it"), ',')[1..]
+  real = csv.rows(read_file(path) else panic("the export has it"), ',')
   at = real[0].size - 1
-  var cells = delivered_column(path, at)
+  var cells = delivered.column(path, real[0][at])
   for line, edit cell in cells {
-    if cell == real[line][at] { continue }
+    if cell == real[line + 1][at] { continue }
     day = time.Date.from_day_number(example.day_of(cell))
     cell = zone.format("%a", day.start_of_day()) + cell.last_bytes(cell.size - 10)
   }
@@ -931,7 +927,7 @@ test "weekdays are refused only for a date whose saved shift isn't whole weeks" 
     write_file("feb/a.csv", "id,day\nC-1,2026-02-02\nC-2,2026-02-03\n,\n")
     expect run_command(keeping_weekdays("feb", "feb")).exit_code == 0
     expect delivered_weekdays("feb/a.csv") == ["Mon", "Tue", ""]
-    expect delivered_column("feb/a.csv", 1)[0] == "2026-02-16"
+    expect delivered.column("feb/a.csv", "day")[0] == "2026-02-16"
   })
 }
 
@@ -1058,9 +1054,10 @@ fn deliver_parcels() {
 test "a parcel with no order moves with the customer that its row names" with scenarios {
   with_example(() => {
     deliver_parcels()
-    [customers, guests] = delivered_column("jan/orders.csv", 2) else panic("there are two orders")
-    for at in [3, 4] {
-      expect delivered_column("jan/parcels.csv", at) == [customers, customers, customers, guests]
+    [customers, guests] =
+      delivered.column("jan/orders.csv", "placed") else panic("there are two orders")
+    for name in ["packed", "weighed"] {
+      expect delivered.column("jan/parcels.csv", name) == [customers, customers, customers, guests]
     }
   })
 }
@@ -1118,7 +1115,7 @@ test "a set that an older version got wrong is made by today's rules once it's r
         == CommandResult { stdout: "converted a.csv\ndelivered {set}\n" }
     }
 
-    expect delivered_column("jan/a.csv", 3) == delivered_column("feb/a.csv", 3)
+    expect delivered.column("jan/a.csv", "day") == delivered.column("feb/a.csv", "day")
   })
 }
 
@@ -1128,14 +1125,14 @@ fn count_delivered_numbers(ids: [Text]) -> Int {
   write_file("jan/tills.csv", "total, id\n" + ids.map(id => "5,{id}\n").join(""))
   expect run_command(converting("jan", "jan"))
     == CommandResult { stdout: "converted tills.csv\ndelivered jan\n" }
-  given = delivered_column("jan/tills.csv", 1)
+  given = delivered.column("jan/tills.csv", " id")
   Set.of(given.filter_map(id => id.replace(",", "").trim().to_int())).size
 }
 
 test "ids after a space are as many numbers, each after a space" with scenarios {
   with_example(() => {
     expect count_delivered_numbers(List.filled_by(99, at => " {at + 1}")) == 99
-    expect delivered_column("jan/tills.csv", 1).all(id => id.starts_with(" "))
+    expect delivered.column("jan/tills.csv", " id").all(id => id.starts_with(" "))
   })
 }
 
@@ -1167,7 +1164,7 @@ test "an older vault keeps stand-ins that gained or lost a zero after a space" w
     write_file("plan.csv", "file,column,treatment,group,format\n*,id,identifier,till,{format}\n")
     write_file("jan/a.csv", "id\n 07\n 17\n 31\n")
     expect run_command(converting("jan", "jan")).exit_code == 0
-    expect read_file("delivery/jan/a.csv") == "id\n 37\n 77\n 09\n"
+    expect delivered.text("jan/a.csv") == "id\n 37\n 77\n 09\n"
   })
 }
 
@@ -1207,8 +1204,8 @@ test "a plan for shipments alone needn't give the orders' owner" with scenarios 
     write_file("ships/shipments.csv", "order,arrived\n501,2026-01-08\n")
     expect run_command(converting("ships", "ships"))
       == CommandResult { stdout: "converted shipments.csv\ndelivered ships\n" }
-    expect example.day_of(delivered_column("ships/shipments.csv", 1)[0])
-      == example.day_of(delivered_column("jan/orders.csv", 2)[0]) + 3
+    expect example.day_of(delivered.column("ships/shipments.csv", "arrived")[0])
+      == example.day_of(delivered.column("jan/orders.csv", "placed")[0]) + 3
   })
 }
 

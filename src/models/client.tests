@@ -1,6 +1,7 @@
 // The client's own checks, and a plain model of what a group may declare from month to month. They
 // are written from README.md, and call none of the program's code.
-import server/scenarios { read_file, write_file }
+import server/scenarios { write_file }
+import ./delivered
 
 pub fn is_luhn(value: Str) -> Bool {
   var sum = 0
@@ -135,7 +136,7 @@ pub fn Model.refusal_after(self, earlier: Model) -> Text? {
 }
 
 pub fn Model.check_delivered(edit self, month: Month, set: Str) {
-  lines = (read_file("delivery/{set}/codes.csv") else panic("the file is missing")).lines()
+  lines = delivered.text("{set}/codes.csv").lines()  // A blank line is a row here.
   expect lines.size == month.values.size + 1
   for row, at in month.values {
     (real, fake) = (values[at], lines[row + 1])

@@ -1,7 +1,7 @@
 // Plans that may forget owners and mark groups, and a plain model of which have to be accepted. The
 // model is written from README.md, and calls none of the program's code.
-import csv
-import server/scenarios { read_file, write_file }
+import server/scenarios { write_file }
+import ./delivered
 
 // A parcel really belongs to an order, and an order to a customer.
 pub type Group = parcel | order | customer | staff
@@ -86,10 +86,7 @@ pub fn Model.learn(edit self, draft: Draft) -> Bool {
 pub fn Model.check_delivered(edit self, draft: Draft, set: Str) {
   for group in Group.all {
     if draft.undated.has(group) { continue }
-    file = read_file("delivery/{set}/{draft.file_of(group)}") else panic("the file is missing")
-    var reader = csv.named_reader(file, ',')
-    expect reader.next()
-    day = reader.get("day of {group}") else panic("the column is missing")
+    day = delivered.column("{set}/{draft.file_of(group)}", "day of {group}")[0]
     expect day != "2026-01-05" and @days.get_or_insert(top_of(group, @owned), day) == day
   }
 }

@@ -2,8 +2,8 @@
 // spec's words, and calls none of the program's code.
 import csv
 import time
-import server/scenarios { read_file }
 import ./client
+import ./delivered
 
 pub const files: [(Str, [u8])] = embed "../../example/"
 
@@ -88,7 +88,7 @@ pub fn expect_faithful(sets: [(Str, Str)]) {
     for (path, contents) in files {
       name = path.strip_prefix("{month}/") else continue
       real = csv.rows(contents.utf8_lossy(), ',')
-      fake = csv.rows(read_file("delivery/{set}/{name}") else panic("a file is missing"), ',')
+      fake = delivered.rows("{set}/{name}")
       expect fake.map(row => row.size) == real.map(row => row.size) and fake[0] == real[0]
       for line in 1..real.size {
         for at, role in roles_in(name) {

@@ -1,8 +1,8 @@
 // Monthly exports of a small shop, and a plain model of what has to be delivered from them. The
 // model is written from NOTES.md, and calls none of the program's code.
-import csv
 import time
-import server/scenarios { read_file, write_file }
+import server/scenarios { write_file }
+import ./delivered
 
 // A parcel is two owners away from its customer, and its file is read before the orders' is.
 pub const plan = """
@@ -124,14 +124,14 @@ fn Model.loses_weekday(self, row: Row, customer: Int) -> Bool {
 }
 
 pub fn Model.check_delivered(edit self, month: Month, set: Str) {
-  for at, fake in delivered_rows("{set}/sales.csv", month.sales.size) {
+  for at, fake in checked_rows("{set}/sales.csv", month.sales.size) {
     sale = month.sales[at]
     @check_value(month, "order", sale.id, fake[0])
     @check_value(month, "customer", sale.owner, fake[1])
     @check_date(month, sale.owner_among(@sales), sale, fake[2])
   }
 
-  for at, fake in delivered_rows("{set}/parcels.csv", month.parcels.size) {
+  for at, fake in checked_rows("{set}/parcels.csv", month.parcels.size) {
     parcel = month.parcels[at]
     @check_value(month, "parcel", parcel.id, fake[0])
     @check_value(month, "order", parcel.owner, fake[1])
@@ -139,8 +139,8 @@ pub fn Model.check_delivered(edit self, month: Month, set: Str) {
   }
 }
 
-fn delivered_rows(path: Str, count: Size) -> List<List<Text>> {
-  rows = csv.rows(read_file("delivery/{path}") else panic("a file is missing"), ',')
+fn checked_rows(path: Str, count: Size) -> List<List<Text>> {
+  rows = delivered.rows(path)
   expect rows.size == count + 1 and rows[0] == ["id", "owner", "date"]
   rows[1..]
 }
