@@ -1,7 +1,6 @@
 // These tests run the real main on a simulated machine.
 import codec
 import csv
-import file_details
 import file_trees
 import time
 import zone
@@ -9,63 +8,15 @@ import server/scenarios {
   CommandResult, check_all_or_nothing, check_concurrent, power_loss, main_host, read_file,
   read_file_bytes, run_command, write_file,
 }
+import ./end_to_end/machine {
+  converting, example_plan, files_in, january_files, keeping_weekdays, make_folder, make_link,
+  refusal_of, refused, run_out_of_room, with_example,
+}
 import ./models/client
 import ./models/delivered
 import ./models/drafts
 import ./models/example { expect_faithful }
 import ./models/shop
-
-// The machine starts with the example's files, a new vault and an empty delivery folder.
-fn with_example(scene: fn()) {
-  scenarios.run(main, autostart: false, files: example.files, () => {
-    make_folder("delivery")
-    expect run_command("init --vault vault") == CommandResult {}
-    scene()
-  })
-}
-
-fn make_folder(path: Path) {
-  expect main_host()
-    .run_function(
-      () => {
-        io.make_folders(path)
-        true
-      } catch _ {
-        false
-      }
-    )
-}
-
-fn make_link(target: Path, at: Path) {
-  expect main_host()
-    .run_function(
-      () => {
-        file_details.make_symlink(target, at)
-        true
-      } catch _ {
-        false
-      }
-    )
-}
-
-fn converting(export: Str, set: Str) -> Text {
-  "convert {export} --plan plan.csv --vault vault --delivery delivery --set {set}"
-}
-
-fn files_in(folder: Str) -> List<Text> {
-  main_host()
-    .edit_disk(disk => disk.files.keys().filter(path => path.starts_with("{folder}/")).sorted())
-}
-
-fn refused(message: Str) -> CommandResult {
-  CommandResult { exit_code: 1, stderr: "standin: {message}\n" }
-}
-
-const january_files: List<Text> = [
-  "delivery/jan/customers.csv",
-  "delivery/jan/orders-01.csv",
-  "delivery/jan/shipments-01.csv",
-]
 
 test "init doesn't replace a vault" with scenarios {
   with_example(() => {
@@ -84,19 +35,6 @@ test "two months join each other, and only their files are delivered" with scena
     expect run_command(converting("february", "feb")).exit_code == 0
     expect_faithful([("january", "jan"), ("february", "feb")])
   })
-}
-
-fn vault_contents() -> List<(Text, List<u8>?)> {
-  files_in("vault").map(path => (path, read_file_bytes(path)))
-}
-
-// Returns the message of a run that has to be refused, and to leave no trace.
-fn refusal_of(command: Str) -> Text {
-  (vault_before, delivered_before) = (vault_contents(), files_in("delivery"))
-  result = run_command(command)
-  expect result.exit_code == 1 and result.stdout == ""
-  expect vault_contents() == vault_before and files_in("delivery") == delivered_before
-  result.stderr
 }
 
 fn expect_as_modeled(months: [shop.Month]) {
@@ -263,8 +201,6 @@ test "whatever fails as new owners are accepted, the same command finishes it" w
     expect refusal_of(converting("january", "jan-again")).contains("--accept-new-owners")
   })
 }
-
-fn example_plan() -> Text { read_file("plan.csv") else panic("the example has a plan") }
 
 test "a plan that forgets the orders' owner is refused, and the corrected one isn't"
     with scenarios {
@@ -603,13 +539,6 @@ fn interrupt_january() {
   run_out_of_room(converting("january", "jan"))
 }
 
-fn run_out_of_room(command: Str) {
-  main_host().edit_disk(disk => { disk.max_file_size = 10_000 })
-  expect run_command(command).exit_code == 3
-  main_host().edit_disk(disk => { disk.max_file_size = 1 << 30 })
-  expect files_in("delivery") == []
-}
-
 test "a run carries on after the files that were finished" with scenarios {
   with_example(() => {
     interrupt_january()
@@ -836,8 +765,6 @@ test "an older vault keeps the shifts that it has used" with scenarios {
     expect delivered.text("again/a.csv") == older_delivery
   })
 }
-
-fn keeping_weekdays(export: Str, set: Str) -> Text { "{converting(export, set)} --keep-weekdays" }
 
 const weekday_plan = """
   file,column,treatment,group,owner,format,placeholders
