@@ -9,8 +9,8 @@ import server/scenarios {
   read_file_bytes, run_command, write_file,
 }
 import ./end_to_end/machine {
-  converting, example_plan, files_in, january_files, keeping_weekdays, make_folder, make_link,
-  refusal_of, refused, run_out_of_room, with_example,
+  converting, example_plan, expect_as_modeled, files_in, january_files, keeping_weekdays,
+  make_folder, make_link, refusal_of, refused, run_out_of_room, with_example,
 }
 import ./models/client
 import ./models/delivered
@@ -37,34 +37,14 @@ test "two months join each other, and only their files are delivered" with scena
   })
 }
 
-fn expect_as_modeled(months: [shop.Month]) {
-  with_example(() => {
-    write_file("plan.csv", shop.plan)
-    var model = shop.Model {}
-    for number, month in months {
-      set = "month-{number}"
-      month.write(set)
-      var command = converting(set, set)
-      if month.accepts_new_owners { command += " --accept-new-owners" }
-      if month.keeps_weekdays { command += " --keep-weekdays" }
-      if model.learn(month) {
-        expect run_command(command).exit_code == 0
-        model.check_delivered(month, set)
-      } else {
-        _ = refusal_of(command)
-      }
-    }
-  })
-}
-
 test "any months are delivered or refused as a plain model says" (months: shop.Months)
     with scenarios {
-  expect_as_modeled(months)
+  expect_as_modeled(shop.Model {}, months)
 }
 
 test "a parcel moves with the customer who has its order now" with scenarios {
   parcels: List<shop.Row> = [shop.Row { id: 1, owner: 1, day: 30 }]
-  expect_as_modeled([
+  expect_as_modeled(shop.Model {}, [
     shop.Month { sales: [shop.Row { id: 1, owner: 1, day: 10 }], parcels },
     shop.Month {
       sales: [shop.Row { id: 1, owner: each(0, 1, 2), day: 20 }],
@@ -77,7 +57,7 @@ test "a parcel moves with the customer who has its order now" with scenarios {
 
 test "dates stay with their customer, whichever cells a later month leaves empty" with scenarios {
   full: List<shop.Row> = [shop.Row { id: 1, owner: 1, day: 10 }]
-  expect_as_modeled([
+  expect_as_modeled(shop.Model {}, [
     shop.Month { sales: full, parcels: full },
     shop.Month {
       sales: [shop.Row { id: each(0, 1), owner: each(0, 1), day: 20 }],
@@ -90,7 +70,7 @@ test "dates stay with their customer, whichever cells a later month leaves empty
 
 test "an empty cell and a placeholder are both nobody, and each is copied" with scenarios {
   rows: List<shop.Row> = [shop.Row { id: 0, owner: 0, day: 0 }]
-  expect_as_modeled([
+  expect_as_modeled(shop.Model {}, [
     shop.Month { sales: [], parcels: rows },
     shop.Month { sales: [], parcels: rows, has_placeholders: true },
   ])
@@ -98,12 +78,12 @@ test "an empty cell and a placeholder are both nobody, and each is copied" with 
 
 test "a parcel with no date needn't wait for its order" with scenarios {
   parcels: List<shop.Row> = [shop.Row { id: 0, owner: 1, day: 0, is_undated: true }]
-  expect_as_modeled([shop.Month { sales: [], parcels }])
+  expect_as_modeled(shop.Model {}, [shop.Month { sales: [], parcels }])
 }
 
 test "dates stay the same distance apart, whichever months keep weekdays" with scenarios {
   (first, second) = each((true, false), (false, true))
-  expect_as_modeled([
+  expect_as_modeled(shop.Model {}, [
     shop.Month {
       sales: [shop.Row { id: 1, owner: each(0, 1), day: 10, is_undated: each(false, true) }],
       parcels: [],
@@ -219,25 +199,9 @@ test "a plan that forgets the orders' owner is refused, and the corrected one is
   })
 }
 
-fn expect_plans_as_modeled(plans: [drafts.Draft]) {
-  with_example(() => {
-    var model = drafts.Model {}
-    for number, draft in plans {
-      set = "month-{number}"
-      draft.write(set)
-      if model.learn(draft) {
-        expect run_command(converting(set, set)).exit_code == 0
-        model.check_delivered(draft, set)
-      } else {
-        _ = refusal_of(converting(set, set))
-      }
-    }
-  })
-}
-
 test "dates move apart only where a plan says so, whatever it forgets" (plans: drafts.Drafts)
     with scenarios {
-  expect_plans_as_modeled(plans)
+  expect_as_modeled(drafts.Model {}, plans)
 }
 
 test "the vault remembers owners from plan to plan, but not marks" with scenarios {
@@ -248,7 +212,7 @@ test "the vault remembers owners from plan to plan, but not marks" with scenario
     apart: each([], [:customer], [:order]),
   }
 
-  expect_plans_as_modeled([
+  expect_as_modeled(drafts.Model {}, [
     drafts.Draft { forgotten: [], marked: [:staff, :customer], undated: [] },
     second,
   ])
@@ -434,29 +398,10 @@ test "codes that fill their shape convert, and one that has no stand-in is refus
   })
 }
 
-fn expect_declarations_as_modeled(months: [client.Month]) {
-  with_example(() => {
-    var model = client.Model {}
-    for number, month in months {
-      set = "month-{number}"
-      next = model.changed_by(month)
-      next.write(month, set)
-      if next.refusal_after(model) is some(words) {
-        message = refusal_of(converting(set, set))
-        expect message.contains("the group voucher") and message.contains(words)
-      } else {
-        expect run_command(converting(set, set)).exit_code == 0
-        model = next
-        model.check_delivered(month, set)
-      }
-    }
-  })
-}
-
 test "whatever plans declare, cells pass the client's checks as the real ones did" (
   months: client.Months,
 ) with scenarios {
-  expect_declarations_as_modeled(months)
+  expect_as_modeled(client.Model {}, months)
 }
 
 test "a vault inside the delivery folder is refused, however it's named" with scenarios {

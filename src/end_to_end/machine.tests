@@ -4,6 +4,7 @@ import io
 import server/scenarios { CommandResult, main_host, read_file, read_file_bytes, run_command }
 import ../main
 import ../models/example
+import ../models/oracle { Oracle }
 
 // The machine starts with the example's files, a new vault and an empty delivery folder.
 pub fn with_example(scene: fn()) {
@@ -83,4 +84,25 @@ pub fn run_out_of_room(command: Str) {
   expect run_command(command).exit_code == 3
   main_host().edit_disk(disk => { disk.max_file_size = 1 << 30 })
   expect files_in("delivery") == []
+}
+
+// Converts the months in order, with one vault.
+pub fn expect_as_modeled<M: Oracle>(take model: M, months: [M.Month]) {
+  with_example(() => {
+    for number, month in months {
+      set = "month-{number}"
+      run = model.prepare(month, set)
+      command = converting(set, set) + run.options.map(option => " {option}").join("")
+      match run.outcome {
+        :delivered => {
+          expect run_command(command).exit_code == 0
+          model.check_delivered(month, set)
+        }
+        :refused(words) => {
+          message = refusal_of(command)
+          expect words.all(word => message.contains(word))
+        }
+      }
+    }
+  })
 }

@@ -2,6 +2,7 @@
 // are written from README.md, and call none of the program's code.
 import server/scenarios { write_file }
 import ./delivered
+import ./oracle { Oracle, Run }
 
 pub fn is_luhn(value: Str) -> Bool {
   var sum = 0
@@ -71,14 +72,14 @@ pub data Model {
   pairs: List<(Text, Text)> = [],
 }
 
-pub fn Model.changed_by(self, month: Month) -> Model {
+fn Model.changed_by(self, month: Month) -> Model {
   var next = Model { ..self, treatment: month.treatment else @treatment }
   for at in month.added { next.declared.insert(0, declarations[at]) }
   if month.dropped is some(at) { next.declared.retain(item => item != declarations[at]) }
   next
 }
 
-pub fn Model.write(self, month: Month, folder: Str) {
+fn Model.write(self, month: Month, folder: Str) {
   format = @declared.filter(item => item.has('*')).join("|")
   placeholders = @declared.filter(item => not item.has('*')).join("|")
   write_file(
@@ -124,7 +125,7 @@ fn Model.verdict(self, cell: Str) -> (Bool, Text?, Bool, Text) {
 }
 
 // Returns words of the message, if this plan has to be refused after the earlier one.
-pub fn Model.refusal_after(self, earlier: Model) -> Text? {
+fn Model.refusal_after(self, earlier: Model) -> Text? {
   if earlier.declared.any(item => not @declared.has(item)) { return "drops" }
   if earlier.treatment is not :identifier and earlier.treatment != @treatment { return "drops" }
   for (real, fake) in @pairs {
@@ -135,14 +136,27 @@ pub fn Model.refusal_after(self, earlier: Model) -> Text? {
   none
 }
 
-pub fn Model.check_delivered(edit self, month: Month, set: Str) {
-  lines = delivered.text("{set}/codes.csv").lines()  // A blank line is a row here.
-  expect lines.size == month.values.size + 1
-  for row, at in month.values {
-    (real, fake) = (values[at], lines[row + 1])
-    expect fake.size == real.size and @verdict(fake) == @verdict(real)
-    expect (fake == real) == (real is "" | "-" or @declared.has(real))
-    for (other_real, other_fake) in @pairs { expect (real == other_real) == (fake == other_fake) }
-    @pairs.push((real, fake))
+pub Model is Oracle {
+  fn prepare(edit self, month: Month, set: Str) -> Run {
+    next = @changed_by(month)
+    next.write(month, set)
+    if next.refusal_after(self) is some(words) {
+      return Run { outcome: :refused(["the group voucher", words]) }
+    }
+
+    self = next
+    Run { outcome: :delivered }
+  }
+
+  fn check_delivered(edit self, month: Month, set: Str) {
+    lines = delivered.text("{set}/codes.csv").lines()  // A blank line is a row here.
+    expect lines.size == month.values.size + 1
+    for row, at in month.values {
+      (real, fake) = (values[at], lines[row + 1])
+      expect fake.size == real.size and @verdict(fake) == @verdict(real)
+      expect (fake == real) == (real is "" | "-" or @declared.has(real))
+      for (other_real, other_fake) in @pairs { expect (real == other_real) == (fake == other_fake) }
+      @pairs.push((real, fake))
+    }
   }
 }

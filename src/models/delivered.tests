@@ -7,7 +7,9 @@ pub fn text(path: Str) -> Text {
 }
 
 // The first row is the header. Blank lines are left out.
-pub fn rows(path: Str) -> List<List<Text>> { csv.rows(text(path), ',') }
+pub fn rows(path: Str) -> List<List<Text>> {
+  csv.rows(text(path), ',') catch _ { panic("a delivered file isn't valid CSV") }
+}
 
 pub fn column(path: Str, name: Str) -> List<Text> {
   all = rows(path)

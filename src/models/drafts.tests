@@ -2,6 +2,7 @@
 // model is written from README.md, and calls none of the program's code.
 import server/scenarios { write_file }
 import ./delivered
+import ./oracle { Oracle, Run }
 
 // A parcel really belongs to an order, and an order to a customer.
 pub type Group = parcel | order | customer | staff
@@ -35,7 +36,7 @@ fn Draft.groups_beside(self, group: Group) -> List<Group> {
 }
 
 // Each file has one row, with a value of each of its groups and the same day for each of them.
-pub fn Draft.write(self, folder: Str) {
+fn Draft.write(self, folder: Str) {
   var plan = "file,column,treatment,group,owner\n"
   for group in Group.all {
     // This file is never in the export.
@@ -67,7 +68,7 @@ fn top_of(group: Group, owned: [Group]) -> Group {
 }
 
 // Returns whether the plan has to be accepted, or else refused and forgotten.
-pub fn Model.learn(edit self, draft: Draft) -> Bool {
+fn Model.learn(edit self, draft: Draft) -> Bool {
   given = Group.all.filter(group => draft.gives_owner(group))
   if @owned.any(group => draft.is_beside_owner(group) and not given.has(group)) { return false }
 
@@ -83,10 +84,17 @@ pub fn Model.learn(edit self, draft: Draft) -> Bool {
   true
 }
 
-pub fn Model.check_delivered(edit self, draft: Draft, set: Str) {
-  for group in Group.all {
-    if draft.undated.has(group) { continue }
-    day = delivered.column("{set}/{draft.file_of(group)}", "day of {group}")[0]
-    expect day != "2026-01-05" and @days.get_or_insert(top_of(group, @owned), day) == day
+pub Model is Oracle {
+  fn prepare(edit self, draft: Draft, set: Str) -> Run {
+    draft.write(set)
+    Run { outcome: if @learn(draft) { :delivered } else { :refused([]) } }
+  }
+
+  fn check_delivered(edit self, draft: Draft, set: Str) {
+    for group in Group.all {
+      if draft.undated.has(group) { continue }
+      day = delivered.column("{set}/{draft.file_of(group)}", "day of {group}")[0]
+      expect day != "2026-01-05" and @days.get_or_insert(top_of(group, @owned), day) == day
+    }
   }
 }

@@ -3,9 +3,10 @@
 import time
 import server/scenarios { write_file }
 import ./delivered
+import ./oracle { Oracle, Run }
 
 // A parcel is two owners away from its customer, and its file is read before the orders' is.
-pub const plan = """
+const plan = """
   file,column,treatment,group,owner,placeholders
   parcels.csv,id,hex,parcel,owner,n/a
   parcels.csv,owner,identifier,order,,NULL
@@ -54,9 +55,17 @@ fn Month.file_of(self, rows: [Row], group: Str, above: Str) -> Text {
       .join("")
 }
 
-pub fn Month.write(self, folder: Str) {
+fn Month.write(self, folder: Str) {
+  write_file("plan.csv", plan)
   write_file("{folder}/sales.csv", @file_of(@sales, "order", "customer"))
   write_file("{folder}/parcels.csv", @file_of(@parcels, "parcel", "order"))
+}
+
+fn Month.options(self) -> List<Text> {
+  var options = List<Text>()
+  if @accepts_new_owners { options.push("--accept-new-owners") }
+  if @keeps_weekdays { options.push("--keep-weekdays") }
+  options
 }
 
 fn has_two_owners(rows: [Row]) -> Bool {
@@ -90,7 +99,7 @@ pub data Model {
 }
 
 // Returns whether the month has to be delivered, or else refused and forgotten.
-pub fn Model.learn(edit self, month: Month) -> Bool {
+fn Model.learn(edit self, month: Month) -> Bool {
   if has_two_owners(month.sales) or has_two_owners(month.parcels) { return false }
   changes_hands = has_new_owner(month.sales, @sales) or has_new_owner(month.parcels, @parcels)
   if changes_hands and not month.accepts_new_owners { return false }
@@ -123,19 +132,26 @@ fn Model.loses_weekday(self, row: Row, customer: Int) -> Bool {
   not row.is_undated and @shifts.get(customer) is some(shift) and shift % 7 != 0
 }
 
-pub fn Model.check_delivered(edit self, month: Month, set: Str) {
-  for at, fake in checked_rows("{set}/sales.csv", month.sales.size) {
-    sale = month.sales[at]
-    @check_value(month, "order", sale.id, fake[0])
-    @check_value(month, "customer", sale.owner, fake[1])
-    @check_date(month, sale.owner_among(@sales), sale, fake[2])
+pub Model is Oracle {
+  fn prepare(edit self, month: Month, set: Str) -> Run {
+    month.write(set)
+    Run { options: month.options(), outcome: if @learn(month) { :delivered } else { :refused([]) } }
   }
 
-  for at, fake in checked_rows("{set}/parcels.csv", month.parcels.size) {
-    parcel = month.parcels[at]
-    @check_value(month, "parcel", parcel.id, fake[0])
-    @check_value(month, "order", parcel.owner, fake[1])
-    @check_date(month, owner_in(@sales, parcel.owner_among(@parcels)), parcel, fake[2])
+  fn check_delivered(edit self, month: Month, set: Str) {
+    for at, fake in checked_rows("{set}/sales.csv", month.sales.size) {
+      sale = month.sales[at]
+      @check_value(month, "order", sale.id, fake[0])
+      @check_value(month, "customer", sale.owner, fake[1])
+      @check_date(month, sale.owner_among(@sales), sale, fake[2])
+    }
+
+    for at, fake in checked_rows("{set}/parcels.csv", month.parcels.size) {
+      parcel = month.parcels[at]
+      @check_value(month, "parcel", parcel.id, fake[0])
+      @check_value(month, "order", parcel.owner, fake[1])
+      @check_date(month, owner_in(@sales, parcel.owner_among(@parcels)), parcel, fake[2])
+    }
   }
 }
 
