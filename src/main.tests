@@ -1,22 +1,18 @@
-// These tests run the real main on a simulated machine.
+// Tests of the commands as a whole, on a simulated machine. Each rule's own are in end_to_end/.
 import codec
 import csv
-import file_trees
 import time
 import zone
-import server/scenarios {
-  CommandResult, check_all_or_nothing, check_concurrent, power_loss, main_host, read_file,
-  read_file_bytes, run_command, write_file,
-}
-import ./end_to_end/machine {
-  converting, example_plan, expect_as_modeled, files_in, january_files, keeping_weekdays,
-  make_folder, make_link, refusal_of, refused, run_out_of_room, with_example,
-}
+import server/scenarios { CommandResult, read_file, read_file_bytes, run_command, write_file }
 import ./models/client
 import ./models/delivered
 import ./models/drafts
 import ./models/example { expect_faithful }
 import ./models/shop
+import ./end_to_end/machine {
+  converting, example_plan, expect_as_modeled, files_in, january_files, keeping_weekdays,
+  make_folder, refusal_of, refused, run_out_of_room, with_example,
+}
 
 test "init doesn't replace a vault" with scenarios {
   with_example(() => {
@@ -404,70 +400,6 @@ test "whatever plans declare, cells pass the client's checks as the real ones di
   expect_as_modeled(client.Model {}, months)
 }
 
-test "a vault inside the delivery folder is refused, however it's named" with scenarios {
-  with_example(() => {
-    make_link("/here", "/tmp/shared")
-    folder = each(".", "vault", "delivery/..", "/tmp/shared", "vault/out")
-    expect run_command("convert january --plan plan.csv --vault vault --delivery {folder} --set a")
-      == refused("the vault and delivery folders can't be inside one another")
-  })
-}
-
-// The limits in package.stet refuse this first, since anyone who can write there could move the
-// link.
-test "a delivery folder can't be named by a link inside itself" with scenarios {
-  with_example(() => {
-    make_link(".", "shared")
-    expect run_command("convert january --plan plan.csv --vault vault --delivery shared --set a")
-      == CommandResult { exit_code: 3, stderr: "standin: \"shared\": access is denied\n" }
-  })
-}
-
-test "real or unfinished files can't be in the delivery folder" with scenarios {
-  with_example(() => {
-    expect run_command(converting("delivery/raw", "jan"))
-      == refused("the export and delivery folders can't be inside one another")
-    expect run_command("{converting("january", "jan")} --staging delivery/tmp")
-      == refused("the staging and delivery folders can't be inside one another")
-  })
-}
-
-test "an export can't bring the table in by a link" with scenarios {
-  with_example(() => {
-    make_link("../vault/table", "january/orders-02.csv")
-    expect run_command(converting("january", "jan"))
-      == refused("orders-02.csv isn't a regular file")
-  })
-}
-
-test "a half-saved file in the export is refused by its name" with scenarios {
-  with_example(() => {
-    write_file("plan.csv", "file,column,treatment\n*,total,keep\n")
-    write_file("march/.partial-tree-of-orders", "total\n1\n")
-    expect run_command(converting("march", "mar"))
-      == refused(".partial-tree-of-orders is still being written")
-  })
-}
-
-test "a delivery folder on another disk needs a staging folder beside it" with scenarios {
-  with_example(() => {
-    make_folder("/tmp/delivery")
-    command = "convert january --plan plan.csv --vault vault --delivery /tmp/delivery --set jan"
-    expect run_command(command).stderr.ends_with("Name a folder beside it with --staging\n")
-    expect run_command("{command} --staging /tmp/staging").exit_code == 0
-    expect files_in("/tmp") == january_files.map(path => "/tmp/{path}")
-  })
-}
-
-test "a delivered set is never replaced" with scenarios {
-  with_example(() => {
-    expect run_command(converting("january", "jan")).exit_code == 0
-    expect run_command(converting("february", "jan"))
-      == refused("delivery/jan already holds something else. Remove it, or use another --set")
-    expect files_in("delivery") == january_files
-  })
-}
-
 test "each kind of failure has its exit code" with scenarios {
   with_example(() => {
     make_folder("empty")
@@ -475,198 +407,6 @@ test "each kind of failure has its exit code" with scenarios {
     expect run_command(converting("january", each("../jan", ".jan"))).exit_code == 2
     expect run_command(converting("march", "mar"))
       == CommandResult { exit_code: 3, stderr: "standin: \"march\": no such file or folder\n" }
-  })
-}
-
-// Runs January's conversion on a disk that has no room for its last file.
-fn interrupt_january() {
-  write_file("january/shipments-02.csv", "order\n" + "50017\n".repeat(2000))
-  run_out_of_room(converting("january", "jan"))
-}
-
-test "a run carries on after the files that were finished" with scenarios {
-  with_example(() => {
-    interrupt_january()
-    expect run_command("status --vault vault").stdout == "jan: unfinished, 4 files\n"
-    expect run_command(converting("january", "jan")).stdout.lines() == [
-      "already converted customers.csv",
-      "already converted orders-01.csv",
-      "already converted shipments-01.csv",
-      "converted shipments-02.csv",
-      "delivered jan",
-    ]
-    expect run_command("status --vault vault").stdout == "jan: delivered, 4 files\n"
-    expect_faithful([("january", "jan")])
-  })
-}
-
-test "a refused run leaves a stopped set's files as they are" with scenarios {
-  with_example(() => {
-    interrupt_january()
-    plan_before = example_plan()
-    write_file("plan.csv", plan_before.replace("order,customer,", "order,,"))
-    expect refusal_of(converting("february", "feb")).contains("has to give that owner")
-
-    write_file("plan.csv", plan_before)
-    expect run_command(converting("january", "jan")).stdout.starts_with("already converted")
-    expect_faithful([("january", "jan")])
-  })
-}
-
-test "nothing is carried over once the plan or a file has been corrected" with scenarios {
-  (path, right, wrong) =
-    each(("plan.csv", "notes,blank", "notes,keep"), ("january/orders-01.csv", "19.90", "91.90"))
-  with_example(() => {
-    corrected = read_file(path) else panic("the example has this file")
-    write_file(path, corrected.replace(right, wrong))
-    interrupt_january()
-    write_file(path, corrected)
-    expect not run_command(converting("january", "jan")).stdout.contains("already")
-    expect_faithful([("january", "jan")])
-  })
-}
-
-test "a stray file among the staged ones stops the delivery" with scenarios {
-  with_example(() => {
-    interrupt_january()
-    write_file("{files_in("vault/staging")[0]}.table", "secret")
-    expect run_command(converting("january", "jan")).stderr.contains("something else has changed")
-    expect files_in("delivery") == []
-  })
-}
-
-test "the table isn't delivered under a staged file's name" with scenarios {
-  with_example(() => {
-    interrupt_january()
-    secret = read_file_bytes("vault/table") else panic("the run saved it")
-    write_file(files_in("vault/staging")[0], secret)
-    expect run_command(converting("january", "jan")).exit_code == 0
-    expect read_file_bytes(january_files[0]) != secret
-    expect_faithful([("january", "jan")])
-  })
-}
-
-test "no damage to a staged file is delivered" (position: u16, is_cut: Bool) with scenarios {
-  with_example(() => {
-    interrupt_january()
-    written = finished_files()
-    path = files_in("vault/staging")[Int(position) % 3]
-    var contents = read_file_bytes(path) else panic("it was listed")
-    at = Int(position) / 3 % contents.size
-    if is_cut { contents.truncate(at) } else { contents[at] ^= 1 }
-    write_file(path, contents)
-
-    expect run_command(converting("january", "jan")).exit_code == 0
-    for name, whole in written { expect delivered.text("jan/{name}") == whole }
-  })
-}
-
-test "a half-written file that a killed run left isn't delivered" with scenarios {
-  with_example(() => {
-    interrupt_january()
-    (folder, _) = files_in("vault/staging")[0].cut_last('/')
-    write_file("{folder}/.partial-tree-of-orders", "id,cus")
-    expect run_command(converting("january", "jan")).exit_code == 0
-    expect files_in("delivery") == january_files + ["delivery/jan/shipments-02.csv"]
-  })
-}
-
-test "someone else's folder isn't taken for a stopped set" with scenarios {
-  with_example(() => {
-    interrupt_january()
-    make_folder("delivery/jan")
-    expect run_command(converting("january", "jan"))
-      == refused("delivery/jan already holds something else. Remove it, or use another --set")
-    expect run_command("status --vault vault").stdout == "jan: unfinished, 4 files\n"
-  })
-}
-
-test "a finished run can be repeated, and gives the same files" with scenarios {
-  with_example(() => {
-    command = converting("january", "jan")
-    expect run_command(command).exit_code == 0
-    expect run_command(command) == CommandResult { stdout: "already delivered jan\n" }
-    expect run_command(converting("january", "again")).exit_code == 0
-    for path in january_files {
-      expect read_file(path.replace("jan", "again")) == read_file(path)
-    }
-
-    write_file(january_files[0], "a developer's edit")
-    expect run_command(command).stderr.contains("already holds something else")
-  })
-}
-
-// The converted files that are on the disk, staged or delivered, by name.
-fn finished_files() -> Map<Text, Text?> {
-  var found = Map<Text, Text?>()
-  for path in files_in("vault/staging") + files_in("delivery") {
-    name = path.cut_last('/').1 else panic("it's in a folder")
-    if not file_trees.is_unfinished(name) { found[name] = read_file(path) }
-  }
-
-  found
-}
-
-test "whatever fails, a set is whole or absent, and its substitutions were saved" with scenarios {
-  with_example(() => {
-    result = simulate(() => run_command(converting("january", "jan")))
-    expect files_in("delivery") == january_files
-      or (files_in("delivery") == [] and result.exit_code != 0)
-
-    // A set with another name takes nothing from the stopped run except the table.
-    written = finished_files()
-    power_loss()
-    if result.exit_code == 0 { expect files_in("delivery") == january_files }
-    expect run_command(converting("january", "again")).exit_code == 0
-    for name, contents in written { expect delivered.text("again/{name}") == contents }
-  })
-}
-
-test "whatever fails, running it again delivers a set that joins the next" with scenarios {
-  with_example(() => {
-    _ = simulate(() => run_command(converting("january", "jan")))
-    expect run_command(converting("january", "jan")).exit_code == 0
-    power_loss()
-    expect files_in("delivery") == january_files
-    expect run_command(converting("february", "feb")).exit_code == 0
-    expect_faithful([("january", "jan"), ("february", "feb")])
-    expect files_in("vault") == ["vault/sets", "vault/table"]
-  })
-}
-
-test "whatever fails in a later month, it still joins the earlier one" with scenarios {
-  with_example(() => {
-    expect run_command(converting("january", "jan")).exit_code == 0
-    _ = simulate(() => run_command(converting("february", "feb")))
-    expect run_command(converting("february", "feb")).exit_code == 0
-    expect_faithful([("january", "jan"), ("february", "feb")])
-  })
-}
-
-test "whatever fails, init makes a whole vault or can be run again" with scenarios {
-  with_example(() => check_all_or_nothing("init --vault new", reads: ["status --vault new"]))
-}
-
-test "two runs at once act as if one came after the other" with scenarios {
-  second =
-    each(converting("january", "jan"), converting("january", "other"), "status --vault vault")
-  with_example(
-    () => check_concurrent(
-      converting("january", "jan"),
-      second,
-      reads: ["status --vault vault"],
-      busy: ["another run is using"],
-    )
-  )
-}
-
-test "a table that has lost a delivered set's substitutions is refused" with scenarios {
-  with_example(() => {
-    backup = read_file_bytes("vault/table") else panic("init saved a table")
-    expect run_command(converting("january", "jan")).exit_code == 0
-    write_file("vault/table", backup)
-    expect run_command(converting("february", "feb"))
-      == refused("vault/table is older than the set jan, or isn't this vault's")
   })
 }
 

@@ -1,5 +1,6 @@
 // The simulated machine on which this folder's tests run the real main.
 import file_details
+import file_trees
 import io
 import server/scenarios { CommandResult, main_host, read_file, read_file_bytes, run_command }
 import ../main
@@ -53,6 +54,17 @@ pub fn keeping_weekdays(export: Str, set: Str) -> Text {
 pub fn files_in(folder: Str) -> List<Text> {
   main_host()
     .edit_disk(disk => disk.files.keys().filter(path => path.starts_with("{folder}/")).sorted())
+}
+
+// The converted files that are on the disk, staged or delivered, by name.
+pub fn finished_files() -> Map<Text, Text?> {
+  var found = Map<Text, Text?>()
+  for path in files_in("vault/staging") + files_in("delivery") {
+    name = path.cut_last('/').1 else panic("it's in a folder")
+    if not file_trees.is_unfinished(name) { found[name] = read_file(path) }
+  }
+
+  found
 }
 
 pub fn refused(message: Str) -> CommandResult {
