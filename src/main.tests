@@ -11,8 +11,9 @@ import ./models/example { expect_faithful }
 import ./models/shop
 import ./end_to_end/machine {
   converting, example_plan, expect_as_modeled, files_in, january_files, keeping_weekdays,
-  make_folder, refusal_of, refused, run_out_of_room, with_example,
+  make_folder, marked_plan, refusal_of, refused, run_out_of_room, with_example,
 }
+import ./end_to_end/parcels { deliver_parcels }
 
 test "init doesn't replace a vault" with scenarios {
   with_example(() => {
@@ -33,11 +34,6 @@ test "two months join each other, and only their files are delivered" with scena
   })
 }
 
-test "any months are delivered or refused as a plain model says" (months: shop.Months)
-    with scenarios {
-  expect_as_modeled(shop.Model {}, months)
-}
-
 test "a parcel moves with the customer who has its order now" with scenarios {
   parcels: List<shop.Row> = [shop.Row { id: 1, owner: 1, day: 30 }]
   expect_as_modeled(shop.Model {}, [
@@ -49,32 +45,6 @@ test "a parcel moves with the customer who has its order now" with scenarios {
     },
     shop.Month { sales: [shop.Row { id: 2, owner: 1, day: 40 }], parcels },
   ])
-}
-
-test "dates stay with their customer, whichever cells a later month leaves empty" with scenarios {
-  full: List<shop.Row> = [shop.Row { id: 1, owner: 1, day: 10 }]
-  expect_as_modeled(shop.Model {}, [
-    shop.Month { sales: full, parcels: full },
-    shop.Month {
-      sales: [shop.Row { id: each(0, 1), owner: each(0, 1), day: 20 }],
-      parcels: [shop.Row { id: each(0, 1), owner: each(0, 1), day: 30 }],
-      has_placeholders: each(false, true),
-    },
-    shop.Month { sales: [], parcels: full },
-  ])
-}
-
-test "an empty cell and a placeholder are both nobody, and each is copied" with scenarios {
-  rows: List<shop.Row> = [shop.Row { id: 0, owner: 0, day: 0 }]
-  expect_as_modeled(shop.Model {}, [
-    shop.Month { sales: [], parcels: rows },
-    shop.Month { sales: [], parcels: rows, has_placeholders: true },
-  ])
-}
-
-test "a parcel with no date needn't wait for its order" with scenarios {
-  parcels: List<shop.Row> = [shop.Row { id: 0, owner: 1, day: 0, is_undated: true }]
-  expect_as_modeled(shop.Model {}, [shop.Month { sales: [], parcels }])
 }
 
 test "dates stay the same distance apart, whichever months keep weekdays" with scenarios {
@@ -105,18 +75,6 @@ test "a mistake in the last file stops the run before anything is saved" with sc
     expect run_command(converting("january", "jan")) == refused("shipments-late.csv{message}")
     expect files_in("delivery") == [] and files_in("vault") == ["vault/table"]
     expect read_file_bytes("vault/table") == table_before
-  })
-}
-
-test "a shipment waits for the export that has its order" with scenarios {
-  with_example(() => {
-    expect run_command(converting("february", "feb")).stderr
-      == "standin: shipments-02.csv, line 2: column arrived: no export so far says whose order this is\n"
-    expect files_in("delivery") == []
-    expect run_command(converting("january", "jan")).exit_code == 0
-    expect run_command(converting("february", "feb")).exit_code == 0
-    expect_faithful([("january", "jan"), ("february", "feb")])
-    expect files_in("vault/staging") == []
   })
 }
 
@@ -214,11 +172,6 @@ test "the vault remembers owners from plan to plan, but not marks" with scenario
   ])
 }
 
-fn marked_plan() -> Text {
-  example_plan().replace("id,identifier,customer,", "id,identifier,customer,id")
-    + "staff.csv,id,identifier,staff,id,,\nstaff.csv,hired,date,,id,,\n"
-}
-
 test "marking a plan changes no stand-in or shift" with scenarios {
   with_example(() => {
     expect run_command(converting("january", "jan")).exit_code == 0
@@ -239,32 +192,6 @@ test "a missing mark, a mark on an owned group and a circle are each refused" wi
   with_example(() => {
     write_file("plan.csv", marked_plan() + rows)
     expect refusal_of(converting("january", "jan")).contains(message)
-  })
-}
-
-test "the ids -1 to -60 load as 60 integers" with scenarios {
-  with_example(() => {
-    write_file("apr/customers.csv", "id\n" + List.filled_by(60, at => "-{at + 1}\n").join(""))
-    expect run_command(converting("apr", "apr"))
-      == CommandResult { stdout: "converted customers.csv\ndelivered apr\n" }
-
-    ids = delivered.text("apr/customers.csv").lines()[1..]
-    expect Set.of(ids.filter_map(id => id.to_int())).size == 60
-    for id in ids {
-      expect id.to_int() is some(number) and -99 <= number <= -1 and id == "{number}"
-    }
-  })
-}
-
-test "a run is refused if a real -0 leaves a value no stand-in" with scenarios {
-  sign = each("-", "+")
-  with_example(() => {
-    write_file(
-      "apr/customers.csv",
-      "id\n" + List.filled_by(10, digit => "{sign}{digit}\n").join(""),
-    )
-    expect refusal_of(converting("apr", "apr"))
-      .ends_with("column id: the group customer has no stand-in of this shape left\n")
   })
 }
 
@@ -626,67 +553,6 @@ test "whatever fails as weekdays are kept, the same command finishes it" with sc
   })
 }
 
-const parcel_plan = """
-  file,column,treatment,group,owner,format,placeholders
-  orders.csv,id,identifier,purchase,customer,,
-  orders.csv,customer,identifier,buyer,,,
-  orders.csv,placed,date,,customer,,
-  shipments.csv,order,identifier,purchase,,,
-  shipments.csv,arrived,date,,order,,
-  parcels.csv,customer,identifier,buyer,,,
-  parcels.csv,order,identifier,purchase,customer,,
-  parcels.csv,parcel,identifier,parcel,order,,
-  parcels.csv,packed,date,,order,,
-  parcels.csv,weighed,date,,parcel,,
-  invoices.csv,customer,identifier,buyer,,,
-  invoices.csv,order,identifier,purchase,customer,,
-  invoices.csv,invoice,identifier,invoice,customer,,
-  invoices.csv,billed,date,,customer,,
-  tills.csv,total,keep,,,,
-  tills.csv,id,identifier,till,,,
-  """
-
-fn deliver_parcels() {
-  write_file("plan.csv", parcel_plan)
-  write_file("jan/orders.csv", "id,customer,placed\n501,C-1,2026-01-05\n502,,2026-01-05\n")
-  write_file(
-    "jan/parcels.csv",
-    """
-      customer,order,parcel,packed,weighed
-      C-1,501,P-1,2026-01-05,2026-01-05
-      C-1,,,2026-01-05,2026-01-05
-      C-1,,P-2,2026-01-05,2026-01-05
-      ,,P-3,2026-01-05,2026-01-05
-      """,
-  )
-  expect run_command(converting("jan", "jan"))
-    == CommandResult { stdout: "converted orders.csv\nconverted parcels.csv\ndelivered jan\n" }
-}
-
-test "a parcel with no order moves with the customer that its row names" with scenarios {
-  with_example(() => {
-    deliver_parcels()
-    [customers, guests] =
-      delivered.column("jan/orders.csv", "placed") else panic("there are two orders")
-    for name in ["packed", "weighed"] {
-      expect delivered.column("jan/parcels.csv", name) == [customers, customers, customers, guests]
-    }
-  })
-}
-
-test "a date is refused if a customer's order stands beside nobody's invoice" with scenarios {
-  with_example(() => {
-    deliver_parcels()
-    write_file(
-      "bills/invoices.csv",
-      "customer,order,invoice,billed\n,501,,2026-01-05\n,501,I-9,2026-01-05\n",
-    )
-    expect refusal_of(converting("bills", "bills"))
-      == "standin: invoices.csv, line 3: column billed: its owner's cell names nobody, and the row's "
-        + "other cells disagree about whose date this is\n"
-  })
-}
-
 // An older version saved these, as it took the date below for nobody's. So C-1 has no shift.
 const parted_table: [Str] = [
   "8800008f4f785206640764a6c86fecb2f202611fa08bf0c3ebe1b57681182664456f72646572821a512473486375",
@@ -728,36 +594,6 @@ test "a set that an older version got wrong is made by today's rules once it's r
     }
 
     expect delivered.column("jan/a.csv", "day") == delivered.column("feb/a.csv", "day")
-  })
-}
-
-// Converts these ids, and counts the different numbers that their stand-ins load as.
-fn count_delivered_numbers(ids: [Text]) -> Int {
-  write_file("plan.csv", parcel_plan)
-  write_file("jan/tills.csv", "total, id\n" + ids.map(id => "5,{id}\n").join(""))
-  expect run_command(converting("jan", "jan"))
-    == CommandResult { stdout: "converted tills.csv\ndelivered jan\n" }
-  given = delivered.column("jan/tills.csv", " id")
-  Set.of(given.filter_map(id => id.replace(",", "").trim().to_int())).size
-}
-
-test "ids after a space are as many numbers, each after a space" with scenarios {
-  with_example(() => {
-    expect count_delivered_numbers(List.filled_by(99, at => " {at + 1}")) == 99
-    expect delivered.column("jan/tills.csv", " id").all(id => id.starts_with(" "))
-  })
-}
-
-test "right-aligned ids are as many numbers" with scenarios {
-  with_example(() => {
-    expect count_delivered_numbers(List.filled_by(999, at => "{at + 1}".pad_start(3))) == 999
-  })
-}
-
-test "ids with thousands separators are as many numbers" with scenarios {
-  with_example(() => {
-    ids = List.filled_by(5000, at => "\"{(at + 1).with_commas()}\"")
-    expect count_delivered_numbers(ids) == 5000
   })
 }
 
@@ -818,28 +654,6 @@ test "a plan for shipments alone needn't give the orders' owner" with scenarios 
       == CommandResult { stdout: "converted shipments.csv\ndelivered ships\n" }
     expect example.day_of(delivered.column("ships/shipments.csv", "arrived")[0])
       == example.day_of(delivered.column("jan/orders.csv", "placed")[0]) + 3
-  })
-}
-
-test "a placeholder's day stops the run, if the plan has it in another format" with scenarios {
-  (format, placeholder, cell) = each(
-    ("MM/DD/YYYY", "1/1/1900", "01/01/1900"),
-    ("", "1/1/1900", "1900-01-01"),
-    ("DD/MM/YYYY", "1900-01-01 00:00:00", "01/01/1900 00:00:00"),
-  )
-  with_example(() => {
-    write_file(
-      "plan.csv",
-      """
-        file,column,treatment,group,owner,format,placeholders
-        customers.csv,id,identifier,buyer,,,
-        customers.csv,born,date,,id,{format},{placeholder}
-        """,
-    )
-    write_file("people/customers.csv", "id,born\nC-1,{cell}\nC-2,02/29/1984\n")
-    expect refusal_of(converting("people", "people"))
-      == "standin: customers.csv, line 2: column born: this is a placeholder's day, written another "
-        + "way. Declare it as it's written\n"
   })
 }
 

@@ -18,6 +18,12 @@ pub fn with_example(scene: fn()) {
 
 pub fn example_plan() -> Text { read_file("plan.csv") else panic("the example has a plan") }
 
+// The example's plan, with staff too. Both they and the customers are marked as independent.
+pub fn marked_plan() -> Text {
+  example_plan().replace("id,identifier,customer,", "id,identifier,customer,id")
+    + "staff.csv,id,identifier,staff,id,,\nstaff.csv,hired,date,,id,,\n"
+}
+
 pub fn make_folder(path: Path) {
   expect main_host()
     .run_function(
