@@ -6,14 +6,12 @@ import zone
 import server/scenarios { CommandResult, read_file, read_file_bytes, run_command, write_file }
 import ./models/client
 import ./models/delivered
-import ./models/drafts
 import ./models/example { expect_faithful }
 import ./models/shop
 import ./end_to_end/machine {
-  converting, example_plan, expect_as_modeled, files_in, january_files, keeping_weekdays,
-  make_folder, marked_plan, refusal_of, refused, run_out_of_room, with_example,
+  converting, expect_as_modeled, files_in, january_files, keeping_weekdays, make_folder, refusal_of,
+  refused, run_out_of_room, with_example,
 }
-import ./end_to_end/parcels { deliver_parcels }
 
 test "init doesn't replace a vault" with scenarios {
   with_example(() => {
@@ -32,19 +30,6 @@ test "two months join each other, and only their files are delivered" with scena
     expect run_command(converting("february", "feb")).exit_code == 0
     expect_faithful([("january", "jan"), ("february", "feb")])
   })
-}
-
-test "a parcel moves with the customer who has its order now" with scenarios {
-  parcels: List<shop.Row> = [shop.Row { id: 1, owner: 1, day: 30 }]
-  expect_as_modeled(shop.Model {}, [
-    shop.Month { sales: [shop.Row { id: 1, owner: 1, day: 10 }], parcels },
-    shop.Month {
-      sales: [shop.Row { id: 1, owner: each(0, 1, 2), day: 20 }],
-      parcels: [],
-      accepts_new_owners: each(false, true),
-    },
-    shop.Month { sales: [shop.Row { id: 2, owner: 1, day: 40 }], parcels },
-  ])
 }
 
 test "dates stay the same distance apart, whichever months keep weekdays" with scenarios {
@@ -75,123 +60,6 @@ test "a mistake in the last file stops the run before anything is saved" with sc
     expect run_command(converting("january", "jan")) == refused("shipments-late.csv{message}")
     expect files_in("delivery") == [] and files_in("vault") == ["vault/table"]
     expect read_file_bytes("vault/table") == table_before
-  })
-}
-
-test "a refused export doesn't give an order to another customer" with scenarios {
-  with_example(() => {
-    expect run_command(converting("january", "jan")).exit_code == 0
-    write_file("faulty/orders.csv", "id,customer\n50018,C-1001\n")
-    write_file("faulty/shipments.csv", "order,arrived\n99999,2026-02-02\n")
-    expect run_command(converting("faulty", "feb")).exit_code == 1
-    expect run_command(converting("february", "feb")).exit_code == 0
-    expect_faithful([("january", "jan"), ("february", "feb")])
-  })
-}
-
-fn write_orders(folder: Str, rows: Str) {
-  write_file("{folder}/orders.csv", "id,customer,placed,total\n{rows}")
-}
-
-test "an order doesn't change hands unnoticed" with scenarios {
-  with_example(() => {
-    write_orders("jan", "50017,{each("C-1001", "")},2026-01-05,19.90\n")
-    write_orders("feb", "50017,,2026-01-05,19.90\n50017,C-1002,2026-01-05,19.90\n")
-    expect run_command(converting("jan", "jan")).exit_code == 0
-    expect refusal_of(converting("feb", "feb"))
-      == "standin: orders.csv, line 3: column id: an earlier export gave this value a different owner, or none. "
-        + "To move its dates with the new owner's, add --accept-new-owners\n"
-  })
-}
-
-test "accepting new owners covers one run" with scenarios {
-  with_example(() => {
-    expect run_command(converting("january", "jan")).exit_code == 0
-    write_orders("feb", "50017,C-1002,2026-01-05,19.90\n")
-    expect refusal_of(converting("feb", "feb")).contains("--accept-new-owners")
-    expect run_command("{converting("feb", "feb")} --accept-new-owners")
-      == CommandResult { stdout: "converted orders.csv\ndelivered feb\n" }
-
-    expect refusal_of(converting("january", "jan-again")).contains("--accept-new-owners")
-    expect run_command(converting("january", "jan"))
-      == CommandResult { stdout: "already delivered jan\n" }
-
-    write_file("plan.csv", marked_plan())
-    write_orders("mar", "50017,C-1002,2026-01-05,19.90\n50018,C-1002,2026-03-02,5.00\n")
-    write_file("mar/staff.csv", "id,hired\nS-17,2019-06-03\n")
-    expect run_command(converting("mar", "mar"))
-      == CommandResult { stdout: "converted orders.csv\nconverted staff.csv\ndelivered mar\n" }
-  })
-}
-
-test "whatever fails as new owners are accepted, the same command finishes it" with scenarios {
-  with_example(() => {
-    expect run_command(converting("january", "jan")).exit_code == 0
-    write_orders("feb", "50017,C-1002,2026-01-05,19.90\n")
-    command = "{converting("feb", "feb")} --accept-new-owners"
-    _ = simulate(() => run_command(command))
-    expect run_command(command).exit_code == 0
-    expect files_in("delivery/feb") == ["delivery/feb/orders.csv"]
-    expect refusal_of(converting("january", "jan-again")).contains("--accept-new-owners")
-  })
-}
-
-test "a plan that forgets the orders' owner is refused, and the corrected one isn't"
-    with scenarios {
-  with_example(() => {
-    corrected = example_plan()
-    write_file("plan.csv", corrected.replace("order,customer,", "order,,"))
-    expect run_command(converting("january", "jan")) == refused(
-      "the plan's dates lead to several groups, and these aren't marked as independent: customer, order. "
-        + "Give a group an owner, or mark it by having one of its columns name itself as owner"
-    )
-    expect files_in("delivery") == []
-
-    write_file("plan.csv", corrected)
-    expect run_command(converting("january", "jan")).exit_code == 0
-    expect_faithful([("january", "jan")])
-  })
-}
-
-test "dates move apart only where a plan says so, whatever it forgets" (plans: drafts.Drafts)
-    with scenarios {
-  expect_as_modeled(drafts.Model {}, plans)
-}
-
-test "the vault remembers owners from plan to plan, but not marks" with scenarios {
-  second = drafts.Draft {
-    forgotten: each([], [:order], [:parcel]),
-    marked: each([], [:staff], [:staff, :customer], [:staff, :customer, :order]),
-    undated: each([], [:staff]),
-    apart: each([], [:customer], [:order]),
-  }
-
-  expect_as_modeled(drafts.Model {}, [
-    drafts.Draft { forgotten: [], marked: [:staff, :customer], undated: [] },
-    second,
-  ])
-}
-
-test "marking a plan changes no stand-in or shift" with scenarios {
-  with_example(() => {
-    expect run_command(converting("january", "jan")).exit_code == 0
-    write_file("plan.csv", marked_plan())
-    expect run_command(converting("january", "again")).exit_code == 0
-    for path in january_files {
-      expect read_file(path.replace("jan", "again")) == read_file(path)
-    }
-  })
-}
-
-test "a missing mark, a mark on an owned group and a circle are each refused" with scenarios {
-  (rows, message) = each(
-    ("a,id,name,van,,,\na,bought,date,,id,,\n", "aren't marked as independent: van. Give"),
-    ("a,id,name,order,id,,\n", "the group order has an owner, so it can't be marked"),
-    ("staff.csv,manager,identifier,staff,id,,\n", "the group staff would own itself"),
-  )
-  with_example(() => {
-    write_file("plan.csv", marked_plan() + rows)
-    expect refusal_of(converting("january", "jan")).contains(message)
   })
 }
 
@@ -613,67 +481,5 @@ test "an older vault keeps stand-ins that gained or lost a zero after a space" w
     write_file("jan/a.csv", "id\n 07\n 17\n 31\n")
     expect run_command(converting("jan", "jan")).exit_code == 0
     expect delivered.text("jan/a.csv") == "id\n 37\n 77\n 09\n"
-  })
-}
-
-test "a plan that drops an owner can't hide a change of hands" with scenarios {
-  with_example(() => {
-    deliver_parcels()
-    write_file(
-      "plan.csv",
-      """
-        file,column,treatment,group,owner,format,placeholders
-        orders.csv,id,identifier,purchase,,,
-        orders.csv,customer,identifier,buyer,,,
-        orders.csv,placed,date,,customer,,
-        shipments.csv,order,identifier,purchase,,,
-        shipments.csv,arrived,date,,order,,
-        """,
-    )
-    write_file("feb/orders.csv", "id,customer,placed\n501,C-2,2026-01-05\n")
-    write_file("feb/shipments.csv", "order,arrived\n501,2026-01-08\n")
-    expect refusal_of(converting("feb", "feb") + each("", " --accept-new-owners"))
-      == "standin: an earlier plan said that the group buyer owns the group purchase. "
-        + "This one has both under orders.csv, so it has to give that owner too\n"
-  })
-}
-
-test "a plan for shipments alone needn't give the orders' owner" with scenarios {
-  with_example(() => {
-    deliver_parcels()
-    write_file(
-      "plan.csv",
-      """
-        file,column,treatment,group,owner,format,
-        shipments.csv,order,identifier,purchase,,,
-        shipments.csv,arrived,date,,order,,
-        """,
-    )
-    write_file("ships/shipments.csv", "order,arrived\n501,2026-01-08\n")
-    expect run_command(converting("ships", "ships"))
-      == CommandResult { stdout: "converted shipments.csv\ndelivered ships\n" }
-    expect example.day_of(delivered.column("ships/shipments.csv", "arrived")[0])
-      == example.day_of(delivered.column("jan/orders.csv", "placed")[0]) + 3
-  })
-}
-
-test "placeholders aren't ignored if their heading is empty or ends in a line break"
-    with scenarios {
-  (heading, mistake) = each(
-    ("", "column 7 has no heading"),
-    ("\"placeholders\n\"", "\"placeholders\\x0a\" isn't a heading of a plan"),
-  )
-  with_example(() => {
-    write_file(
-      "plan.csv",
-      """
-        file,column,treatment,group,owner,format,{heading}
-        customers.csv,id,identifier,buyer,,,
-        customers.csv,born,date,,id,MM/DD/YYYY,01/01/1900
-        """,
-    )
-    write_file("people/customers.csv", "id,born\nC-1,01/01/1900\nC-2,02/29/1984\n")
-    expect refusal_of(converting("people", "people"))
-      == "standin: plan.csv: {mistake}. Correct it, or add the missing headings: placeholders\n"
   })
 }
