@@ -133,8 +133,8 @@ test "a stand-in has the shape that each column asks for, or is refused there" (
   expect book.stand_in("codes", value) == given
 }
 
-// A table as a version that knew nothing of signs may have saved it.
-fn older_table(saved: [(Str, Str)]) -> Codebook {
+// A table at the start of a run, whose group ids already has these values and stand-ins.
+fn table_with(saved: [(Str, Str)]) -> Codebook {
   var book = Codebook.new()
   edit pairs = book.groups.get_or_insert_by("ids", Substitutions.new)
   for (value, stand_in) in saved { pairs.add(value, stand_in) }
@@ -144,7 +144,7 @@ fn older_table(saved: [(Str, Str)]) -> Codebook {
 
 test "a saved stand-in stays, even if it gained or lost a zero after its sign" {
   (value, saved) = each(("-12", "-04"), ("+07", "+31"), ("-3", "-0"), ("-12a", "-04f"))
-  var book = older_table([(value, saved)])
+  var book = table_with([(value, saved)])
   book.learn_value("ids", value, each(Style.all))
   expect book.stand_in("ids", value) == saved
 }
@@ -152,7 +152,7 @@ test "a saved stand-in stays, even if it gained or lost a zero after its sign" {
 test "a new stand-in isn't the same number as one that an older version padded" {
   saved = "-" + "0".repeat(each(1, 2, 20)) + each("", "0", "1", "4", "9")
   value = "-" + "3".repeat(saved.size - 1)
-  var book = older_table([(value, saved)]), refusals = 0
+  var book = table_with([(value, saved)]), refusals = 0
   for id in -9..=9 {
     if "{id}" == value { continue }
     book.learn_value("ids", "{id}", :identifier) catch Refusal(_) { refusals += 1 }
@@ -175,7 +175,7 @@ test "a placeholder is copied, and is no other value's stand-in" {
 }
 
 test "a placeholder can be added unless it's a saved value or stand-in" {
-  var book = older_table([("NULL", "LXPR"), ("-", "-"), ("-12", "-04")])
+  var book = table_with([("NULL", "LXPR"), ("-", "-"), ("-12", "-04")])
   expect book.declare("ids", Declarations {
     placeholders: [each("NULL", "LXPR", "-")],
   }) fails Refusal { .. }
@@ -195,7 +195,7 @@ test "placeholders can be reordered, but not dropped" {
 }
 
 test "a pattern can be added only if the saved stand-ins obey it, and then can't be dropped" {
-  var book = older_table([("C-17", "C-42"), ("A-1", "B-2")])
+  var book = table_with([("C-17", "C-42"), ("A-1", "B-2")])
   broken = Pattern { start: each("A-", "B-", "C-1", "C-4"), end: "" }
   obeyed: List<Pattern> = [Pattern { start: "C-", end: "" }, Pattern { start: "VIP-", end: "" }]
   expect book.declare("ids", Declarations { patterns: obeyed + [broken] }) fails Refusal { .. }
@@ -212,20 +212,20 @@ test "check digits can't be added if a saved stand-in has another validity or co
     ("NO9386011117947", "NO9386011117948", Check.iban),
     ("DE12", "FR34", Check.iban),
   )
-  var book = older_table([(value, saved)])
+  var book = table_with([(value, saved)])
   expect book.declare("ids", Declarations { check }) fails Refusal { .. }
 }
 
 test "check digits that the saved stand-ins obey can be added, and then not dropped or changed" {
   (check, other) = each((Check.luhn, Check.iban), (Check.iban, Check.luhn))
-  var book = older_table([("18", "26"), ("DE12", "DE35"), ("", "")])
+  var book = table_with([("18", "26"), ("DE12", "DE35"), ("", "")])
   book.declare("ids", Declarations { check })
   expect book.declare("ids", Declarations { check: other }) fails Refusal { .. }
   expect book.declare("ids", Declarations {}) fails Refusal { .. }
 }
 
 test "a table can't be read if a stand-in in it breaks its group's declarations" {
-  var book = older_table([("79927398713", "12345678903")])
+  var book = table_with([("79927398713", "12345678903")])
   book.declare("ids", Declarations { check: :luhn })
   saved = bytes.encode(book)
   expect bytes.try_decode<Codebook>(saved) == book

@@ -1,5 +1,4 @@
 // Tests of the commands as a whole, on a simulated machine. Each rule's own are in end_to_end/.
-import codec
 import csv
 import time
 import zone
@@ -7,6 +6,7 @@ import server/scenarios { CommandResult, read_file, read_file_bytes, run_command
 import ./models/delivered
 import ./models/example { expect_faithful }
 import ./models/shop
+import ./older_vaults
 import ./end_to_end/machine {
   converting, expect_as_modeled, files_in, january_files, keeping_weekdays, make_folder, refusal_of,
   refused, run_out_of_room, with_example,
@@ -72,44 +72,21 @@ test "each kind of failure has its exit code" with scenarios {
   })
 }
 
-// The version before --keep-weekdays saved these, as it delivered `older_export` as jan. C-1's
-// shift is 14 days, and nobody's is 163.
-const older_table: [Str] = [
-  "868f4f785206640764a6c86fec611fb0883aacc3b37d37811826606245627579657283bd32694b1882834412a71f",
-  "36af6060e06443432d3143552d3240406443552d3243432d3140401f2af5488240450b2562456275796572624343",
-  "2d310e18a3c4f25d70cec8d6c0c6dece49fa73899c63c5ea9564a60d410975e3891727b157",
-]
-
-const older_ledger: [Str] = [
-  "8120ea62436a616e83771217320764c153e481abeda102df30f9ac45612e6373765820a1f76645af6d3877c21627",
-  "f8dfc771003117e56361ce35dced674147bb4758cd82d970777e582089e4367c9b0851e1725ebfd8a4d4e56c07a7",
-  "ff71be359a0ba2815ea81b73cff781abeda102df30f9ac45612e6373765820fef7ed37700d19acc0e840dbb1cc1c",
-  "7f311a0eea070ad8d6d59b95f90cf973a11f2af5488240450b25c896c56d22a56b5f3702c2f8e09a152dc462289c",
-  "df76b7f7139f6f011541c204",
-]
-
-const older_export = "id,day\nC-1,2026-01-05\n,2026-01-05\n"
-const older_delivery = "id,day\nU-2,2026-01-19\n,2026-06-17\n"
-
-fn write_hex(path: Str, lines: [Str]) {
-  write_file(path, codec.from_hex(lines.join("")) else panic("that's hex"))
-}
-
-fn write_older_vault() {
-  write_hex("vault/table", older_table)
-  write_hex("vault/sets", older_ledger)
+fn write_vault_before_weekdays() {
+  write_file("vault/table", older_vaults.table_before_weekdays)
+  write_file("vault/sets", older_vaults.ledger_before_weekdays)
   write_file(
     "plan.csv",
     "file,column,treatment,group,owner\n*,id,identifier,buyer,\n*,day,date,,id\n",
   )
-  write_file("jan/a.csv", older_export)
+  write_file("jan/a.csv", older_vaults.export_before_weekdays)
 }
 
 test "an older vault keeps the shifts that it has used" with scenarios {
   with_example(() => {
-    write_older_vault()
+    write_vault_before_weekdays()
     expect run_command(converting("jan", "again")).exit_code == 0
-    expect delivered.text("again/a.csv") == older_delivery
+    expect delivered.text("again/a.csv") == older_vaults.delivery_before_weekdays
   })
 }
 
@@ -193,7 +170,7 @@ const not_whole_weeks = "an earlier run has fixed this date's shift, and it isn'
 
 test "weekdays are refused only for a date whose saved shift isn't whole weeks" with scenarios {
   with_example(() => {
-    write_older_vault()
+    write_vault_before_weekdays()
     write_file("feb/a.csv", "id,day\nC-1,2026-02-02\nC-2,2026-02-03\n,2026-02-04\n")
     expect refusal_of(keeping_weekdays("feb", "feb") + each("", " --accept-new-owners"))
       == "standin: a.csv, line 4: column day: {not_whole_weeks}"
@@ -205,15 +182,9 @@ test "weekdays are refused only for a date whose saved shift isn't whole weeks" 
   })
 }
 
-// An older `init` saved this, with a shift of 163 days for nobody's dates.
-const older_new_table: [Str] = [
-  "868f4f785206640764a6c86fec6081182660601fb0883aacc3b37d376018a3417900732313719efb4ca004019fe3",
-  "7b30c4b61d489bdabe7f3bbc05878f873d",
-]
-
 test "an older vault that was never used keeps a guest's weekday" with scenarios {
   with_example(() => {
-    write_hex("vault/table", older_new_table)
+    write_file("vault/table", older_vaults.unused_table_before_weekdays)
     for (path, contents) in weekday_files { write_file(path, contents) }
     expect run_command(keeping_weekdays("jan", "jan")).exit_code == 0
     expect delivered_weekdays("jan/orders.csv") == ["Mon 09:30", "Fri", "Tue"]
@@ -222,7 +193,7 @@ test "an older vault that was never used keeps a guest's weekday" with scenarios
 
 test "a stopped run's files aren't delivered as if they kept their weekdays" with scenarios {
   with_example(() => {
-    write_older_vault()
+    write_vault_before_weekdays()
     write_file("jan/b.csv", "id\n" + "C-1\n".repeat(3000))
     run_out_of_room(converting("jan", "jan"))
     expect run_command(keeping_weekdays("jan", "jan")) == CommandResult {
@@ -238,8 +209,8 @@ test "a stopped run's files aren't delivered as if they kept their weekdays" wit
 test "a set that was delivered without --keep-weekdays doesn't pass for one with it"
     with scenarios {
   with_example(() => {
-    write_older_vault()
-    write_file("delivery/jan/a.csv", older_delivery)
+    write_vault_before_weekdays()
+    write_file("delivery/jan/a.csv", older_vaults.delivery_before_weekdays)
     expect run_command(converting("jan", "again")).exit_code == 0
 
     set = each("jan", "again")
@@ -288,29 +259,11 @@ test "whatever fails as weekdays are kept, the same command finishes it" with sc
   })
 }
 
-// An older version saved these, as it took the date below for nobody's. So C-1 has no shift.
-const parted_table: [Str] = [
-  "8800008f4f785206640764a6c86fecb2f202611fa08bf0c3ebe1b57681182664456f72646572821a512473486375",
-  "73746f6d6572604670617263656c821a512473456f726465726243502d32820764b3b91f022765e95acdb5504066",
-  "48637573746f6d657283bd32694b1882834412a71f36af6060e06243432d3143442d306243442d3043432d31456f",
-  "7264657283bd32694b1882834412a71f36af6060e06240406240404670617263656c83bd32694b1882834412a71f",
-  "36af6060e06243502d3243482d316243482d3143502d321f022765e95acdb5506248637573746f6d657260393301",
-  "c0b2c58401efffdfd66f1fda58e121982fc68759fa3d7a75b26a973de39d8dca839c63",
-]
-
-const parted_ledger: [Str] = [
-  "8120ea62436a616e84771217320764b2f2c153e481abeda102df30f9ac45612e63737658203f724497e9b1a4aab5",
-  "ea33cd6299901e9cecb7be461729bee02d231b7ae463a582d970777e5820841acedee15c800f1847f30d618c6cb9",
-  "49587f5cb5a55d1228559d686fbe8e6381abeda102df30f9ac45612e6373765820f6d1e9b641770a5efa95c30d74",
-  "f06c17315ada3b2f6c1f1ff2d4165902e4adb11f022765e95acdb550c0b2c5aec847dd039b0eae33002ce8340568",
-  "2ed7fdce5b0ff0042bcaf51378ea289d3d",
-]
-
 test "a set that an older version got wrong is made by today's rules once it's removed"
     with scenarios {
   with_example(() => {
-    write_hex("vault/table", parted_table)
-    write_hex("vault/sets", parted_ledger)
+    write_file("vault/table", older_vaults.parcels_table_before_revision_1)
+    write_file("vault/sets", older_vaults.parcels_ledger_before_revision_1)
     write_file(
       "plan.csv",
       """
@@ -332,17 +285,9 @@ test "a set that an older version got wrong is made by today's rules once it's r
   })
 }
 
-// An older version saved this under the pattern *7, when it replaced a zero that follows a space.
-const padded_table: [Str] = [
-  "8800008f4f785206640764a6c86fecb2f202611f06ed2ea46c62544581182660624474696c6c83bd32694b188283",
-  "4412a71f36af60a102241ff461413740e06643203037432033374320313743203737432033314320303966432033",
-  "3743203037432037374320313743203039432033311f48d1e8cd6ee5792160e0c0b2c5a65fd32a0e5483ca0869d5",
-  "9627c3823113c9a84d3a33640622c7ad2b79370ec7",
-]
-
 test "an older vault keeps stand-ins that gained or lost a zero after a space" with scenarios {
   with_example(() => {
-    write_hex("vault/table", padded_table)
+    write_file("vault/table", older_vaults.tills_table_before_revision_1)
     format = each("*7", "C-*|*7")
     write_file("plan.csv", "file,column,treatment,group,format\n*,id,identifier,till,{format}\n")
     write_file("jan/a.csv", "id\n 07\n 17\n 31\n")

@@ -1,7 +1,7 @@
-import codec
 import system { FakeDisk }
 import unix { FakeProcess }
 import ./declarations { Declarations }
+import ./older_vaults
 
 with Fs, Disk, FileInfo, FileControl = FakeDisk.new(), Process, ProcessControl = FakeProcess.new()
 
@@ -67,16 +67,9 @@ test "a vault stays shut if core dumps can't be turned off" {
   expect open("vault") fails Refusal { message: "core dumps can't be turned off: access is denied" }
 }
 
-// The version before declarations saved this, for the values C-1001 and NULL of the group buyer.
-const older_table: [Str] = [
-  "868f4f785206640764a6c86fec611f8782b55a08ec3f4f811826606245627579657282694b18826446432d313030",
-  "3146542d39323933444e554c4c444c52515a6446542d3932393346432d31303031444c52515a444e554c4c1f95b4",
-  "a580393b872a6038534bfa0923f1e15e717a09817d85d7ce3438e263fbb57c86b32377c0e8e1965ab0",
-]
-
 test "an older vault opens, and takes the declarations that its stand-ins obey" {
   create("vault")
-  Fs.files["vault/table"] = codec.from_hex(older_table.join("")) else panic("that's hex")
+  Fs.files["vault/table"] = older_vaults.table_before_declarations
   var book = open("vault").load().into_unsaved()
   expect book.declare("buyer", Declarations { placeholders: ["NULL"] }) fails Refusal { .. }
   book.declare("buyer", Declarations { placeholders: ["n/a"] })
