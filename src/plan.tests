@@ -1,18 +1,16 @@
-fn plan_of(rows: Str) -> Plan {
-  Plan.parse("file,column,treatment,group,owner,format,placeholders\n{rows}")
-}
+const header = "file,column,treatment,group,owner,format,placeholders"
+
+fn plan_of(rows: Str) -> Plan { Plan.parse("{header}\n{rows}") }
 
 fn refusal_of(text: Str) -> Text {
   _ = Plan.parse(text) catch e { return e.message }
   "accepted"
 }
 
+// Why this row for the column x is refused, after two good rows.
 fn mistake_in(row: Str) -> Text {
-  _ = plan_of("a.csv,id,identifier,customer,,,\na.csv,city,keep,,,,\n{row}") catch e {
-    return e.message.trim_prefix("a.csv, column x: ")
-  }
-
-  "accepted"
+  good_rows = "a.csv,id,identifier,customer,,,\na.csv,city,keep,,,,"
+  refusal_of("{header}\n{good_rows}\n{row}").trim_prefix("a.csv, column x: ")
 }
 
 test "treatments follow the header's order, in any file that the pattern matches" {
@@ -75,7 +73,6 @@ test "placeholders under a misspelled heading aren't dropped" {
 
 test "no slip in a heading changes what a plan means" (letter: Ascii) {
   rows = "*,c,name,person,,,\n*,o,hex,order,c,,\n*,d,date,,o,YYYYMMDD,NULL"
-  header = "file,column,treatment,group,owner,format,placeholders"
   for at in 0..header.size {
     slipped = "{header.first_bytes(at)}{Char(letter)}{header.last_bytes(header.size - at - 1)}"
     parsed = Plan.parse("{slipped}\n{rows}") catch Refusal(_) { continue }
@@ -102,7 +99,6 @@ test "whatever befalls a heading, its column is read or the refusal names it" (
   is_erased: Bool,
 ) {
   rows = "*,c,name,person,,,\n*,o,hex,order,c,,\n*,d,date,,o,YYYYMMDD,NULL"
-  header = "file,column,treatment,group,owner,format,placeholders"
   for heading in header.split(',') {
     parts = before.map(stray => stray.text)
       + [if is_erased { "" } else { heading }]
