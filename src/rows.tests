@@ -1,6 +1,6 @@
 import time
 import ./declarations { Declarations }
-import ./models/ties
+import ./models/tied_row
 
 const orders_plan = """
   file,column,treatment,group,owner,placeholders
@@ -134,7 +134,7 @@ test "a guest's order that shares a customer's address is refused, unless it own
 }
 
 test "two customers disagree even if they have the same shift" {
-  var book = Codebook.new(), by_shift = Map<Shift, List<Text>>()
+  var book = Codebook.new(), by_shift = Map<dates.Shift, List<Text>>()
   for id in 0..729 {
     book.learn_shift("customer", "{id}")
     shift = book.shift("customer", "{id}") else panic("it was learned")
@@ -177,19 +177,19 @@ test "only a date draws a shift, and only for the one whose date it is" {
 }
 
 test "whatever a row names, its date moves with the customer that a plain model says" {
-  owner = each(ties.Group.all)
-  ids = ties.Id.all
-  row = ties.Row { ids: [each(ids), each(ids), each(ids), each(ids)] }
+  owner = each(tied_row.Group.all)
+  ids = tied_row.Id.all
+  row = tied_row.Row { ids: [each(ids), each(ids), each(ids), each(ids)] }
   if row.gives_a_second_owner() { return }
 
-  names = ties.Group.all.map(group => "{group}") + ["day"]
-  layout = Layout.of("a.csv", names, Plan.parse(ties.plan_with_date_of(owner)))
+  names = tied_row.Group.all.map(group => "{group}") + ["day"]
+  layout = Layout.of("a.csv", names, Plan.parse(tied_row.plan_with_date_of(owner)))
   var book = Codebook.new()
-  for group in ties.Group.all {
+  for group in tied_row.Group.all {
     if group is not :customer { book.declare_owner(group.name, group.owner) }
   }
 
-  for id in [ties.Id.anns, ties.Id.bobs] {
+  for id in [tied_row.Id.anns, tied_row.Id.bobs] {
     layout.learn([id.cell, id.cell, id.cell, id.cell, ""], edit book, :refuse)
   }
 
