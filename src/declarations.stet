@@ -1,7 +1,7 @@
 // What a plan may declare about a group, so that its stand-ins pass the client's own checks.
 import ./check_digits { Check }
+import ./numbers
 import ./patterns { Pattern }
-import ./shapes
 
 pub data Declarations {
   placeholders: List<Text> = [],
@@ -39,7 +39,7 @@ fn Declarations.allows_patterns_aside(self, original: Str, stand_in: Str) -> Boo
 // Returns the position of the pattern that the value falls under.
 pub fn Declarations.find_pattern(self, value: Str) -> Size? {
   if @patterns.is_empty() { return none }
-  patterns.find_best(@patterns, value, max(shapes.kept_zero_size(value), @kept_size(value)))
+  patterns.find_best(@patterns, value, max(numbers.kept_zero(value).size, @kept_size(value)))
 }
 
 // Older versions replaced the zero of " 07" or "0,007" like any digit, so under *7 they may have

@@ -1,6 +1,8 @@
+import ./numbers
+
 fn best_of(format: Str, value: Str) -> Text? {
   texts = format.split('|').list()
-  texts[try find_best(texts.filter_map(Pattern.parse), value, shapes.kept_zero_size(value))]
+  texts[try find_best(texts.filter_map(Pattern.parse), value, numbers.kept_zero(value).size)]
 }
 
 test "a pattern has one star and at least one other character" {

@@ -1,6 +1,7 @@
 // What "the same shape" means. A shape lists the characters that may stand at each position of a
 // value. No stand-in fits two shapes, so using up one shape's values takes none from another.
 import unicode
+import ./numbers { Span, is_lone_digit, is_plain_number }
 
 // Names and identifiers have the same shapes, but a name's stand-in is made to be pronounceable.
 // With `hex`, the letters A to F stay among A to F.
@@ -86,33 +87,6 @@ spec fn is_same_kind(fake: Int, real: Int, style: Style) -> Bool {
 
 spec fn is_hex_letter(code: Int) -> Bool { 'a' <= code <= 'f' or 'A' <= code <= 'F' }
 
-spec fn is_digit(code: Int) -> Bool { '0' <= code <= '9' }
-
-spec data Span { start: Int, end: Int }
-
-// The span holds the digits of a whole number with no needless zero or sign, and around that number
-// are only spaces. Written in any one way, each number has just one such spelling, so two of
-// these that differ as text are different keys in an integer column too.
-spec fn is_plain_number(codes: [Int], digits: Span) -> Bool {
-  Span { start, end } = digits
-  0 <= start < end <= codes.size
-    and (every at in 0..start { codes[at] == ' ' or (at == start - 1 and codes[at] == '-') })
-    and (every at in end..codes.size { codes[at] == ' ' })
-    and is_digit(codes[start])
-    and (codes[start] != '0' or is_lone_digit(codes, digits))
-    and ((every at in start..end { is_digit(codes[at]) }) or every at in start..end {
-      if (end - at) % 4 == 0 { is_separator(codes[at]) } else { is_digit(codes[at]) }
-    })
-}
-
-spec fn is_lone_digit(codes: [Int], digits: Span) -> Bool {
-  digits.end == digits.start + 1 and codes.get(digits.start - 1) != Int('-')
-}
-
-spec fn is_separator(code: Int) -> Bool {
-  code == ',' or code == '.' or code == ' ' or code == '\''
-}
-
 pub spec fn looks_like(stand_in: Str, original: Str, style: Style) -> Bool {
   (fake, real) = (utf8_chars(stand_in), utf8_chars(original))
   fake.size == real.size
@@ -155,11 +129,6 @@ pub fn alphabets_of(value: Str, style: Style) -> List<Alphabet> {
   }
 
   alphabets
-}
-
-table first_digit_alphabet(digit: Char) -> Alphabet {
-  '0'  => between('0', '0')
-  else => between('1', '9')
 }
 
 pub data Shape { alphabets: List<Alphabet> }
@@ -213,64 +182,16 @@ pub fn Shape.of(value: Str, style: Style) -> Shape {
   claim result.varies() or has_nothing_to_replace(value)
 
   var alphabets = alphabets_of(value, style)
-  if first_digit(value) is some((at, digits)) { alphabets[at] = digits }
+  if numbers.first_digit(value) is some(digit) {
+    alphabets[digit.char_index] = if digit.stays_zero {
+      between('0', '0')
+    } else {
+      between('1', '9')
+    }
+  }
 
   prove every at, alphabet in alphabets { alphabet.can_replace(utf8_chars(value)[at], style) }
   Shape { alphabets }
-}
-
-// Returns the position of a number's first digit, and what that may become. It mustn't gain a
-// leading zero, or 042 and 42 would be one key in an integer column. So would 0,007 and 7, -04 and
-// -4, and -0 and 0.
-fn first_digit(text: Str) -> (Size, Alphabet)? {
-  spec codes = utf8_chars(text)
-  claim if result is some((at, alphabet)) {
-    at < codes.size and is_digit(codes[at]) and is_digit(alphabet.first) and is_digit(alphabet.last)
-  }
-
-  // A zero stays only if there's another digit to replace.
-  claim if result is some((at, alphabet)) and alphabet.first == alphabet.last {
-    any later in at + 1..codes.size { is_digit(codes[later]) }
-  }
-
-  claim every digits: Span {
-    not is_plain_number(codes, digits)
-      or is_lone_digit(codes, digits)
-      or (result is some((at, alphabet)) and at == digits.start and alphabet.first > '0')
-  }
-
-  value = text.char_list()
-  start = try value.find_where(character => not is_space(character))
-  end = 1 + try value.find_last_where(character => not is_space(character))
-  is_signed = value[start] is '-' | '+'
-  at = if is_signed { start + 1 } else { start }
-  match value[at..end] {
-    ['0'..='9'] => if is_signed { (at, between('1', '9')) } else { none }
-    ['0'..='9', '0'..='9', ..] => (at, first_digit_alphabet(value[at]))
-    ['0'..='9', ..] if is_thousands(value[at + 1..end]) => (at, first_digit_alphabet(value[at]))
-    else => none
-  }
-}
-
-// None of these is replaced, so a stand-in has its spaces where its value does.
-fn is_space(character: Char) -> Bool {
-  character is ' ' | '\t' | '\u{a0}' | '\u{2000}'..='\u{200a}' | '\u{202f}' | '\u{3000}'
-}
-
-// Whether it's all groups of three digits, each after a separator, as in ",234,567".
-fn is_thousands(rest: [Char]) -> Bool {
-  for at, character in rest {
-    separates = character is ',' | '.' | '\'' | '’' or is_space(character)
-    if not (if at % 4 == 0 { separates } else { character is '0'..='9' }) { return false }
-  }
-
-  rest.size % 4 == 0
-}
-
-// How many bytes `Shape.of` keeps as a number's leading zero, with any spaces and sign before it.
-pub fn kept_zero_size(value: Str) -> Size {
-  zero_at = value.find('0') else return 0
-  if first_digit(value)?.1 == between('0', '0') { zero_at + 1 } else { 0 }
 }
 
 // Narrows a value's shape, so that this many characters stay at its start and at its end.

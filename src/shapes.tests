@@ -83,7 +83,7 @@ test "the characters that count as replaced are those that a shape varies" (
   style: Style,
 ) {
   value = each("", "0", "07", "-0", "+07", "-17", " 07", "\u{a0}-07", " -0", "0,007") + rest
-  kept = value.first_bytes(kept_zero_size(value)).char_count()
+  kept = numbers.kept_zero(value).char_count()
   shape = Shape.of(value, style)
   for at, character in value.char_list() {
     expect (shape.alphabets[at].size() > 1) == (at >= kept and is_replaced(character))
