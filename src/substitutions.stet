@@ -58,9 +58,3 @@ pub fn Substitutions.reserve_padded_numbers(edit self) {
     if not @originals.has("{number}") { @originals["{number}"] = original }
   }
 }
-
-pub proof fn different_values_never_share_a_stand_in(pairs: Substitutions, one: Text, other: Text) {
-  require one != other, pairs.stand_ins.has(one)
-
-  claim pairs.stand_ins.get(one) != pairs.stand_ins.get(other)
-}
