@@ -13,8 +13,12 @@ import ./substitutions { Substitutions }
 
 pub type Codebook {
   pub readonly groups: Map<Text, Substitutions>,
-  shifts: Map<Text, Map<Text, Shift>>,  // by group, and then by customer
-  unowned_shift: Shift?,                // for a date that's nobody's, once there has been one
+
+  // Each group whose values have been taken for customers, with the shifts of those who have had a
+  // date. A group is here even if it has no shifts yet, since that bars it from getting an owner.
+  customer_groups: Map<Text, Map<Text, Shift>>,
+
+  unowned_shift: Shift?,  // for a date that's nobody's, once there has been one
   pub readonly owners: Owners,
   pub readonly run: RunId,       // the run that added to it last
   pub readonly unit: ShiftUnit,  // what that run moves dates by
@@ -25,12 +29,13 @@ pub type Codebook {
 pub Codebook is Bytes {
   is_saved = true
   version = 2
+  customer_groups as "shifts"
 
   // `init` used to draw the shift for nobody's dates, and any run since may have used it.
   fn upgrade(take old: CodebookV1) -> Codebook {
     Codebook {
       groups: take old.groups,
-      shifts: take old.shifts,
+      customer_groups: take old.shifts,
       unowned_shift: if old.earlier_runs.is_empty() { none } else { old.unowned_shift },
       owners: take old.owners,
       run: old.run,
@@ -54,7 +59,7 @@ pub CodebookV1 is Bytes
 pub fn Codebook.new() -> Codebook {
   Codebook {
     groups: Map(),
-    shifts: Map(),
+    customer_groups: Map(),
     unowned_shift: none,
     owners: Owners.new(),
     run: new_run_id(),
@@ -71,12 +76,13 @@ pub spec fn Codebook.extends(self, earlier: Codebook) -> Bool {
     @groups.get(group) is some(now) and now.extends(pairs)
   }
 
-  keeps_shifts = every group, customers in earlier.shifts {
-    @shifts.get(group) is some(now) and every id, shift in customers { now.get(id) == shift }
+  keeps_shifts = every group, customers in earlier.customer_groups {
+    @customer_groups.get(group) is some(now)
+      and every id, shift in customers { now.get(id) == shift }
   }
 
   // An owner would put its own shift in place of the customer's.
-  keeps_customers = every group, _ in earlier.shifts {
+  keeps_customers = every group, _ in earlier.customer_groups {
     @owners.is_owned(group) == earlier.owners.is_owned(group)
   }
 
@@ -96,8 +102,11 @@ pub spec fn Codebook.continues_run(self, earlier: Codebook) -> Bool {
 }
 
 pub spec fn Codebook.adds_only_shifts(self, earlier: Codebook) -> Bool {
-  @extends(earlier)
-    and identical(self, Codebook { ..earlier, shifts: @shifts, unowned_shift: @unowned_shift })
+  @extends(earlier) and identical(self, Codebook {
+    ..earlier,
+    customer_groups: @customer_groups,
+    unowned_shift: @unowned_shift,
+  })
 }
 
 pub spec fn Codebook.declared_for(self, group: Str) -> Declarations {
@@ -205,13 +214,13 @@ pub fn Codebook.shift(self, group: Str, value: Str) -> Shift? {
 
   customer = try @owners.customer_of(group, value)
   if customer.id.is_empty() { return @unowned_shift }
-  (try @shifts.get(customer.group)).get(customer.id)
+  (try @customer_groups.get(customer.group)).get(customer.id)
 }
 
 // An owner that has none of its own is a customer, and its group can't be given one from then on.
 pub fn Codebook.learn_customer_group(edit self, group: Str, id: Str) {
-  if id.is_empty() or @owners.is_owned(group) or @shifts.has(group) { return }
-  @shifts[group] = Map()
+  if id.is_empty() or @owners.is_owned(group) or @customer_groups.has(group) { return }
+  @customer_groups[group] = Map()
 }
 
 // Gives a shift to the customer that this value leads to, or to nobody, unless they have one.
@@ -223,13 +232,13 @@ pub fn Codebook.learn_shift(edit self, group: Str, value: Str) {
   if customer.id.is_empty() {
     if @unowned_shift is none { @unowned_shift = dates.random_shift(@unit) }
   } else {
-    edit customers = @shifts.get_or_insert(customer.group, Map())
+    edit customers = @customer_groups.get_or_insert(customer.group, Map())
     if not customers.has(customer.id) { customers[customer.id] = dates.random_shift(@unit) }
   }
 }
 
 pub fn Codebook.declare_owner(edit self, group: Str, owner_group: Str) {
-  if @shifts.has(group) {
+  if @customer_groups.has(group) {
     fail Refusal("earlier sets shifted dates by the group {group}, so it can't have an owner now")
   }
 

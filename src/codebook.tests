@@ -96,7 +96,7 @@ test "a value is refused, and not left as it is, when its stand-ins are all take
 test "an order that passes to another customer takes their shift, and neither customer's changes" {
   var book = Codebook.new()
   book.declare_owner("order", "customer")
-  book.shifts["customer"] = Map.of_pairs([("ann", 5), ("bob", -9)])
+  book.customer_groups["customer"] = Map.of_pairs([("ann", 5), ("bob", -9)])
   book.learn_owner("order", "o1", "ann", :refuse)
   book.learn_owner("order", "o2", "ann", :refuse)
 
