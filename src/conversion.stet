@@ -17,25 +17,25 @@ import ./vault { SavedCodebook, Vault }
 // An export in which every column of every file has a treatment.
 type Export { folder: io.Folder, files: Manifest, plan: Plan }
 
-fn Export.open(path: Path, take declared: Plan) -> Export {
+fn Export.open(path: Path, take plan: Plan) -> Export {
   folder = io.Folder.open_to_read(path)
   files = Manifest.of(folder)
   if files.entries.is_empty() { fail Refusal("{folder.name} has no files") }
-  for entry in files.entries { _ = Sheet.open(folder, entry, declared) }
-  Export { folder, files, plan: declared }
+  for entry in files.entries { _ = Sheet.open(folder, entry, plan) }
+  Export { folder, files, plan }
 }
 
 fn Export.sheet(self, entry: Entry) -> Sheet { Sheet.open(@folder, entry, @plan) }
 
 pub fn convert(
   folders: Places,
-  take declared: Plan,
+  take plan: Plan,
   set: SetName,
   new_owners: NewOwners,
   unit: ShiftUnit,
 ) {
   // The folders that it opens are the ones that it has found to be apart.
-  claim before vault.open(path) {
+  claim before Vault.open(path) {
     path == folders.vault and Places.check_apart(folders) returned _
   }
 
@@ -72,19 +72,19 @@ pub fn convert(
   }
 
   folders.check_apart()
-  safe = vault.open(folders.vault)
-  export = Export.open(folders.export, declared)
+  vault = Vault.open(folders.vault)
+  export = Export.open(folders.export, plan)
   dock = Dock.open(folders)
   source = Source { plan: export.plan.digest, files: export.files }
-  earlier = safe.ledger().progress(set, source)
-  if dock.has_name(set) { return confirm_delivery(set, earlier, unit, dock, safe) }
+  earlier = vault.ledger().progress(set, source)
+  if dock.has_name(set) { return confirm_delivery(set, earlier, unit, dock, vault) }
 
-  var saved = safe.load()
+  var saved = vault.load()
   can_resume = earlier?.run == saved.book.run
     and earlier?.revision == current_revision
     and saved.book.unit.satisfies(unit)
   if not can_resume {
-    saved = learn_and_save(export, saved, safe, dock, new_owners, unit)
+    saved = learn_and_save(export, saved, vault, dock, new_owners, unit)
   }
 
   // A resumed run skips the learning, so its plan hasn't been checked yet.
@@ -99,16 +99,16 @@ pub fn convert(
     stage: :writing,
   }
 
-  safe.record(set, begun)
+  vault.record(set, begun)
   stage_all(export, saved, dock)
   output = dock.seal(run, export.files)
-  safe.record(set, Progress { ..begun, stage: :ready(output) })
+  vault.record(set, Progress { ..begun, stage: :ready(output) })
   dock.deliver(run, set)
-  safe.record(set, Progress { ..begun, stage: :delivered(output) })
+  vault.record(set, Progress { ..begun, stage: :delivered(output) })
   report("delivered", set)
 }
 
-fn confirm_delivery(set: SetName, earlier: Progress?, unit: ShiftUnit, dock: Dock, safe: Vault) {
+fn confirm_delivery(set: SetName, earlier: Progress?, unit: ShiftUnit, dock: Dock, vault: Vault) {
   progress = earlier else fail dock.name_is_taken(set)
   output = match progress.stage {
     :writing => fail dock.name_is_taken(set)
@@ -120,7 +120,7 @@ fn confirm_delivery(set: SetName, earlier: Progress?, unit: ShiftUnit, dock: Doc
     fail Refusal("the set {set} was delivered without --keep-weekdays")
   }
 
-  safe.record(set, Progress { ..progress, stage: :delivered(output) })
+  vault.record(set, Progress { ..progress, stage: :delivered(output) })
   report("already delivered", set)
 }
 
@@ -128,7 +128,7 @@ fn confirm_delivery(set: SetName, earlier: Progress?, unit: ShiftUnit, dock: Doc
 fn learn_and_save(
   export: Export,
   take loaded: SavedCodebook,
-  safe: Vault,
+  vault: Vault,
   dock: Dock,
   new_owners: NewOwners,
   unit: ShiftUnit,
@@ -161,15 +161,15 @@ fn learn_and_save(
 
   // A refused run leaves these files alone, and after the save no run would look for them.
   dock.discard(last_run)
-  safe.save(book)
+  vault.save(book)
 }
 
 fn stage_all(export: Export, saved: SavedCodebook, dock: Dock) {
   claim if succeeds { Dock.stage never failed }
   claim before Dock.stage(_, name, _, used) {
-    last Sheet.open(_, opened, declared) returned _
+    last Sheet.open(_, opened, followed) returned _
       and opened.name == name
-      and declared == export.plan
+      and followed == export.plan
       and identical(used, saved)
   }
 

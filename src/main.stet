@@ -12,15 +12,15 @@ import ./places { Places }
 import ./plan { Plan }
 import ./refusal { Refusal }
 import ./rows
-import ./vault
+import ./vault { Vault }
 
 // Rows are converted only by these two, which have to be given a saved table.
 claim never uses rows.Layout.convert except [delivery.Dock.stage, delivery.Dock.is_staged]
 
 // The vault and the staging folder each have one function that writes files, and the delivery
 // folder gets them only by `Dock.deliver`.
-claim never uses io.Folder.save except [vault.Vault.save_checked]
-claim never uses io.Folder.save_with except [delivery.Dock.stage, vault.Vault.save_checked]
+claim never uses io.Folder.save except [Vault.save_checked]
+claim never uses io.Folder.save_with except [delivery.Dock.stage, Vault.save_checked]
 claim never uses io.Folder.rename_new except [delivery.Dock.deliver]
 
 // These two keep to the staging folder, so neither the table nor a delivered set is ever removed.
@@ -44,13 +44,13 @@ claim never uses files except [
 ]
 
 // A new command can't go around the claims on `conversion.convert`.
-claim never uses vault.Vault.save except [vault.create, conversion.convert]
-claim never uses vault.Vault.save_checked except [vault.Vault.save, vault.Vault.record]
+claim never uses Vault.save except [Vault.create, conversion.convert]
+claim never uses Vault.save_checked except [Vault.save, Vault.record]
 claim never uses delivery.Dock.open except [conversion.convert]
 
 // No table is made or read until core dumps are off.
 claim before codebook.Codebook.new { vault.are_core_dumps_off() }
-claim before vault.Vault.load { vault.are_core_dumps_off() }
+claim before Vault.load { vault.are_core_dumps_off() }
 
 // Turns a client's CSV exports into test data whose files still join.
 type Command =
@@ -90,7 +90,7 @@ fn convert(export: Path, options: ConvertOptions) {
 
   claim before conversion.convert(unit: chosen) { (chosen is :week) == options.keep_weekdays }
 
-  declared = Plan.parse(io.read_text(options.plan.path())) catch Refusal(e) {
+  plan = Plan.parse(io.read_text(options.plan.path())) catch Refusal(e) {
     fail e.at(options.plan.text())
   }
 
@@ -99,18 +99,18 @@ fn convert(export: Path, options: ConvertOptions) {
   folders = Places { export, vault: vault_path, staging, delivery: options.delivery.path() }
   new_owners: NewOwners = if options.accept_new_owners { :accept } else { :refuse }
   unit: ShiftUnit = if options.keep_weekdays { :week } else { :day }
-  conversion.convert(folders, declared, options.set, new_owners, unit)
+  conversion.convert(folders, plan, options.set, new_owners, unit)
 }
 
 fn print_status(path: Path) {
-  for set, progress in vault.open(path).ledger().sets {
+  for set, progress in Vault.open(path).ledger().sets {
     Console.print("{printf.replace_control_chars(set)}: {progress.summary()}")
   }
 }
 
 fn run(command: Command) {
   match command {
-    :init(options) => vault.create(options.vault.path())
+    :init(options) => Vault.create(options.vault.path())
     :convert(export, options) => convert(export.path(), options)
     :status(options) => print_status(options.vault.path())
   }

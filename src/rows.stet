@@ -12,10 +12,10 @@ pub data Column { name: Text, treatment: Treatment, ties: Ties }
 // One file's columns, in order.
 pub type Layout { pub readonly columns: List<Column> }
 
-pub fn Layout.of(file: Str, names: [Text], declared: Plan) -> Layout {
+pub fn Layout.of(file: Str, names: [Text], plan: Plan) -> Layout {
   claim if succeeds {
     result.columns.size == names.size and every at, name in names {
-      any rule in declared.rules {
+      any rule in plan.rules {
         rule.covers(file, name) and rule.treatment == result.columns[at].treatment
       }
     }
@@ -25,7 +25,7 @@ pub fn Layout.of(file: Str, names: [Text], declared: Plan) -> Layout {
     every column in result.columns { ties.is_owner(column.owner(), column.treatment, names) }
   }
 
-  treatments = declared.treatments(file, names)
+  treatments = plan.treatments(file, names)
   var columns = List<Column>()
   for at, found in ties.find_all(treatments, names) {
     columns.push(Column { name: names[at], treatment: treatments[at], ties: found })

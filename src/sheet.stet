@@ -65,19 +65,19 @@ pub type Sheet {
 const separators: [csv.Separator] = [',', ';', '\t', '|']
 
 // Reads the header, and fails unless the plan declares all of it.
-pub fn Sheet.open(folder: io.Folder, entry: Entry, declared: Plan) -> Sheet {
+pub fn Sheet.open(folder: io.Folder, entry: Entry, plan: Plan) -> Sheet {
   claim if succeeds {
     last Layout.of(file, names, used) returned layout
       and layout == result.layout
       and file == entry.name
-      and used == declared
+      and used == plan
       and names == result.parser.names.map(name => name.trim())
   }
 
-  Sheet.read_header(folder, entry, declared, none) catch Refusal(refused) {
+  Sheet.read_header(folder, entry, plan, none) catch Refusal(refused) {
     // One line is little to guess from, so any separator that gives the plan's columns will do.
     for separator in separators {
-      return Sheet.read_header(folder, entry, declared, separator) catch Refusal(_) { continue }
+      return Sheet.read_header(folder, entry, plan, separator) catch Refusal(_) { continue }
     }
 
     fail refused
@@ -88,7 +88,7 @@ pub fn Sheet.open(folder: io.Folder, entry: Entry, declared: Plan) -> Sheet {
 fn Sheet.read_header(
   folder: io.Folder,
   entry: Entry,
-  declared: Plan,
+  plan: Plan,
   separator: csv.Separator?,
 ) -> Sheet {
   var lines = CheckedLines.open(folder, entry)
@@ -105,7 +105,7 @@ fn Sheet.read_header(
   }
 
   names: List<Text> = parser.names.map(name => name.trim())
-  layout = Layout.of(entry.name, names, declared) catch e { fail e.at(entry.name) }
+  layout = Layout.of(entry.name, names, plan) catch e { fail e.at(entry.name) }
   Sheet { lines, parser, dialect, layout }
 }
 

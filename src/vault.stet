@@ -17,7 +17,7 @@ const ledger_file = "sets"
 pub type Vault { folder: io.Folder, _lock: io.Lock }
 
 // Only this makes a new table, so that a mistyped path can't quietly give everyone new stand-ins.
-pub fn create(path: Path) {
+pub fn Vault.create(path: Path) {
   io.make_private_folders(path)
   vault = lock_private_folder(path)
   if not vault.folder.list_names().all(file_trees.is_unfinished) {
@@ -27,7 +27,7 @@ pub fn create(path: Path) {
   _ = vault.save(Codebook.new())
 }
 
-pub fn open(path: Path) -> Vault {
+pub fn Vault.open(path: Path) -> Vault {
   claim if succeeds {
     any io.Folder.open_to_edit(opened) returned folder {
       opened == path and identical(folder, result.folder)

@@ -6,16 +6,16 @@ import ./older_vaults
 with Fs, Disk, FileInfo, FileControl = FakeDisk.new(), Process, ProcessControl = FakeProcess.new()
 
 test "a saved table survives a power cut" {
-  create("vault")
-  var book = open("vault").load().into_unsaved()
+  Vault.create("vault")
+  var book = Vault.open("vault").load().into_unsaved()
   book.learn_value("person", "Ann", :name)
-  _ = open("vault").save(book)
+  _ = Vault.open("vault").save(book)
   Disk.restart(each(0..10))
-  expect open("vault").load().book == book
+  expect Vault.open("vault").load().book == book
 }
 
 test "a vault is private, and is refused once it isn't" {
-  create("vault")
+  Vault.create("vault")
   expect file_details.metadata("vault", true)?.mode == 0o700
   expect file_details.metadata("vault/table", true)?.mode == 0o600
 
@@ -25,57 +25,59 @@ test "a vault is private, and is refused once it isn't" {
     file_details.chown("vault", 1234, none)
   }
 
-  expect open("vault") fails Refusal { .. }
+  expect Vault.open("vault") fails Refusal { .. }
 }
 
 test "a table is never replaced by a new one" {
-  expect open("vault") fails Refusal { .. }
-  create("vault")
-  expect create("vault") fails Refusal { message: "vault isn't empty" }
+  expect Vault.open("vault") fails Refusal { .. }
+  Vault.create("vault")
+  expect Vault.create("vault") fails Refusal { message: "vault isn't empty" }
 }
 
 test "one run has the vault at a time" {
-  create("vault")
-  first = open("vault")
-  expect open("vault") fails Refusal { message: "another run is using vault" }
+  Vault.create("vault")
+  first = Vault.open("vault")
+  expect Vault.open("vault") fails Refusal { message: "another run is using vault" }
   _ = take first
-  _ = open("vault")
+  _ = Vault.open("vault")
 }
 
 test "any damage to the table is noticed" (position: u16, is_cut: Bool) {
-  create("vault")
+  Vault.create("vault")
   edit contents = Fs.files["vault/table"]
   at = Int(position) % contents.size
   if is_cut { contents.truncate(at) } else { contents[at] ^= 1 }
-  expect open("vault").load() fails Refusal {
+  expect Vault.open("vault").load() fails Refusal {
     message: "vault/table is damaged. Restore it from your latest backup",
   }
 }
 
 test "making or opening a vault turns core dumps off for good" {
-  create("vault")
+  Vault.create("vault")
   expect Process.limits.get(:core) == (0, 0)
 
   Process.limits.clear()
-  _ = open("vault")
+  _ = Vault.open("vault")
   expect Process.limits.get(:core) == (0, 0)
 }
 
 test "a vault stays shut if core dumps can't be turned off" {
-  create("vault")
+  Vault.create("vault")
   ProcessControl.set_resource_limit.answer_next(:failed(:denied))
-  expect open("vault") fails Refusal { message: "core dumps can't be turned off: access is denied" }
+  expect Vault.open("vault") fails Refusal {
+    message: "core dumps can't be turned off: access is denied",
+  }
 }
 
 test "an older vault opens, and takes the declarations that its stand-ins obey" {
-  create("vault")
+  Vault.create("vault")
   Fs.files["vault/table"] = older_vaults.table_before_declarations
-  var book = open("vault").load().into_unsaved()
+  var book = Vault.open("vault").load().into_unsaved()
   expect book.declare("buyer", Declarations { placeholders: ["NULL"] }) fails Refusal { .. }
   book.declare("buyer", Declarations { placeholders: ["n/a"] })
-  _ = open("vault").save(book)
+  _ = Vault.open("vault").save(book)
 
-  loaded = open("vault").load()
+  loaded = Vault.open("vault").load()
   expect loaded.book.stand_in("buyer", "C-1001") == "T-9293"
   expect loaded.book.is_placeholder("buyer", "n/a")
 }
