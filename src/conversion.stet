@@ -27,6 +27,8 @@ fn Export.open(path: Path, take plan: Plan) -> Export {
 
 fn Export.sheet(self, entry: Entry) -> Sheet { Sheet.open(@folder, entry, @plan) }
 
+fn Export.source(self) -> Source { Source { plan: @plan.digest, files: @files } }
+
 pub fn convert(
   folders: Places,
   take plan: Plan,
@@ -75,37 +77,24 @@ pub fn convert(
   vault = Vault.open(folders.vault)
   export = Export.open(folders.export, plan)
   dock = Dock.open(folders)
-  source = Source { plan: export.plan.digest, files: export.files }
-  earlier = vault.ledger().progress(set, source)
+  earlier = vault.ledger().progress(set, export.source())
   if dock.has_name(set) { return confirm_delivery(set, earlier, unit, dock, vault) }
 
   var saved = vault.load()
-  can_resume = earlier?.run == saved.book.run
-    and earlier?.revision == current_revision
-    and saved.book.unit.satisfies(unit)
-  if not can_resume {
+  if not can_resume(earlier, saved.book, unit) {
     saved = learn_and_save(export, saved, vault, dock, new_owners, unit)
   }
 
-  // A resumed run skips the learning, so its plan hasn't been checked yet.
+  // `adopt_plan` has checked this, in this run or the one that it resumes. It's repeated for the
+  // claim on marked groups above, since a proof can't see what an earlier run did.
   export.plan.check_independence(saved.book.owners)
+  stage_and_deliver(export, saved, set, vault, dock)
+}
 
-  run = saved.book.run
-  begun = Progress {
-    source,
-    run,
-    unit: saved.book.unit,
-    revision: current_revision,
-    stage: :writing,
-  }
-
-  vault.record(set, begun)
-  stage_all(export, saved, dock)
-  output = dock.seal(run, export.files)
-  vault.record(set, Progress { ..begun, stage: :ready(output) })
-  dock.deliver(run, set)
-  vault.record(set, Progress { ..begun, stage: :delivered(output) })
-  report("delivered", set)
+// The table is still the one that this set's reading saved, and that reading will do for this run.
+fn can_resume(earlier: Progress?, book: Codebook, unit: ShiftUnit) -> Bool {
+  progress = earlier else return false
+  progress.run == book.run and progress.revision == current_revision and book.unit.satisfies(unit)
 }
 
 fn confirm_delivery(set: SetName, earlier: Progress?, unit: ShiftUnit, dock: Dock, vault: Vault) {
@@ -146,22 +135,49 @@ fn learn_and_save(
   // The whole export is one run, so two of its files can't disagree about an owner.
   claim before Sheet.learn { Codebook.begin_run.calls.size == 1 }
 
-  export.plan.check_remembered_owners(loaded.book.owners)
   var book = loaded.into_unsaved()
   last_run = book.run
   book.begin_run(unit)
-  for group, declared in export.plan.groups { book.declare(group, declared) }
-  for rule in export.plan.rules {
-    if rule.treatment is :replace(group, _, some(owner)) { book.declare_owner(group, owner.group) }
-  }
-
-  export.plan.check_independence(book.owners)
+  adopt_plan(export.plan, edit book)
   for entry in export.files.entries { export.sheet(entry).learn(edit book, new_owners) }
   for entry in export.files.entries { export.sheet(entry).learn_shifts(edit book) }
 
   // A refused run leaves these files alone, and after the save no run would look for them.
   dock.discard(last_run)
   vault.save(book)
+}
+
+// Adds the plan's declarations and owners to the table. Fails if they clash with what it remembers.
+fn adopt_plan(plan: Plan, edit book: Codebook) {
+  claim book.extends(old book)
+
+  plan.check_remembered_owners(book.owners)
+  for group, declared in plan.groups { book.declare(group, declared) }
+  for rule in plan.rules {
+    if rule.treatment is :replace(group, _, some(owner)) { book.declare_owner(group, owner.group) }
+  }
+
+  plan.check_independence(book.owners)
+}
+
+// Each stage is recorded in the vault, for the run that follows if this one is stopped.
+fn stage_and_deliver(export: Export, saved: SavedCodebook, set: SetName, vault: Vault, dock: Dock) {
+  run = saved.book.run
+  begun = Progress {
+    source: export.source(),
+    run,
+    unit: saved.book.unit,
+    revision: current_revision,
+    stage: :writing,
+  }
+
+  vault.record(set, begun)
+  stage_all(export, saved, dock)
+  output = dock.seal(run, export.files)
+  vault.record(set, Progress { ..begun, stage: :ready(output) })
+  dock.deliver(run, set)
+  vault.record(set, Progress { ..begun, stage: :delivered(output) })
+  report("delivered", set)
 }
 
 fn stage_all(export: Export, saved: SavedCodebook, dock: Dock) {
