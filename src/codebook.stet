@@ -45,6 +45,7 @@ pub Codebook is Bytes {
   }
 }
 
+// The table before weekdays (older_vaults.stet).
 type CodebookV1 {
   groups: Map<Text, Substitutions>,
   shifts: Map<Text, Map<Text, Shift>>,
@@ -129,7 +130,7 @@ pub fn Codebook.has_seen(self, run: RunId) -> Bool { run == @run or @earlier_run
 
 spec fn Codebook.obeys(self, group: Str, declared: Declarations) -> Bool {
   pairs = @groups.get(group) else return true
-  every original, stand_in in pairs.stand_ins { declared.allows(original, stand_in) }
+  every original, stand_in in pairs.stand_ins { declared.tolerates_saved(original, stand_in) }
 }
 
 // Records all that a plan declares about a group. The messages quote nothing from the table.
@@ -190,13 +191,13 @@ pub fn Codebook.learn_value(edit self, group: Str, value: Str, style: Style) {
   }
 
   claim if (old self).stand_in(group, value) is none and @stand_in(group, value) is some(given) {
-    shapes.looks_like(given, value, style) and @declared_for(group).allows_new(value, given)
+    shapes.looks_like(given, value, style) and @declared_for(group).allows(value, given)
   }
 
   edit pairs = @groups.get_or_insert_by(group, Substitutions.new)
   if pairs.declared.placeholders.has(value) { return }
   if pairs.stand_ins.get(value) is some(given) {
-    // Whole shapes aren't compared, since an older version may have saved -04 for -12.
+    // Whole shapes aren't compared, since -12 may have -04 from before signs (older_vaults.stet).
     if style is not :hex or alphabets_of(given, style) == alphabets_of(value, style) { return }
     fail Refusal(
       "the group {group} has given this value a stand-in that isn't hex. Give its columns one treatment"

@@ -1,6 +1,7 @@
 // What a plan may declare about a group, so that its stand-ins pass the client's own checks.
 import ./check_digits { Check }
 import ./numbers
+import ./older_vaults
 import ./patterns { Pattern }
 
 pub data Declarations {
@@ -17,19 +18,21 @@ pub fn Declarations.includes(self, other: Declarations) -> Bool {
 }
 
 // Whether the value may be given this stand-in.
-pub fn Declarations.allows_new(self, original: Str, stand_in: Str) -> Bool {
-  @allows_patterns_aside(original, stand_in) and @find_pattern(stand_in) == @find_pattern(original)
+pub fn Declarations.allows(self, original: Str, stand_in: Str) -> Bool {
+  @fits_placeholders_and_check(original, stand_in)
+    and @find_pattern(stand_in) == @find_pattern(original)
 }
 
-// Whether the table may hold this pair.
-pub fn Declarations.allows(self, original: Str, stand_in: Str) -> Bool {
-  @allows_patterns_aside(original, stand_in)
-    and (@find_older_pattern(stand_in) == @find_older_pattern(original)
+// Whether the table may hold this pair. It may obey its pattern as that was read when it was saved,
+// or an older table wouldn't open.
+pub fn Declarations.tolerates_saved(self, original: Str, stand_in: Str) -> Bool {
+  @fits_placeholders_and_check(original, stand_in)
+    and (@find_pattern_before_revision_1(stand_in) == @find_pattern_before_revision_1(original)
       or @find_pattern(stand_in) == @find_pattern(original))
 }
 
 // A placeholder is copied, so it's in no pair.
-fn Declarations.allows_patterns_aside(self, original: Str, stand_in: Str) -> Bool {
+fn Declarations.fits_placeholders_and_check(self, original: Str, stand_in: Str) -> Bool {
   if @placeholders.has(original) or @placeholders.has(stand_in) { return false }
   check = @check else return true
   check.passes(stand_in) == check.passes(original)
@@ -42,15 +45,8 @@ pub fn Declarations.find_pattern(self, value: Str) -> Size? {
   patterns.find_best(@patterns, value, max(numbers.kept_zero(value).size, @kept_size(value)))
 }
 
-// Older versions replaced the zero of " 07" or "0,007" like any digit, so under *7 they may have
-// saved " 37" for " 07". This judges a value as they did, or their tables wouldn't open.
-pub fn Declarations.find_older_pattern(self, value: Str) -> Size? {
-  kept_zero_size: Size = match value.bytes {
-    ['0', '0'..='9', ..] => 1
-    ['-' | '+', '0', '0'..='9', ..] => 2
-    else => 0
-  }
-
+pub fn Declarations.find_pattern_before_revision_1(self, value: Str) -> Size? {
+  kept_zero_size = older_vaults.kept_zero_size_before_revision_1(value)
   patterns.find_best(@patterns, value, max(kept_zero_size, @kept_size(value)))
 }
 

@@ -13,7 +13,7 @@ pub fn invent(original: Str, style: Style, known: Substitutions) -> Text? {
   proved require not known.declared.placeholders.has(original)
   claim if result is some(stand_in) { not known.originals.has(stand_in) }
   claim if result is some(stand_in) { shapes.looks_like(stand_in, original, style) }
-  claim if result is some(stand_in) { known.declared.allows_new(original, stand_in) }
+  claim if result is some(stand_in) { known.declared.allows(original, stand_in) }
   claim if result == original { shapes.has_nothing_to_replace(original) }
 
   var shape = Shape.of(original, style)
@@ -30,7 +30,7 @@ pub fn invent(original: Str, style: Style, known: Substitutions) -> Text? {
 fn invent_other(original: Str, shape: Shape, style: Style, known: Substitutions) -> Text? {
   claim if result is some(stand_in) { stand_in != original and not known.originals.has(stand_in) }
   claim if result is some(stand_in) { shape.fits(stand_in) }
-  claim if result is some(stand_in) { known.declared.allows_new(original, stand_in) }
+  claim if result is some(stand_in) { known.declared.allows(original, stand_in) }
 
   names = if style is :name { name_draws } else { 0 }
   is_iban = known.declared.check == :iban and Check.iban.passes(original)
@@ -65,7 +65,7 @@ fn random_iban(shape: Shape) -> Text {
 fn search_crowded(original: Str, shape: Shape, known: Substitutions) -> Text? {
   claim if result is some(stand_in) { stand_in != original and not known.originals.has(stand_in) }
   claim if result is some(stand_in) { shape.fits(stand_in) }
-  claim if result is some(stand_in) { known.declared.allows_new(original, stand_in) }
+  claim if result is some(stand_in) { known.declared.allows(original, stand_in) }
 
   (count, is_all_numbered) = (shape.count(), shape.is_all_numbered())
   stride = random_stride(count)
@@ -93,7 +93,7 @@ fn random_stride(count: Int) -> Int {
 fn is_free(candidate: Str, original: Str, known: Substitutions) -> Bool {
   candidate != original
     and not known.originals.has(candidate)
-    and known.declared.allows_new(original, candidate)
+    and known.declared.allows(original, candidate)
 }
 
 fn is_real(candidate: Str, known: Substitutions) -> Bool { known.stand_ins.has(candidate) }

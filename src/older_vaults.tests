@@ -1,4 +1,4 @@
-// Files that older versions of the program really saved in their vaults.
+// Files that the versions in older_vaults.stet really saved.
 import codec
 
 fn from_hex(lines: [Str]) -> List<u8> { codec.from_hex(lines.join("")) else panic("that's hex") }

@@ -14,7 +14,7 @@ pub type Substitutions {
   claim every original, stand_in in @stand_ins {
     stand_in != original or has_nothing_to_replace(original)
   }
-  claim every original, stand_in in @stand_ins { @declared.allows(original, stand_in) }
+  claim every original, stand_in in @stand_ins { @declared.tolerates_saved(original, stand_in) }
 
 pub Substitutions is Bytes
 
@@ -29,7 +29,7 @@ pub spec fn Substitutions.extends(self, earlier: Substitutions) -> Bool {
 pub fn Substitutions.add(edit self, original: Str, stand_in: Str) {
   require not @stand_ins.has(original), not @originals.has(stand_in)
   proved require stand_in != original or has_nothing_to_replace(original)
-  proved require @declared.allows(original, stand_in)
+  proved require @declared.tolerates_saved(original, stand_in)
   claim @stand_ins.get(original) == stand_in
   claim @extends(old self)
 
@@ -39,7 +39,7 @@ pub fn Substitutions.add(edit self, original: Str, stand_in: Str) {
 
 // Returns false, and changes nothing, unless every saved pair obeys the new declarations.
 pub fn Substitutions.declare(edit self, declared: Declarations) -> Bool {
-  if not @stand_ins.all((original, stand_in) => declared.allows(original, stand_in)) {
+  if not @stand_ins.all((original, stand_in) => declared.tolerates_saved(original, stand_in)) {
     return false
   }
 

@@ -37,11 +37,12 @@ pub proof fn cells_pass_the_same_checks(
   claim declared.placeholders.has(given) == declared.placeholders.has(real)
   claim if declared.check is some(check) { check.passes(given) == check.passes(real) }
 
-  // An older version may have saved a stand-in that gained or lost a leading zero.
+  // A stand-in from before revision 1 may have gained or lost a leading zero (older_vaults.stet).
   claim declared.find_pattern(given) == declared.find_pattern(real)
-    or declared.find_older_pattern(given) == declared.find_older_pattern(real)
+    or declared.find_pattern_before_revision_1(given)
+      == declared.find_pattern_before_revision_1(real)
 
-  prove given == real or declared.allows(real, given)
+  prove given == real or declared.tolerates_saved(real, given)
 }
 
 pub proof fn no_declaration_is_dropped(earlier: Codebook, later: Codebook, group: Text) {
