@@ -123,7 +123,14 @@ pub fn Codebook.begin_run(edit self, unit: ShiftUnit) {
   @earlier_runs.add(@run)
   @run = new_run_id()
   @unit = unit
-  for _, edit pairs in @groups { pairs.reserve_padded_numbers() }
+}
+
+// A run has to do this before it learns any value.
+pub fn Codebook.reserve_older_numbers(edit self) {
+  claim identical(self, Codebook { ..old self, groups: @groups })
+  claim @continues_run(old self)
+
+  for _, edit pairs in @groups { pairs.reserve_older_numbers() }
 }
 
 pub fn Codebook.has_seen(self, run: RunId) -> Bool { run == @run or @earlier_runs.has(run) }

@@ -139,6 +139,7 @@ fn table_with(saved: [(Str, Str)]) -> Codebook {
   edit pairs = book.groups.get_or_insert_by("ids", Substitutions.new)
   for (value, stand_in) in saved { pairs.add(value, stand_in) }
   book.begin_run(:day)
+  book.reserve_older_numbers()
   book
 }
 

@@ -139,8 +139,7 @@ fn learn_and_save(
   last_run = book.run
   book.begin_run(unit)
   adopt_plan(export.plan, edit book)
-  for entry in export.files.entries { export.sheet(entry).learn(edit book, new_owners) }
-  for entry in export.files.entries { export.sheet(entry).learn_shifts(edit book) }
+  learn_all(export, edit book, new_owners)
 
   // A refused run leaves these files alone, and after the save no run would look for them.
   dock.discard(last_run)
@@ -150,6 +149,10 @@ fn learn_and_save(
 // Adds the plan's declarations and owners to the table. Fails if they clash with what it remembers.
 fn adopt_plan(plan: Plan, edit book: Codebook) {
   claim book.extends(old book)
+  claim book.run == old book.run and book.keeps_owners(old book)
+  claim if succeeds {
+    every group, declared in plan.groups { book.declared_for(group) == declared }
+  }
 
   plan.check_remembered_owners(book.owners)
   for group, declared in plan.groups { book.declare(group, declared) }
@@ -158,6 +161,16 @@ fn adopt_plan(plan: Plan, edit book: Codebook) {
   }
 
   plan.check_independence(book.owners)
+}
+
+fn learn_all(export: Export, edit book: Codebook, new_owners: NewOwners) {
+  claim book.extends(old book)
+  claim book.continues_run(old book)
+  claim new_owners is :accept or book.keeps_owners(old book)
+
+  book.reserve_older_numbers()
+  for entry in export.files.entries { export.sheet(entry).learn(edit book, new_owners) }
+  for entry in export.files.entries { export.sheet(entry).learn_shifts(edit book) }
 }
 
 // Each stage is recorded in the vault, for the run that follows if this one is stopped.

@@ -11,14 +11,14 @@ const plain_draws = 2
 // nothing to replace, such as "" or "-", stands for itself.
 pub fn invent(original: Str, style: Style, known: Substitutions) -> Text? {
   proved require not known.declared.placeholders.has(original)
-  claim if result is some(stand_in) { not known.originals.has(stand_in) }
+  claim if result is some(stand_in) { not known.is_taken(stand_in) }
   claim if result is some(stand_in) { shapes.looks_like(stand_in, original, style) }
   claim if result is some(stand_in) { known.declared.allows(original, stand_in) }
   claim if result == original { shapes.has_nothing_to_replace(original) }
 
   var shape = Shape.of(original, style)
   if shape.count() == 1 {
-    return if known.originals.has(original) { none } else { original }
+    return if known.is_taken(original) { none } else { original }
   }
 
   (start_count, end_count) = known.declared.fixed_ends(original)
@@ -28,7 +28,7 @@ pub fn invent(original: Str, style: Style, known: Substitutions) -> Text? {
 }
 
 fn invent_other(original: Str, shape: Shape, style: Style, known: Substitutions) -> Text? {
-  claim if result is some(stand_in) { stand_in != original and not known.originals.has(stand_in) }
+  claim if result is some(stand_in) { stand_in != original and not known.is_taken(stand_in) }
   claim if result is some(stand_in) { shape.fits(stand_in) }
   claim if result is some(stand_in) { known.declared.allows(original, stand_in) }
 
@@ -63,7 +63,7 @@ fn random_iban(shape: Shape) -> Text {
 // Of the first two that are free, it prefers one that isn't yet known as a real value. So when only
 // two are left, the one that remains is never the value that will need it.
 fn search_crowded(original: Str, shape: Shape, known: Substitutions) -> Text? {
-  claim if result is some(stand_in) { stand_in != original and not known.originals.has(stand_in) }
+  claim if result is some(stand_in) { stand_in != original and not known.is_taken(stand_in) }
   claim if result is some(stand_in) { shape.fits(stand_in) }
   claim if result is some(stand_in) { known.declared.allows(original, stand_in) }
 
@@ -92,7 +92,7 @@ fn random_stride(count: Int) -> Int {
 
 fn is_free(candidate: Str, original: Str, known: Substitutions) -> Bool {
   candidate != original
-    and not known.originals.has(candidate)
+    and not known.is_taken(candidate)
     and known.declared.allows(original, candidate)
 }
 

@@ -22,7 +22,7 @@ fn substitute_all(
 test "ids that fill their shapes all get stand-ins, and none gets itself" (seed: u16) {
   var ids = List.filled_by(100, id => "{id}"), rng = random.new(seed)
   rng.shuffle(edit ids)
-  expect substitute_all(ids, :identifier).originals.keys().sorted() == ids.sorted()
+  expect substitute_all(ids, :identifier).stand_ins.values().sorted() == ids.sorted()
 }
 
 test "different whole numbers get different numbers" (style: Style, seed: u16) {
@@ -39,7 +39,7 @@ test "the last value of a shape is never left with itself" {
 test "names go on when the pronounceable ones have run out" {
   shape = Shape.of("Jo", :name)
   names = List.filled_by(shape.count(), index => shape.nth(index))
-  expect substitute_all(names, :name).originals.size == 26 * 26
+  expect Set.of(substitute_all(names, :name).stand_ins.values()).size == 26 * 26
 }
 
 test "a name's stand-in can be pronounced" {

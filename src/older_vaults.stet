@@ -3,7 +3,7 @@
 // older_vaults.tests has files that they saved.
 //
 // Before signs, the first digit after a sign was replaced like any other, so -12 may have -04, and
-// -3 may have -0. `Codebook.begin_run` keeps new values from getting -4 and 0, and
+// -3 may have -0. `Codebook.reserve_older_numbers` keeps new values from getting -4 and 0, and
 // `Codebook.learn_value` accepts such a stand-in for a hex column.
 //
 // Before declarations, a group had no placeholders, patterns or check digits. It's read as
@@ -16,6 +16,13 @@
 // Before revision 1, the ledger had no revision. It's read as 0, so those sets are never resumed,
 // but start over. And the first digit behind a space or before a thousands separator was replaced
 // like any other, so under *7, " 07" may have " 37". `Declarations.tolerates_saved` accepts that.
+
+// Returns the plain spelling of a stand-in that gained a zero after its minus sign, such as -4 for
+// -04, since an integer column can't tell the two apart.
+pub fn number_to_reserve(original: Str, stand_in: Str) -> Text? {
+  if not stand_in.starts_with("-0") or original.starts_with("-0") { return none }
+  "{try stand_in.to_int()}"
+}
 
 // How many bytes of a value were kept as its leading zero, where `numbers.kept_zero` decides today.
 pub fn kept_zero_size_before_revision_1(value: Str) -> Size {

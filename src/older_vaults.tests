@@ -3,6 +3,13 @@ import codec
 
 fn from_hex(lines: [Str]) -> List<u8> { codec.from_hex(lines.join("")) else panic("that's hex") }
 
+// Its group till has -04 for -12.
+pub const table_before_signs = from_hex([
+  "868f4f785206640764a6c86fec611f00e06fd5bbef445181182660624474696c6c82694b188262432d3132432d30",
+  "3462432d3034432d31321f6361fa5db14d9b2e6038d23c1796090540fc5cd7ec0696fdfd3d1ca4c7ba1ddd7f8c80",
+  "2577267f487e23e3",
+])
+
 // It has the values C-1001 and NULL of the group buyer.
 pub const table_before_declarations = from_hex([
   "868f4f785206640764a6c86fec611f8782b55a08ec3f4f811826606245627579657282694b18826446432d313030",

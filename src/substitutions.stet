@@ -1,12 +1,17 @@
 // One group's pairs of real values and stand-ins.
 import bytes { Bytes }
 import ./declarations { Declarations }
+import ./older_vaults
 import ./shapes { has_nothing_to_replace }
 
 // `originals` is saved along with `stand_ins`, so the claims are tested whenever a table is loaded.
 pub type Substitutions {
   pub readonly stand_ins: Map<Text, Text>,
-  pub readonly originals: Map<Text, Text>,
+
+  // Each text that's taken, and the value that took it. That's every stand-in, and also the numbers
+  // from `reserve_older_numbers`, which are no value's stand-in.
+  originals: Map<Text, Text>,
+
   pub readonly declared: Declarations = Declarations {},
 }
   claim every original, stand_in in @stand_ins { @originals.get(stand_in) == original }
@@ -26,8 +31,10 @@ pub spec fn Substitutions.extends(self, earlier: Substitutions) -> Bool {
     and every original, stand_in in earlier.stand_ins { @stand_ins.get(original) == stand_in }
 }
 
+pub fn Substitutions.is_taken(self, candidate: Str) -> Bool { @originals.has(candidate) }
+
 pub fn Substitutions.add(edit self, original: Str, stand_in: Str) {
-  require not @stand_ins.has(original), not @originals.has(stand_in)
+  require not @stand_ins.has(original), not @is_taken(stand_in)
   proved require stand_in != original or has_nothing_to_replace(original)
   proved require @declared.tolerates_saved(original, stand_in)
   claim @stand_ins.get(original) == stand_in
@@ -47,14 +54,12 @@ pub fn Substitutions.declare(edit self, declared: Declarations) -> Bool {
   true
 }
 
-// An older version may have saved -04 for -12. This counts -4 as taken too, since an integer column
-// can't tell the two apart.
-pub fn Substitutions.reserve_padded_numbers(edit self) {
+// Marks as taken the plain spellings of stand-ins from before signs (older_vaults.stet).
+pub fn Substitutions.reserve_older_numbers(edit self) {
   claim identical(@stand_ins, old @stand_ins)
 
   for original, stand_in in @stand_ins {
-    if not stand_in.starts_with("-0") or original.starts_with("-0") { continue }
-    number = stand_in.to_int() else continue
-    if not @originals.has("{number}") { @originals["{number}"] = original }
+    number = older_vaults.number_to_reserve(original, stand_in) else continue
+    if not @originals.has(number) { @originals[number] = original }
   }
 }
