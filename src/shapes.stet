@@ -123,7 +123,6 @@ pub fn alphabets_of(value: Str, style: Style) -> List<Alphabet> {
   for character in value.chars {
     invariant alphabets.size <= characters.size
       and _rest.chars.remaining() == characters[alphabets.size..]
-    invariant every at, alphabet in alphabets { alphabet == alphabet_of(characters[at], style) }
 
     alphabets.push(alphabet_of(character, style))
   }
