@@ -36,7 +36,7 @@ None.
 - The vault remembers the declarations of every group in the plan, even one that the export lacks. A set that's `already delivered` isn't compared with them, but one that's delivered again is.
 - In an IBAN, only U+0020 counts as a space, and only ASCII as the country's capitals and the digit after them.
 - A stand-in may be someone else's real value, since ids such as 1 to 9999 leave no choice. One that isn't yet known to be real is preferred.
-- Letters outside ASCII stay in their script if it's a common one, and otherwise become accented Latin letters. Emoji and other symbols outside ASCII are replaced too.
+- Letters outside ASCII stay in their script if it's a common one, and otherwise become accented Latin letters. Letters that several scripts share, emoji and other symbols become geometric symbols.
 - A group that mixes `hex` with another treatment stops the run if a `hex` cell already has a stand-in that isn't hex, or if very short stand-ins run out.
 - A date cell has to be empty, a declared placeholder, or a date in the years 2 to 9998. So an undeclared 9999-12-31 stops the run.
 - Rule 10 covers only replaced columns. A moved date may land on a placeholder that's within a year of it, and then looks like no date.
@@ -56,7 +56,7 @@ None.
 - Anything in the export folder that isn't a regular file, is known to be still being written, or has no header stops the run. So does a column with two treatments.
 - A plan may leave out headings that it doesn't need, or have others for remarks, but not both. A column with nothing but spaces in it, heading included, doesn't count. Spaces and tabs around a heading are ignored, but a line break makes it another heading.
 - Spaces around a column's name are ignored. Two columns that then both have an owner's name stop the run.
-- A converted file keeps its separator, its first line's ending, its byte-order mark, and the difference between an empty cell and `""`. Needless quotes are dropped, and so are blank lines unless the file has one column.
+- A converted file keeps its separator if it has several columns, its first line's ending, its byte-order mark, and the difference between an empty cell and `""`. Needless quotes are dropped, and so are blank lines unless the file has one column.
 - Messages name the file, the line and the column, and quote no cell except a header's. A first row counts as a header only if the plan has one of its columns.
 - A resumed run replaces a staged file that has been damaged.
 - A stopped set starts over, with the same stand-ins, if its plan or any of its files has changed, an older version began it, or another set has been begun meanwhile.

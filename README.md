@@ -29,7 +29,7 @@ The table is held in memory, and the files aren't. Five million rows (144 MB) wi
 
 ## The plan
 
-The plan is a CSV file with a row for every column of every file, like [example/plan.csv](example/plan.csv).
+The plan is a CSV file in which one row has to cover each column of each file, like [example/plan.csv](example/plan.csv).
 
 | Heading | What to write |
 |-|-|
@@ -39,7 +39,7 @@ The plan is a CSV file with a row for every column of every file, like [example/
 | `group` | For a replaced column (`name`, `identifier`, `hex`, `luhn` or `iban`): a word of your choice. Columns that have to join share a group, which keeps its name from month to month. |
 | `owner` | The column that says whose date or value this is. It has the same `file`, and a group. A column that names itself marks its group as independent. |
 | `format` | For a date: `YYYY-MM-DD` unless you say. The year, day or month comes first, with `-`, `/`, `.` or nothing between, as in `DD.MM.YYYY`, `M/D/YYYY` or `YYYYMMDD`. For a replaced column: patterns whose fixed parts stay, such as `C-*\|VIP-*`. |
-| `placeholders` | For a date or a replaced column: cells to leave alone, exactly as they're written, such as `NULL\|\N\|0`. Declare all of a date's, such as `1900-01-01`, since shifting a date that everyone knows gives the shift away. |
+| `placeholders` | For a date or a replaced column: cells to leave alone, such as `NULL\|\N\|0`. Spaces around each are dropped, and a cell has to match the rest exactly. Declare all of a date's, such as `1900-01-01`, since shifting a date that everyone knows gives the shift away. |
 
 | Treatment | What it does |
 |-|-|
@@ -48,7 +48,7 @@ The plan is a CSV file with a row for every column of every file, like [example/
 | `hex` | The same, but A to F stay among A to F, as a UUID needs. |
 | `luhn` | Like `identifier`, but a stand-in is valid exactly if its value is. Valid means two or more ASCII digits that pass the Luhn check. Other characters don't count. |
 | `iban` | The same for an IBAN. Spaces aside, valid means two capitals, two digits from 02 to 98, and 11 to 30 capitals or digits, which pass the mod 97 check. Valid or not, two leading capitals that a digit follows stay. |
-| `date` | Moves the date by its owner's shift, 1 to 364 days either way, and whole weeks with `--keep-weekdays`. A time of day after it stays. |
+| `date` | Moves the date by its owner's shift, 1 to 364 days either way, and whole weeks with `--keep-weekdays`. A time of day after it stays, if it's written as [Limits](#in-exports) says. |
 | `blank` | Empties the cell. Use it for free text. |
 | `keep` | Copies the cell. |
 
@@ -97,6 +97,33 @@ This doesn't make the data anonymous. **Fixed parts, countries and placeholders 
 
 **Knowing a set's month gives shifts away, above all in a file that's sorted by date,** since rows keep their order. In one trial, the shifts of 955 of 1,000 customers were recovered, and all of them with `--keep-weekdays`. A shift shows the customer's other real dates, such as their birthday. A set's name, such as `2026-01`, or a file's may tell the month.
 
+## Limits
+
+### In plans
+
+- A date's placeholders hold for one column and one run. If another column, or next month's plan, leaves out `1900-01-01`, that day is moved there and gives the shift away.
+- A placeholder with spaces around it can't be declared, even in quotes. So a padded `NULL` gets a stand-in, and a date that's only spaces stops the run.
+- An order column with no `owner` in that file doesn't help a date whose customer cell is empty. The date is nobody's, even if the vault knows whose the order is.
+- A very long plan is slow, however little data there is. One with 50 rows for each of 2,000 files took two minutes. Use wildcards, so that one row covers many files.
+
+### In exports
+
+- Stray quotes in a kept column can let other cells through. All that lies between two of them is read as one cell, and copied, even if it spans several rows.
+- A file with one column is taken for comma-separated, whatever the other files use. So a bare `Lee, Ann` there stops the run, and `"Lee; Ann"` loses its quotes.
+- A time of day has to be like `9:30`, `09:30:15` or `09:30:15.250`, and may end in `AM`, `PM`, `Z`, `UTC` or an offset such as `+05:30`. Any other stops the run, as `9:30 am` and `09:30:00 GMT` do.
+
+### In stand-ins
+
+- A stand-in may not fit its column's type. An id of ten digits may become too large for a 32-bit integer, `1.0` may become a fraction, and a UUID may lose its version.
+- Very short values outside ASCII can run out of stand-ins too soon. A column of the 24 Greek initials is refused at the 18th.
+- A letter that several scripts share, such as the `ー` of `ルーシー` or the `ʻ` of `Kaʻiulani`, becomes a geometric symbol. A field that takes only letters will reject it.
+
+### In the vault
+
+- Restoring an older backup of the whole vault isn't noticed. Values that were first seen after that backup get second stand-ins, which don't join the sets already delivered.
+- Nor is it noticed if the vault is replaced during a run, which loses that run's stand-ins, or if a staged file is damaged during a run, which then delivers it.
+- `status` doesn't check the table, and nor does a run that says `already delivered`. So neither shows that a backup is good.
+
 ## What's proved, and what isn't
 
 The numbers are those of the rules in NOTES.md. A proof covers every input, but it says what a run may do, and not that it finishes. That a good export is delivered is only tested, on examples and against a plain model of generated months.
@@ -141,7 +168,7 @@ Every rule relies on some reading and writing that's only tested: reading the pl
 - Proved: a value that matches any pattern falls under its best match. Which of two matches is better is only tested.
 - Proved: a placeholder is copied. For owners and dates, it counts as an empty cell.
 - Proved: the table that a run saves has the plan's declarations for each of its groups, and every earlier one. A group's declarations are accepted exactly if they drop none, and every saved pair obeys them. No saved value becomes a placeholder.
-- Only tested: the words of the refusals, and that a stand-in is found whenever one is left. Very short values outside ASCII can run out too soon (bug 3 in REVIEWS.md).
+- Only tested: the words of the refusals, and that an ASCII value gets a stand-in whenever one is left.
 
 **12 and 13. Weekdays are kept on request, and no shift gets out.**
 - Proved, since each date's shift is checked as it's used: with `--keep-weekdays`, a moved date falls on the real one's day of the week, even in a run that was begun without the option. That check never refuses a shift of whole weeks.
@@ -152,4 +179,4 @@ Every rule relies on some reading and writing that's only tested: reading the pl
 **14. No column of a plan is ignored while a heading is missing.**
 - Only tested, with each heading erased, misspelled or among stray characters.
 
-Checked on every run: that a plan has the marks that it needs, that the loaded table's stand-ins obey its declarations, that the folders are apart, that the staged files have the right names, that a stopped run's files are intact, that the vault is private and undamaged, that no stand-in in the loaded table is shared or is a real value standing for itself, and that no file changed while it was read.
+Checked on every run that converts files: that a plan has the marks that it needs, that the loaded table's stand-ins obey its declarations, that the folders are apart, that the staged files have the right names, that a stopped run's files are intact, that the vault is private and undamaged, that no stand-in in the loaded table is shared or is a real value standing for itself, and that no file changed while it was read.
