@@ -54,7 +54,7 @@ README.md explains the words, and gives the known limits.
 - A shift, a customer's or nobody's, is drawn by the first run that has a date that needs it. But a vault that was used before `--keep-weekdays` existed has one for nobody, and for every customer who was named as an owner then.
 - An empty cell never takes an order's owner away.
 - A row's cells disagree if they lead to two customers, even two with the same shift. So does a guest's order beside an address that a customer also has, if the plan gives addresses an owner.
-- A date whose order has no owner in any export so far stops the run, even if a cell further up its row names a customer. A refused export adds nothing to the table, so if two exports each need an order from the other, convert them as one, or their orders first.
+- A date stops the run if no export so far gives its order an owner or leaves it as nobody's, even if a cell further up its row names a customer. A refused export adds nothing to the table, so if two exports each need an order from the other, convert them as one, or their orders first.
 
 ### Stopped and delivered sets
 - What a stopped run saved stands, whether it's a stand-in, an owner, a shift or a declaration. So correcting an owner in a stopped set needs `--accept-new-owners`, and adding `--keep-weekdays` to one is usually refused, since its saved shifts aren't whole weeks.

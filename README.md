@@ -91,7 +91,7 @@ A mark changes no stand-in or shift, so an existing vault carries on once its pl
 
 ### Empty owner cells
 
-An order that no row has given a customer, such as a guest's, is *nobody's*, and so are its dates. Dates that are nobody's all share one shift.
+An order whose customer cell has always been empty, such as a guest's, is *nobody's*, and so are its dates. Dates that are nobody's all share one shift.
 
 If a date's `owner` cell is empty, or leads to nobody, the date follows the row's cell for that column's owner, and so on upwards, until one leads to a customer. So if a row has the customer C-1, no order and the parcel P-2, the parcel's dates move with C-1's. That covers just that row: **a row that names only P-2 is still nobody's.**
 
@@ -127,7 +127,7 @@ Different whole numbers get stand-ins that are different numbers, if they're wri
 
 `--keep-weekdays` moves every date by 1 to 52 whole weeks, either way, so a Monday stays a Monday. That has a cost: **the weekday is real and gets through, and there are 104 shifts to guess among in place of 728.**
 
-**Give it on every run of a vault, from the first.** It covers one run, but a customer keeps the shift that their first date got, or their dates would lose their distances. The dates that are nobody's share one shift in the same way. So a run with the option is refused if one of its dates already has a shift that isn't whole weeks. That takes a new vault, whose sets won't join the earlier ones. And a shift of whole weeks goes on showing the weekday in later runs, even without the option.
+**Give it on every run of a vault, from the first.** It covers one run, but a customer keeps the shift that their first date got, or their dates would lose their distances. The dates that are nobody's keep their one shift in the same way, even for a new guest. So a run with the option is refused if one of its dates already has a shift that isn't whole weeks. In practice, a client who was converted without it needs a new vault, whose sets won't join the earlier ones. And a shift of whole weeks goes on showing the weekday in later runs, even without the option.
 
 ### Accepting new owners
 
@@ -187,7 +187,7 @@ Every rule relies on some reading and writing that's only tested: reading the pl
 - It's proved that no value is its own stand-in, unless it's a placeholder of its group, or has nothing but spaces, punctuation, and ASCII symbols or control characters. One changed character would meet that. That a stand-in is random, and so hides its value, isn't proved.
 - It's proved that a new stand-in has as many characters as its value. ASCII digits, capitals, small letters and (for `hex`) A to F each stay of their kind, and the rest of ASCII stays as it is.
 - It's proved that a header is accepted only if the plan has a treatment for each column. Each cell of a converted row is what that treatment and the table say.
-- It's proved that every row that's read is converted, and the CSV writer gets those converted rows, the header and no other cells. A staged file gets all of the writer's text, and nothing else but a byte-order mark.
+- It's proved that every row that's read is converted, and the CSV writer gets those converted rows, the header and no other cells. Splitting a file into rows is only tested, and [stray quotes](#in-exports) can join several. A staged file gets all of the writer's text, and nothing else but a byte-order mark.
 - Only tests cover shapes outside ASCII, and zeros in values that aren't plain whole numbers (such as `007` or `+44`). It's also only tested that a `hex` column gets no stand-in of another treatment's shape, and that a stand-in is found even when ASCII ids fill their shape.
 
 **4. A customer's dates all move, and stay the same distance apart.**
@@ -216,7 +216,7 @@ Every rule relies on some reading and writing that's only tested: reading the pl
 - It's proved that a value that matches any pattern falls under its best match. Which of two matches is better is only tested.
 - It's proved that a placeholder is copied. For owners and dates, it counts as an empty cell.
 - It's proved that the table that a run saves has the plan's declarations for each of its groups, and every earlier one. A group's declarations are accepted exactly if they drop none, and every saved pair obeys them. No saved value becomes a placeholder.
-- Only tests cover the words of the refusals, and that an ASCII value gets a stand-in whenever one is left.
+- It's only tested that the refusals have the right words, and that an ASCII value gets a stand-in whenever one is left.
 
 **12 and 13. Weekdays are kept on request, and no shift gets out.**
 - Each date's shift is checked as it's used. From that it's proved that with `--keep-weekdays`, a moved date falls on the real one's day of the week, even in a run that was begun without the option. That check never refuses a shift of whole weeks.

@@ -13,7 +13,7 @@ pub data Ties {
   // The column that the plan gives as its owner, that column's own owner, and so on upwards.
   owners: List<IdColumn>,
 
-  // For a date, every replaced column whose owners end where its own do, including the one there.
+  // For a date, the last of its owners, and every replaced column whose owners end there too.
   // Their cells count only if no owner decides.
   clues: List<IdColumn>,
 }
